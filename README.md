@@ -1,0 +1,3 @@
+# Conditions
+
+A planning service that regenerates a development's approval conditions after amendments.

@@ -1,0 +1,16 @@
+import keys
+import server/scenarios { anonymous }
+import ./scenes { add_assessor, manager, with_server }
+
+with scenarios
+with Keys, keys.KeyChecks = scenes.test_keys()
+
+test "only managers hand out tokens, and a new token ends the last one" {
+  with_server(() => {
+    ann = add_assessor("ann")
+    expect anonymous().post("/accounts/2/token", "").status() == 401
+    expect ann.post("/accounts/2/token", "").status() == 403
+    expect manager().post("/accounts/2/token", "").status() == 201
+    expect ann.post("/accounts/2/token", "").status() == 401
+  })
+}
