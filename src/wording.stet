@@ -1,0 +1,96 @@
+// The words of a clause or a condition, and the references in them. A reference is the other
+// condition's key in double brackets, as in "the fence in condition [[pool-fence]]". It only
+// becomes a number when a draft is made, so renumbering never has to change what someone wrote.
+
+pub type Key = Text
+  where is_key(it),
+    "must be up to 40 lower-case letters, digits and hyphens, and begin with a letter"
+
+pub type Title = Text
+  where it.size <= 200 and is_prose(it) and not it.contains("[["),
+    "must be 1 to 200 bytes of printable text, with no references"
+
+pub type Wording = Text
+  where it.size <= 8000 and is_prose(it), "must be 1 to 8000 bytes of printable text",
+    is_well_formed(it), "may only have double brackets as in [[pool-fence]] or [[=4]]",
+    not has_typed_number(it),
+    "must refer to a condition as [[its-key]], or write a number that never changes as [[=4]]"
+
+pub fn is_key(text: Str) -> Bool {
+  text.size <= 40
+    and text.get(0) is some('a'..='z')
+    and text.bytes.all(byte => byte is 'a'..='z' | '0'..='9' | '-')
+}
+
+pub fn is_prose(text: Str) -> Bool {
+  not text.is_blank() and text.bytes.all(byte => byte >= ' ' or byte is '\n' | '\r' | '\t')
+}
+
+// "condition 3" would go stale when the draft is renumbered. That's easily written by copying a
+// draft's text.
+fn has_typed_number(text: Str) -> Bool {
+  lower = text.lower_ascii().replace("\u{a0}", " ")
+  lower.split_text("condition").list()[1..].any(after => {
+    rest = after.trim_prefix("s").trim_start()
+    ["", "#", "no", "no.", "nos", "nos.", "number", "numbers"].any(label => {
+      rest.trim_prefix(label).trim_start().get(0) is some('0'..='9')
+    })
+  })
+}
+
+type Piece = words(Text) | reference(Text) | malformed(Text)
+
+fn pieces(text: Str) -> List<Piece> {
+  var found = List<Piece>()
+  for index, part in text.split_text("[[").list() {
+    if index == 0 {
+      found.push(outside_brackets(part))
+    } else if part.cut_text("]]") is (inside, some(after)) {
+      found.push(inside_brackets(inside))
+      found.push(outside_brackets(after))
+    } else {
+      found.push(:malformed("[[{part}"))
+    }
+  }
+
+  found
+}
+
+fn outside_brackets(text: Str) -> Piece {
+  if text.contains("]]") { :malformed(text) } else { :words(text) }
+}
+
+fn inside_brackets(text: Str) -> Piece {
+  if is_key(text) { return :reference(text) }
+  if text.strip_prefix("=") is some(digits) and digits.to_u64() is not none {
+    return :words(digits)
+  }
+
+  :malformed("[[{text}]]")
+}
+
+fn is_well_formed(text: Str) -> Bool { pieces(text).all(piece => piece is not :malformed(_)) }
+
+// Returns the keys that the text refers to, once each, in the order that they first appear.
+pub fn references(text: Str) -> List<Text> {
+  var keys = Set<Text>()
+  for piece in pieces(text) {
+    if piece is :reference(key) { keys.add(key) }
+  }
+
+  keys.keys()
+}
+
+// Puts a number in place of each reference. One whose key has no number is marked as missing.
+pub fn render(text: Str, numbers: Map<Text, Int>) -> Text {
+  var rendered = ""
+  for piece in pieces(text) {
+    match piece {
+      :words(words) | :malformed(words) => rendered.add(words)
+      :reference(key) if numbers.get(key) is some(number) => rendered.add_int(number)
+      :reference(key) => rendered.add("[missing: {key}]")
+    }
+  }
+
+  rendered
+}

@@ -1,0 +1,71 @@
+expect references("See [[fence]], [[gate-2]] and [[fence]].") == ["fence", "gate-2"]
+expect references("[see [[fence]]] in AS 1926 [2012], and condition [[=4]]") == ["fence"]
+
+test "a reference becomes a number, or is marked as missing" {
+  numbers = Map<Text, Int>.of_pairs([("fence", 12)])
+  expect render("conditions [[fence]] and [[gate]]", numbers) == "conditions 12 and [missing: gate]"
+  expect render("condition [[=4]] of permit 88", numbers) == "condition 4 of permit 88"
+}
+
+test "a mistyped reference is refused, and not taken for plain words" {
+  text = each(
+    "[[fence",
+    "[[fence]",
+    "[fence]]",
+    "[[]]",
+    "[[Fence]]",
+    "[[ a ]]",
+    "[[[a]]",
+    "[[4]]",
+    "[[=]]",
+  )
+  expect Wording.of("See {text}.") is none
+}
+
+test "a condition's number can't be typed in" {
+  text = each(
+    "condition 3",
+    "Conditions\n3 and 4",
+    "condition no. 3",
+    "CONDITION #3",
+    "condition\u{a0}3",
+  )
+  expect Wording.of("See {text}.") is none
+}
+
+test "other numbers can" {
+  text =
+    each("Keep it in good condition. 2 gates.", "Air conditioning 2 m away.", "condition [[=3]]")
+  expect Wording.of(text) is not none
+}
+
+expect Wording.of(" \n") is none and Wording.of("a\u{0}") is none
+expect Wording.of("a".repeat(8000)) is not none and Wording.of("a".repeat(8001)) is none
+expect Title.of("Like [[fence]]") is none
+
+table Token | text: Str {
+  open      | "[["
+  close     | "]]"
+  left      | "["
+  right     | "]"
+  a         | "a"
+  accent    | "é "
+  to_a      | "[[a]]"
+  to_aa     | "[[aa]]"
+}
+
+test "in an accepted wording, every bracketed key is found and numbered" (tokens: List<Token>) {
+  text = tokens.map(token => token.text).join("")
+  if Wording.of(text) is none { return }
+  for key in ["a", "aa"] {
+    expect references(text).has(key) == text.contains("[[{key}]]")
+  }
+
+  var numbers = Map<Text, Int>(), expected = copy text
+  for key in references(text) {
+    numbers[key] = key.size
+    expected = expected.replace("[[{key}]]", "{key.size}")
+  }
+
+  expect render(text, numbers) == expected and not expected.contains("[[")
+}
