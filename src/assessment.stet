@@ -14,6 +14,50 @@ pub fn Assessment.is_in_draft(self, key: Str) -> Bool {
   @conditions.get(key) is some(condition) and condition.standing.is_in_draft
 }
 
+// The keys of an assessor's own conditions begin with this, and no clause's may.
+pub const own_prefix: Str = "own-"
+pub const max_own_conditions = 200
+
+// A part that's none stays as it is.
+pub data Edit { title: Text? = none, wording: Text? = none, position: Int? = none }
+
+pub type Change =
+  | amend(features: List<Text>, library: Library)
+  | add(title: Text, wording: Text, position: Int?)
+  | revise(key: Text, parts: Edit)
+  | remove(key: Text)
+  | keep(key: Text)
+  | adopt(key: Text, clause: Clause)
+
+pub type Refusal = no_such_condition | not_in_draft | too_many_conditions | clause_withdrawn
+
+// Whether the assessor asks for this condition's words to be replaced.
+spec fn rewords(change: Change, key: Text) -> Bool {
+  match change {
+    :revise(named, parts) => named == key and (parts.title is not none or parts.wording is not none)
+    :adopt(named, _) => named == key
+    else => false
+  }
+}
+
+// Every change comes through here, so these claims also cover a kind that's added later.
+pub fn Assessment.apply(edit self, change: Change) {
+  claim every key, was in old @conditions {
+    @conditions.get(key) is some(now) and (rewords(change, key) or keeps_wording(was, now))
+  }
+
+  match change {
+    :amend(features, library) => @amend(features, library)
+    :add(title, wording, position) => @add(title, wording, position)
+    :revise(key, parts) => @revise(key, parts)
+    :remove(key) => @condition(key).remove()
+    :keep(key) => @condition(key).keep()
+    :adopt(key, clause) => @adopt(key, clause)
+  }
+}
+
+// ## Amendments
+
 spec fn is_needed(clause: Clause, features: [Text]) -> Bool {
   not clause.is_withdrawn and any feature in features { clause.triggers.has(feature) }
 }
@@ -90,4 +134,74 @@ spec fn keeps_work(was: Condition, now: Condition) -> Bool {
   keeps_wording(was, now)
     and (not is_theirs or now.standing.is_in_draft)
     and (was.standing != :removed or now.standing == :removed)
+}
+
+// ## The assessor's edits
+
+fn Assessment.condition(self, key: Str) -> edit Condition fails Refusal {
+  @conditions.get(key) else fail Refusal.no_such_condition
+}
+
+fn Assessment.add(edit self, title: Str, wording: Str, position: Int?) {
+  claim every key, was in old @conditions { @conditions.get(key) == was }
+  claim every key, now in @conditions {
+    (old @conditions).has(key)
+      or (now.is_edited and now.standing == :kept and now.wording == wording)
+  }
+
+  key = @unused_own_key() else fail Refusal.too_many_conditions
+  @conditions[key] = Condition {
+    title,
+    wording,
+    position: position else @position_at_end(),
+    clause_version: none,
+    is_edited: true,
+    standing: :kept,
+  }
+}
+
+fn Assessment.unused_own_key(self) -> Text? {
+  for number in 1..=max_own_conditions {
+    key = "{own_prefix}{number}"
+    if not @conditions.has(key) { return key }
+  }
+
+  none
+}
+
+// This leaves room to put another condition in between.
+fn Assessment.position_at_end(self) -> Int {
+  (@conditions.map((_, condition) => condition.position).max() else 0) + 10
+}
+
+fn Assessment.revise(edit self, key: Str, parts: Edit) {
+  // New words are saved, and marked as the assessor's, which is what protects them from then on.
+  claim if succeeds and (old @conditions).get(key) is some(was) {
+    @conditions.get(key) is some(now)
+      and now.title == (parts.title else was.title)
+      and now.wording == (parts.wording else was.wording)
+      and (now.is_edited or (now.title == was.title and now.wording == was.wording))
+  }
+
+  was = @condition(key)
+  if not was.standing.is_in_draft { fail Refusal.not_in_draft }
+
+  (title, wording) = (parts.title else was.title, parts.wording else was.wording)
+  @conditions[key] = Condition {
+    ..was,
+    is_edited: was.is_edited or title != was.title or wording != was.wording,
+    title,
+    wording,
+    position: parts.position else was.position,
+  }
+}
+
+// Puts the clause's latest version in the draft, in place of any wording that it has there.
+fn Assessment.adopt(edit self, key: Str, clause: Clause) {
+  if clause.is_withdrawn { fail Refusal.clause_withdrawn }
+
+  var adopted = Condition.standard(clause, clause.causes(@features))
+  adopted.keep()
+  if @conditions.get(key) is some(was) { adopted.position = was.position }
+  @conditions[key] = adopted
 }

@@ -1,4 +1,4 @@
-import ./samples
+import ./samples { after, amendment, rewording }
 
 fn Assessment.keys_in_draft(self) -> List<Text> {
   @conditions.keys().filter(key => @is_in_draft(key)).sorted()
@@ -13,3 +13,53 @@ test "a clause with two causes appears once, and stays until both are gone" {
   assessment.amend([], samples.library)
   expect assessment.keys_in_draft().is_empty()
 }
+
+test "a reworded clause that loses its cause is flagged, and the assessor's own is left alone" {
+  assessment = after([
+    amendment(["pool"]),
+    rewording("fence", "Use glass."),
+    :add("Trees", "Keep the red gum.", none),
+    amendment([]),
+  ])
+
+  expect assessment.keys_in_draft() == ["fence", "own-1"]
+  expect assessment.condition("fence").wording == "Use glass."
+  expect assessment.condition("fence").flag() == :lost_cause
+  expect assessment.condition("own-1").flag() is none
+}
+
+test "moving a condition, or sending its words back unchanged, isn't a rewording" {
+  change =
+    each(Change.revise("fence", Edit { position: 1 }), rewording("fence", "Fence the water."))
+  expect after([amendment(["spa"]), change, amendment([])]).keys_in_draft().is_empty()
+}
+
+test "a removed clause stays out, and comes back with the assessor's wording" {
+  var assessment = after([amendment(["spa"]), rewording("fence", "Use glass."), :remove("fence")])
+  assessment.apply(amendment(["spa", "driveway"]))
+  expect assessment.keys_in_draft() == ["crossover"]
+  expect assessment.apply(rewording("fence", "Use steel.")) fails :not_in_draft
+
+  assessment.apply(:keep("fence"))
+  expect assessment.is_in_draft("fence") and assessment.condition("fence").wording == "Use glass."
+}
+
+test "a clause that's adopted with no cause outlasts an amendment" {
+  assessment = after([:adopt("fence", samples.library["fence"]), amendment(["driveway"])])
+  expect assessment.keys_in_draft() == ["crossover", "fence"]
+}
+
+test "adopting a clause gives up the assessor's wording" {
+  adopt = Change.adopt("fence", samples.library["fence"])
+  assessment = after([amendment(["spa"]), rewording("fence", "Use glass."), adopt])
+  expect assessment == after([amendment(["spa"])])
+}
+
+test "an application has room for 200 conditions of the assessor's own" {
+  add = Change.add("Trees", "Keep the red gum.", none)
+  var assessment = after(List.filled(200, add))
+  expect assessment.condition("own-200").position == 2000
+  expect assessment.apply(add) fails :too_many_conditions
+}
+
+expect after([:remove("fence")]) fails :no_such_condition

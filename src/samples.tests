@@ -1,5 +1,5 @@
 // A small library of clauses for the tests.
-import ./assessment { Library }
+import ./assessment { Assessment, Change, Edit, Library }
 import ./conditions { Clause }
 
 fn clause(position: Int, wording: Str, take triggers: List<Text>) -> Clause {
@@ -11,3 +11,13 @@ pub const library: Library = Map<Text, Clause>.of_pairs([
   ("fence", clause(20, "Fence the water.", ["pool", "spa"])),
   ("filling", clause(30, "Meet condition [[fence]] before filling.", ["pool"])),
 ])
+
+pub fn amendment(take features: List<Text>) -> Change { :amend(features, library) }
+
+pub fn rewording(key: Str, wording: Str) -> Change { :revise(key, Edit { wording }) }
+
+pub fn after(changes: [Change]) -> Assessment {
+  var assessment = Assessment {}
+  for change in changes { assessment.apply(change) }
+  assessment
+}
