@@ -1,10 +1,18 @@
 // An application's features and conditions, and every way in which they change.
+import json { Json }
+import sql { Row }
 import ./conditions { Clause, Condition }
+import ./wording { references }
 
 // Every standard clause, by its key. A clause is withdrawn and never deleted, so its key stays.
 pub type Library = Map<Text, Clause>
 
+pub type Status = open | approved | withdrawn
+pub Status is Json
+pub Status is Row
+
 pub data Assessment {
+  status: Status = :open,
   features: List<Text> = [],
   // A condition that comes from a clause has that clause's key, so it can't be here twice.
   conditions: Map<Text, Condition> = Map(),
@@ -28,8 +36,18 @@ pub type Change =
   | remove(key: Text)
   | keep(key: Text)
   | adopt(key: Text, clause: Clause)
+  | approve(library: Library)
+  | withdraw
 
-pub type Refusal = no_such_condition | not_in_draft | too_many_conditions | clause_withdrawn
+pub type Refusal =
+  | closed
+  | no_such_condition
+  | not_in_draft
+  | too_many_conditions
+  | clause_withdrawn
+  | broken_reference
+  | decision_needed
+  | clause_missing
 
 // Whether the assessor asks for this condition's words to be replaced.
 spec fn rewords(change: Change, key: Text) -> Bool {
@@ -46,6 +64,13 @@ pub fn Assessment.apply(edit self, change: Change) {
     @conditions.get(key) is some(now) and (rewords(change, key) or keeps_wording(was, now))
   }
 
+  claim if old @status != :open { fails and identical(self, old self) }
+
+  claim if old @status == :open and @status == :approved {
+    @has_sound_references() and @is_decided()
+  }
+
+  if @status != :open { fail Refusal.closed }
   match change {
     :amend(features, library) => @amend(features, library)
     :add(title, wording, position) => @add(title, wording, position)
@@ -53,6 +78,8 @@ pub fn Assessment.apply(edit self, change: Change) {
     :remove(key) => @condition(key).remove()
     :keep(key) => @condition(key).keep()
     :adopt(key, clause) => @adopt(key, clause)
+    :approve(library) => @approve(library)
+    :withdraw => @status = :withdrawn
   }
 }
 
@@ -204,4 +231,59 @@ fn Assessment.adopt(edit self, key: Str, clause: Clause) {
   adopted.keep()
   if @conditions.get(key) is some(was) { adopted.position = was.position }
   @conditions[key] = adopted
+}
+
+// ## Approval
+
+spec fn Assessment.has_sound_references(self) -> Bool {
+  every _, condition in @conditions {
+    not condition.standing.is_in_draft
+      or every target in references(condition.wording) { @is_in_draft(target) }
+  }
+}
+
+spec fn Assessment.is_decided(self) -> Bool {
+  every _, condition in @conditions { condition.flag() is none }
+}
+
+// Each clause that a feature calls for is in the draft, unless the assessor removed it.
+spec fn Assessment.is_complete(self, library: Library) -> Bool {
+  every key, clause in library {
+    not is_needed(clause, @features)
+      or @is_in_draft(key)
+      or @conditions.get(key)?.standing == :removed
+  }
+}
+
+// Returns the keys that this condition refers to, and that aren't in the draft.
+pub fn Assessment.broken_references(self, condition: Condition) -> List<Text> {
+  claim result.is_empty() == every target in references(condition.wording) { @is_in_draft(target) }
+
+  references(condition.wording).filter(target => not @is_in_draft(target))
+}
+
+// This happens when a clause is published, or given a trigger, after the latest amendment.
+fn Assessment.lacks(self, key: Str, clause: Clause) -> Bool {
+  is_dealt_with = @is_in_draft(key) or @conditions.get(key)?.standing == :removed
+  not is_dealt_with and not clause.causes(@features).is_empty()
+}
+
+fn Assessment.approve(edit self, library: Library) {
+  claim succeeds == (@has_sound_references() and @is_decided() and @is_complete(library))
+  claim identical(self, Assessment {
+    ..old self,
+    status: if succeeds { :approved } else { old @status },
+  })
+
+  is_broken = @conditions.any((_, condition) => {
+    condition.standing.is_in_draft and not @broken_references(condition).is_empty()
+  })
+
+  if is_broken { fail Refusal.broken_reference }
+  if @conditions.any((_, condition) => condition.flag() is not none) {
+    fail Refusal.decision_needed
+  }
+
+  if library.any((key, clause) => @lacks(key, clause)) { fail Refusal.clause_missing }
+  @status = :approved
 }

@@ -63,3 +63,35 @@ test "an application has room for 200 conditions of the assessor's own" {
 }
 
 expect after([:remove("fence")]) fails :no_such_condition
+
+const approval = Change.approve(samples.library)
+
+test "a reference to a removed condition stops the approval until it's mended" {
+  var assessment = after([amendment(["pool"]), :remove("fence")])
+  expect assessment.apply(approval) fails :broken_reference
+
+  assessment.apply(each(Change.keep("fence"), :remove("filling"), rewording("filling", "Fill it.")))
+  assessment.apply(approval)
+  expect assessment.status == :approved
+}
+
+test "so does one to a retired condition, or to one that never was" {
+  own = Change.add("Gate", each("See [[fence]].", "See [[fense]]."), none)
+  expect after([amendment(["spa"]), own, amendment([]), approval]) fails :broken_reference
+}
+
+test "a flag stops the approval until it's decided" {
+  var assessment = after([amendment(["spa"]), rewording("fence", "Use glass."), amendment([])])
+  expect assessment.apply(approval) fails :decision_needed
+
+  assessment.apply(each(Change.keep("fence"), :remove("fence")))
+  assessment.apply(approval)
+}
+
+test "a clause that was published since the last amendment can't be missed" {
+  expect after([:amend(["spa"], Map()), approval]) fails :clause_missing
+}
+
+test "a closed application doesn't change" {
+  expect after([each(approval, :withdraw), amendment(["spa"])]) fails :closed
+}
