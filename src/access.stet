@@ -7,6 +7,7 @@ import sql { Row }
 import server/auth
 import server/http { MaybeStaff, SignedIn, Staff }
 import server/tables
+import ./conditions { Clause }
 
 // ## Callers
 // A handler that takes a Staff is for managers alone.
@@ -48,4 +49,37 @@ Accounts is tables.OfMember {
 
 pub fn accounts(manager: Staff<Text>) -> sql.Writable<Accounts, sql.Everyone> {
   Accounts.whole().for_staff(manager)
+}
+
+// Everyone reads the features and the clauses, and managers change them.
+
+pub type Features {}
+pub data Feature is Json, Row { key: Text, name: Text }
+
+Features is tables.Unowned {
+  name = "feature"
+  Public = Feature
+}
+
+pub fn features() -> sql.Rows<Feature> { Features.readable() }
+
+pub fn features_to_edit(manager: Staff<Text>) -> sql.Writable<Features, sql.Everyone> {
+  Features.whole().for_staff(manager)
+}
+
+pub type Clauses {}
+pub data KeyedClause is Json, Row { key: Text, clause: Clause }
+pub data ClauseVersion is Row { keyed: KeyedClause, is_latest: Bool }
+
+Clauses is tables.Unowned {
+  name = "clause"
+  Public = ClauseVersion
+}
+
+pub fn clause_versions() -> sql.Rows<ClauseVersion> { Clauses.readable() }
+
+pub fn latest_clauses() -> sql.Rows<ClauseVersion> { Clauses.readable().where("is_latest") }
+
+pub fn clause_versions_to_edit(manager: Staff<Text>) -> sql.Writable<Clauses, sql.Everyone> {
+  Clauses.whole().for_staff(manager)
 }

@@ -13,6 +13,7 @@ pub data Clause {
   is_withdrawn: Bool = false,
 }
 
+pub Clause is Json
 pub Clause is Row
 
 // Returns those of a proposal's features that call for this clause.

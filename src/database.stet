@@ -22,5 +22,22 @@ pub Migrations is db.Schema {
         insert into account (name, role) values ('admin', 'manager')
         """,
     ),
+    db.step("create_feature", "create table feature (key text primary key, name text not null)"),
+    db.step(
+      "create_clause",
+      """
+        create table clause (
+          key text not null check (key not like 'own-%'),
+          version bigint not null,
+          title text not null,
+          wording text not null,
+          position bigint not null,
+          triggers text[] not null,
+          is_withdrawn boolean not null,
+          is_latest boolean not null default true,
+          primary key (key, version));
+        create unique index latest_clause on clause (key) where is_latest
+        """,
+    ),
   ]
 }

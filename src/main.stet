@@ -10,10 +10,14 @@ import server/db { Db, Tx }
 import server/http
 import ./access { Role }
 import ./accounts
+import ./clauses
 import ./database
+import ./features
 
 fn add_routes(edit router: http.Router<Text>) {
   accounts.add_routes(edit router)
+  features.add_routes(edit router)
+  clauses.add_routes(edit router)
   router.health("/healthz", () => true)
 }
 

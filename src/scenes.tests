@@ -2,10 +2,11 @@
 import json
 import keys { FakeKeys }
 import server/db { Schema }
-import server/scenarios { TestClient, as_user }
+import server/scenarios { Reply, TestClient, as_user }
 import server/test_db
 import ./database
 import ./main
+import ./samples
 
 const admin_token: Str = "the admin's token for tests"
 
@@ -26,4 +27,24 @@ pub fn add_assessor(name: Str) -> TestClient {
   body = json.object().put("name", name).put("role", "assessor").finish()
   id = manager().post("/accounts", body).int_at("id")
   with_token(name, manager().post("/accounts/{id}/token", "").text_at("token"))
+}
+
+pub fn publish_clause(key: Str, position: Int, wording: Str, triggers: List<Text>) -> Reply {
+  body = json.object().put("title", "Standard").put("wording", wording).put("position", position)
+  manager().put("/clauses/{key}", body.put("triggers", triggers).finish())
+}
+
+// Starts the server with the sample clauses published.
+pub fn with_library(scene: fn()) {
+  with_server(() => {
+    for key in ["driveway", "pool", "spa"] {
+      expect manager().put("/features/{key}", `{"name":"A feature"}`).status() == 204
+    }
+
+    for key, clause in samples.library {
+      expect publish_clause(key, clause.position, clause.wording, clause.triggers).status() == 200
+    }
+
+    scene()
+  })
 }
