@@ -7,4 +7,5 @@ limits src/main.stet
 
   // One file says which rows a statement can reach. Plain SQL can reach any.
   only src/access may use server/tables
+  only src/revisions may use src/access.conditions_to_edit, src/access.revisions_to_edit
   nobody may use db.unchecked

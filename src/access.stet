@@ -83,3 +83,54 @@ pub fn latest_clauses() -> sql.Rows<ClauseVersion> { Clauses.readable().where("i
 pub fn clause_versions_to_edit(manager: Staff<Text>) -> sql.Writable<Clauses, sql.Everyone> {
   Clauses.whole().for_staff(manager)
 }
+
+// An application belongs to its assessor. It's a shared table because a manager can hand it over.
+
+pub type Applications {}
+Applications is tables.Shared { name = "application" }
+
+pub fn own_applications(assessor: SignedIn<Text>) -> sql.Writable<Applications, sql.Everyone> {
+  Applications.rows().restrict_to("assessor_id = {assessor.id}::bigint")
+}
+
+// A manager sees every application, and an assessor only their own.
+fn seen_by(user: MaybeStaff<Text>) -> sql.Writable<Applications, sql.Everyone> {
+  if user.staff is none { own_applications(user.caller) } else { Applications.rows() }
+}
+
+pub fn visible_applications(user: MaybeStaff<Text>) -> sql.Rows<Applications> {
+  seen_by(user).read_only()
+}
+
+pub type Conditions {}
+
+Conditions is tables.OfParent {
+  Parent = Applications
+  name = "condition"
+  parent_column = "application_id"
+}
+
+pub fn conditions_to_edit(assessor: SignedIn<Text>) -> sql.Writable<Conditions, sql.Children> {
+  Conditions.under(own_applications(assessor).as_parents()).writable()
+}
+
+pub type Revisions {}
+
+Revisions is tables.OfParent {
+  Parent = Applications
+  name = "revision"
+  parent_column = "application_id"
+  author_column = "author_id"
+}
+
+pub fn visible_revisions(user: MaybeStaff<Text>) -> sql.Rows<Revisions> {
+  Revisions.under(seen_by(user).as_parents()).readable()
+}
+
+pub fn own_revisions(assessor: SignedIn<Text>) -> sql.Rows<Revisions> {
+  Revisions.under(own_applications(assessor).as_parents()).readable()
+}
+
+pub fn revisions_to_edit(assessor: SignedIn<Text>) -> sql.Writable<Revisions, sql.Children> {
+  Revisions.under(own_applications(assessor).as_parents()).mine(assessor.owner())
+}

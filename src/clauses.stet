@@ -6,7 +6,7 @@ import server/http { SignedIn, Staff }
 import server/owned
 import server/verbs { Verbs }
 import ./access { KeyedClause }
-import ./assessment { own_prefix }
+import ./assessment { Library, own_prefix }
 import ./conditions { Clause }
 import ./features { FeatureKeys }
 import ./wording { Key, Title, Wording, references }
@@ -31,6 +31,13 @@ fn list_versions(_: SignedIn<Text>, key: Key, paging: owned.Wanted<100>) -> Page
 
 pub fn find(edit tx: Tx, key: Str) -> Clause? {
   tx.one<Clause>("select * from {access.latest_clauses()} where key = {key}")
+}
+
+pub fn library(edit tx: Tx) -> Library {
+  Map.of(
+    tx.all<KeyedClause>("select * from {access.latest_clauses()}"),
+    row => (row.key, row.clause),
+  )
 }
 
 data NewClause is Json {

@@ -39,5 +39,43 @@ pub Migrations is db.Schema {
         create unique index latest_clause on clause (key) where is_latest
         """,
     ),
+    db.step(
+      "create_application",
+      """
+        create table application (
+          id bigserial primary key,
+          reference text not null unique,
+          site text not null,
+          assessor_id bigint not null references account,
+          status text not null default 'open' check (status in ('open', 'approved', 'withdrawn')),
+          features text[] not null default array[]::text[],
+          revision bigint not null default 0);
+        create index application_by_assessor on application (assessor_id, id);
+        create index application_by_status on application (status, id);
+
+        create table condition (
+          application_id bigint not null references application,
+          key text not null,
+          title text not null,
+          wording text not null,
+          position bigint not null,
+          clause_version bigint,
+          is_edited boolean not null,
+          standing text not null check (standing in ('triggered', 'kept', 'retired', 'removed')),
+          causes text[] not null,
+          waived_causes text[] not null,
+          primary key (application_id, key),
+          foreign key (key, clause_version) references clause (key, version));
+
+        create table revision (
+          application_id bigint not null references application,
+          revision bigint not null,
+          action text not null,
+          author_id bigint not null references account,
+          made_at timestamptz not null default now(),
+          draft jsonb not null,
+          primary key (application_id, revision))
+        """,
+    ),
   ]
 }

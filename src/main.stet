@@ -10,14 +10,18 @@ import server/db { Db, Tx }
 import server/http
 import ./access { Role }
 import ./accounts
+import ./applications
 import ./clauses
 import ./database
 import ./features
+import ./history
 
 fn add_routes(edit router: http.Router<Text>) {
   accounts.add_routes(edit router)
   features.add_routes(edit router)
   clauses.add_routes(edit router)
+  applications.add_routes(edit router)
+  history.add_routes(edit router)
   router.health("/healthz", () => true)
 }
 

@@ -48,3 +48,22 @@ pub fn with_library(scene: fn()) {
     scene()
   })
 }
+
+pub fn lodge_as(assessor: TestClient, reference: Str, features: List<Text>) -> Reply {
+  body = json.object().put("reference", reference).put("site", "The site of {reference}")
+  assessor.post("/applications", body.put("features", features).finish())
+}
+
+// Amends the first application that was lodged.
+pub fn amend_as(assessor: TestClient, revision: Int, features: List<Text>) -> Reply {
+  body = json.object().put("features", features).finish()
+  assessor.post("/applications/1/amendments?revision={revision}", body)
+}
+
+// Returns the keys of the conditions in a reply's draft, in order.
+pub fn keys_of(reply: Reply) -> List<Text> {
+  List.filled_by(
+    reply.int_at("draft.conditions.size"),
+    index => reply.text_at("draft.conditions.{index}.key"),
+  )
+}

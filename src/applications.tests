@@ -1,0 +1,60 @@
+import keys
+import server/scenarios { kill, start }
+import ./scenes { add_assessor, amend_as, keys_of, lodge_as, manager, with_library }
+
+with scenarios
+with Keys, keys.KeyChecks = scenes.test_keys()
+
+test "an amendment adds and retires clauses, and earlier drafts are kept" {
+  with_library(() => {
+    ann = add_assessor("ann")
+    first = lodge_as(ann, "DA-1", ["pool", "spa"])
+    expect first.status() == 201 and keys_of(first) == ["fence", "filling"]
+    expect first.text_at("draft.conditions.1.text") == "Meet condition 1 before filling."
+
+    second = amend_as(ann, 1, ["pool", "spa", "driveway"])
+    expect second.text_at("draft.conditions.2.text") == "Meet condition 2 before filling."
+    expect keys_of(amend_as(ann, 2, ["spa"])) == ["fence"]
+
+    kill()
+    start([])
+    expect ann.get("/applications/1/draft").json_at("draft.conditions.0.causes") == `["spa"]`
+    expect keys_of(amend_as(ann, 3, [])).is_empty()
+    expect ann.get("/applications/1/revisions/1").body == first.body
+    expect ann.get("/applications/1/revisions").int_at("items.size") == 4
+  })
+}
+
+test "a refused request saves nothing" {
+  with_library(() => {
+    ann = add_assessor("ann")
+    first = lodge_as(ann, "DA-1", ["pool"])
+    expect lodge_as(ann, "DA-1", []).text_at("code") == "reference_taken"
+    expect lodge_as(ann, "DA-2", ["pol"]).text_at("code") == "unknown_feature"
+    expect amend_as(ann, 1, ["pol"]).text_at("code") == "unknown_feature"
+    expect amend_as(ann, 2, []).text_at("code") == "stale_revision"
+    expect ann.post("/applications/1/amendments", `{"features":[]}`).status() == 400
+    for body in [`{}`, `{"features":null}`] {
+      expect ann.post("/applications/1/amendments?revision=1", body).status() == 400
+    }
+
+    expect ann.get("/applications/1/draft").body == first.body
+    expect ann.get("/applications").int_at("items.size") == 1
+  })
+}
+
+test "a manager sees every application, and only its assessor changes it" {
+  with_library(() => {
+    (ann, bo) = (add_assessor("ann"), add_assessor("bo"))
+    _ = lodge_as(ann, "DA-1", ["pool"])
+    for path in ["", "/draft", "/revisions", "/revisions/1"] {
+      expect manager().get("/applications/1{path}").status() == 200
+      expect bo.get("/applications/1{path}").status() == 404
+    }
+
+    expect manager().get("/applications?status=open").int_at("items.size") == 1
+    expect manager().get("/applications?status=approved").int_at("items.size") == 0
+    expect bo.get("/applications").int_at("items.size") == 0
+    expect amend_as(bo, 1, []).status() == 404 and amend_as(manager(), 1, []).status() == 404
+  })
+}

@@ -1,0 +1,116 @@
+// Every change to an application's features, conditions or status is saved here, as a new revision
+// with its own draft.
+import error
+import json { Json }
+import sql { Row }
+import server/db { Tx }
+import server/http { SignedIn }
+import ./access
+import ./assessment { Assessment, Change, Refusal, Status }
+import ./conditions { Condition }
+import ./draft { Draft }
+
+pub data RevisionId { application_id: Int, revision: Int }
+pub RevisionId is Json { is_saved = true }
+
+// What a handler returns. Its route then replies with that revision.
+pub type Saved = http.Noted<db.NoNote, RevisionId>
+
+// The revision that the assessor was looking at when they asked for a change.
+pub data Seen is http.Query { revision: Int }
+
+data Header is Row { id: Int, status: Status, features: List<Text>, revision: Int }
+data ConditionRow is Row { key: Text, condition: Condition }
+
+pub fn make(edit tx: Tx, assessor: SignedIn<Text>, id: Int, seen: Seen, change: Change) -> Saved {
+  applications = access.own_applications(assessor)
+  header = error.found(tx.find_for_update<Header>(applications, id))
+  if header.revision != seen.revision {
+    fail error.conflict("That isn't the application's latest revision.", code: "stale_revision")
+  }
+
+  before = load(edit tx, assessor, header)
+  var after = copy before
+  after.apply(change) catch refusal { fail error_for(refusal) }
+
+  revision = header.revision + 1
+  tx.save(applications, header, Header {
+    id,
+    status: after.status,
+    features: after.features,
+    revision,
+  })
+
+  save_conditions(edit tx, assessor, id, before, after)
+  tx.execute("""
+    insert into {access.revisions_to_edit(assessor).under_parent(id)} (revision, action, draft)
+    values ({revision}, {describe(change)}, {json.AsText(Draft(after, before))})
+    """)
+
+  http.Noted { note: (), reply: RevisionId { application_id: id, revision } }
+}
+
+fn load(edit tx: Tx, assessor: SignedIn<Text>, header: Header) -> Assessment {
+  rows = tx.all<ConditionRow>(
+    "select * from {access.conditions_to_edit(assessor)} where application_id = {header.id}"
+  )
+
+  Assessment {
+    status: header.status,
+    features: header.features,
+    conditions: Map.of(rows, row => (row.key, row.condition)),
+  }
+}
+
+// A change is proved never to drop a condition, so there are no rows to delete.
+fn save_conditions(
+  edit tx: Tx,
+  assessor: SignedIn<Text>,
+  id: Int,
+  before: Assessment,
+  after: Assessment,
+) {
+  changed = after.conditions.filter_map((key, condition) => {
+    if before.conditions.get(key) == condition { none } else { ConditionRow { key, condition } }
+  })
+
+  _ = tx.insert_all(access.conditions_to_edit(assessor).under_parent(id), changed, on_conflict: """
+    (application_id, key) do update set
+      title = excluded.title, wording = excluded.wording, position = excluded.position,
+      clause_version = excluded.clause_version, is_edited = excluded.is_edited,
+      standing = excluded.standing, causes = excluded.causes, waived_causes = excluded.waived_causes
+    """)
+}
+
+fn describe(change: Change) -> Text {
+  match change {
+    :amend(_, _) => "set features"
+    :add(_, _, _) => "add a condition"
+    :revise(key, _) => "revise {key}"
+    :remove(key) => "remove {key}"
+    :keep(key) => "keep {key}"
+    :adopt(key, _) => "adopt {key}"
+    :approve(_) => "approve"
+    :withdraw => "withdraw"
+  }
+}
+
+fn error_for(refusal: Refusal) -> error.Error {
+  match refusal {
+    :no_such_condition => error.not_found("The application has no such condition.")
+    :closed => error.conflict("The application is no longer open.", code: "closed")
+    :not_in_draft =>
+      error.conflict("Keep the condition before you revise it.", code: "not_in_draft")
+    :too_many_conditions =>
+      error.conflict("There's no room for another condition.", code: "too_many_conditions")
+    :clause_withdrawn => error.conflict("That clause has been withdrawn.", code: "clause_withdrawn")
+    :broken_reference =>
+      error.conflict("A condition refers to one that isn't in the draft.", code: "broken_reference")
+    :decision_needed =>
+      error.conflict("A condition is waiting for a decision.", code: "decision_needed")
+    :clause_missing => error.conflict(
+      "The features now call for a clause that the draft lacks. Send them again as an amendment.",
+      code: "clause_missing",
+    )
+  }
+}
