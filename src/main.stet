@@ -13,6 +13,7 @@ import ./accounts
 import ./applications
 import ./clauses
 import ./database
+import ./editing
 import ./features
 import ./history
 
@@ -21,6 +22,7 @@ fn add_routes(edit router: http.Router<Text>) {
   features.add_routes(edit router)
   clauses.add_routes(edit router)
   applications.add_routes(edit router)
+  editing.add_routes(edit router)
   history.add_routes(edit router)
   router.health("/healthz", () => true)
 }

@@ -1,0 +1,52 @@
+// The routes by which an assessor edits an application's conditions, and decides the flagged ones.
+import error
+import json { Json }
+import server/db { Tx }
+import server/http { SignedIn }
+import server/verbs { Verbs }
+import ./assessment { Edit }
+import ./clauses { Position }
+import ./history
+import ./revisions { Saved, Seen }
+import ./wording { Key, Title, Wording }
+
+pub fn add_routes(edit router: http.Router<Text>) {
+  router.change_then("POST /applications/:id/conditions", add, history.reply_created)
+  router.change_then("PATCH /applications/:id/conditions/:key", revise, history.reply)
+  router.change_then("DELETE /applications/:id/conditions/:key", remove, history.reply)
+  router.change_then("POST /applications/:id/conditions/:key/keep", keep, history.reply)
+  router.change_then("POST /applications/:id/conditions/:key/adopt", adopt, history.reply)
+}
+
+data NewCondition is Json { title: Title, wording: Wording, position: Position? = none }
+
+fn add(assessor: SignedIn<Text>, edit tx: Tx, id: Int, seen: Seen, new: NewCondition) -> Saved {
+  revisions.make(edit tx, assessor, id, seen, :add(new.title, new.wording, new.position))
+}
+
+data Revised is Json { title: Title? = none, wording: Wording? = none, position: Position? = none }
+
+fn revise(
+  assessor: SignedIn<Text>,
+  edit tx: Tx,
+  id: Int,
+  key: Key,
+  seen: Seen,
+  sent: Revised,
+) -> Saved {
+  parts = Edit { title: sent.title, wording: sent.wording, position: sent.position }
+  revisions.make(edit tx, assessor, id, seen, :revise(key, parts))
+}
+
+fn remove(assessor: SignedIn<Text>, edit tx: Tx, id: Int, key: Key, seen: Seen) -> Saved {
+  revisions.make(edit tx, assessor, id, seen, :remove(key))
+}
+
+fn keep(assessor: SignedIn<Text>, edit tx: Tx, id: Int, key: Key, seen: Seen) -> Saved {
+  revisions.make(edit tx, assessor, id, seen, :keep(key))
+}
+
+fn adopt(assessor: SignedIn<Text>, edit tx: Tx, id: Int, key: Key, seen: Seen) -> Saved {
+  clause = error.found(clauses.find(edit tx, key))
+  revisions.make(edit tx, assessor, id, seen, :adopt(key, clause))
+}

@@ -1,0 +1,78 @@
+import json
+import keys
+import tasks
+import server/scenarios
+import ./scenes { add_assessor, amend_as, keys_of, lodge_as, publish_clause, with_library }
+
+with scenarios
+with Keys, keys.KeyChecks = scenes.test_keys()
+
+const fence: Str = "/applications/1/conditions/fence"
+const gate: Str = `{"title":"Gate","wording":"Put a gate in the fence of condition [[fence]]."}`
+
+test "an assessor's edits outlast amendments and new versions of the clause" {
+  with_library(() => {
+    ann = add_assessor("ann")
+    _ = lodge_as(ann, "DA-1", ["pool"])
+    _ = ann.patch("{fence}?revision=1", `{"wording":"Use glass."}`)
+    _ = ann.delete("/applications/1/conditions/filling?revision=2")
+    expect ann.post("/applications/1/conditions?revision=3", gate).status() == 201
+    _ = publish_clause("fence", 20, "Fence it well.", ["pool", "spa"])
+
+    amended = amend_as(ann, 4, ["pool", "driveway"])
+    expect keys_of(amended) == ["crossover", "fence", "own-1"]
+    expect amended.text_at("draft.conditions.1.text") == "Use glass."
+    expect amended.text_at("draft.conditions.2.text") == "Put a gate in the fence of condition 2."
+    expect amended.json_at("draft.decisions_needed") == "[]"
+
+    flagged = amend_as(ann, 5, ["driveway"])
+    expect flagged.json_at("draft.decisions_needed")
+      == `[{"key":"fence","reason":"lost_cause","causes":[]}]`
+    expect ann.post("{fence}/keep?revision=6", "").json_at("draft.decisions_needed") == "[]"
+    expect amend_as(ann, 7, []).json_at("draft.decisions_needed") == "[]"
+    expect ann.post("{fence}/adopt?revision=8", "").text_at("draft.conditions.0.text")
+      == "Fence it well."
+  })
+}
+
+test "a removed clause with a new cause stays out, and asks for a decision" {
+  with_library(() => {
+    ann = add_assessor("ann")
+    _ = lodge_as(ann, "DA-1", ["spa"])
+    _ = ann.delete("{fence}?revision=1")
+    amended = amend_as(ann, 2, ["spa", "pool"])
+    expect keys_of(amended) == ["filling"]
+    expect amended.text_at("draft.decisions_needed.0.reason") == "new_cause"
+    expect ann.delete("{fence}?revision=3").json_at("draft.decisions_needed") == "[]"
+  })
+}
+
+test "of several changes to one revision at once, one is saved and the others are told" {
+  with_library(() => {
+    ann = add_assessor("ann")
+    _ = lodge_as(ann, "DA-1", ["spa"])
+    replies = tasks.map_index(4, index => {
+      if index == 0 { return amend_as(ann, 1, []) }
+      ann.patch("{fence}?revision=1", json.object().put("wording", "Try {index}.").finish())
+    })
+
+    expect replies.map(reply => reply.status()).sorted() == [200, 409, 409, 409]
+    saved = replies.first_where(reply => reply.status() == 200)
+    expect saved?.body == ann.get("/applications/1/draft").body
+  })
+}
+
+test "a retry doesn't add a condition twice, even if the database's reply is lost" {
+  set_time_limit(120s)
+  with_library(() => {
+    ann = add_assessor("ann")
+    _ = lodge_as(ann, "DA-1", ["spa"])
+    retrying = ann.with_header("idempotency-key", "k")
+    _ = simulate(
+      only: [:lost_reply],
+      () => retrying.post("/applications/1/conditions?revision=1", gate),
+    )
+    expect retrying.post("/applications/1/conditions?revision=1", gate).status() == 201
+    expect keys_of(ann.get("/applications/1/draft")) == ["fence", "own-1"]
+  })
+}
