@@ -1,5 +1,6 @@
 // The tables, and the rules that the database itself keeps.
 import server/db
+import server/db_rules
 import server/idempotency_sql
 
 pub type Migrations {}
@@ -75,6 +76,21 @@ pub Migrations is db.Schema {
           made_at timestamptz not null default now(),
           draft jsonb not null,
           primary key (application_id, revision))
+        """,
+    ),
+    db_rules.on_update("closed_application_is_final", "application", "old.status = 'open'"),
+    db_rules.on_update("revision_is_final", "revision", "false"),
+    db_rules.on_delete("revision_is_kept", "revision", "false"),
+    // This searches the wording itself, so it doesn't rely on the server's reading of references.
+    db_rules.on_update(
+      "approval_has_sound_references",
+      "application",
+      """
+        new.status <> 'approved' or not exists (
+          select 1 from condition source, condition target
+          where source.application_id = new.id and source.standing in ('triggered', 'kept')
+            and target.application_id = new.id and target.standing in ('retired', 'removed')
+            and strpos(source.wording, '[[' || target.key || ']]') > 0)
         """,
     ),
   ]

@@ -51,7 +51,7 @@ fn latest_revision(user: MaybeStaff<Text>, edit tx: Tx, id: Int) -> Int {
   )
 }
 
-fn show_latest(user: MaybeStaff<Text>, edit tx: Tx, id: Int) -> Revision {
+pub fn show_latest(user: MaybeStaff<Text>, edit tx: Tx, id: Int) -> Revision {
   revision = latest_revision(user, edit tx, id)
   show(user, edit tx, id, revision)
 }

@@ -11,6 +11,7 @@ import server/http
 import ./access { Role }
 import ./accounts
 import ./applications
+import ./approvals
 import ./clauses
 import ./database
 import ./editing
@@ -23,6 +24,7 @@ fn add_routes(edit router: http.Router<Text>) {
   clauses.add_routes(edit router)
   applications.add_routes(edit router)
   editing.add_routes(edit router)
+  approvals.add_routes(edit router)
   history.add_routes(edit router)
   router.health("/healthz", () => true)
 }

@@ -1,0 +1,69 @@
+import keys
+import tasks
+import server/scenarios
+import server/test_db
+import ./scenes { add_assessor, amend_as, keys_of, lodge_as, manager, publish_clause, with_library }
+
+with scenarios
+with Keys, keys.KeyChecks = scenes.test_keys()
+
+test "an approval waits for a broken reference to be mended, and then never changes" {
+  with_library(() => {
+    ann = add_assessor("ann")
+    _ = lodge_as(ann, "DA-1", ["pool"])
+    _ = ann.delete("/applications/1/conditions/fence?revision=1")
+    expect ann.post("/applications/1/approval?revision=2", "").text_at("code") == "broken_reference"
+    expect ann.get("/applications/1/approval").status() == 404
+
+    _ = ann.post("/applications/1/conditions/fence/keep?revision=2", "")
+    issued = ann.post("/applications/1/approval?revision=3", "")
+    expect issued.status() == 201 and keys_of(issued) == ["fence", "filling"]
+
+    _ = publish_clause("fence", 99, "Fence it well.", ["spa"])
+    expect amend_as(ann, 4, []).text_at("code") == "closed"
+    expect ann.post("/applications/1/withdrawal?revision=4", "").text_at("code") == "closed"
+    expect manager().get("/applications/1/approval").body == issued.body
+  })
+}
+
+test "a withdrawn application can't be approved" {
+  with_library(() => {
+    ann = add_assessor("ann")
+    _ = lodge_as(ann, "DA-1", ["pool"])
+    expect ann.post("/applications/1/withdrawal?revision=1", "").status() == 200
+    expect ann.post("/applications/1/approval?revision=2", "").text_at("code") == "closed"
+    expect ann.get("/applications/1/approval").status() == 404
+  })
+}
+
+test "an approval and a removal at the same time aren't both saved" {
+  with_library(() => {
+    ann = add_assessor("ann")
+    _ = lodge_as(ann, "DA-1", ["pool"])
+    approver = each(0, 1)
+    replies = tasks.map_index(2, index => {
+      if index == approver { return ann.post("/applications/1/approval?revision=1", "") }
+      ann.delete("/applications/1/conditions/fence?revision=1")
+    })
+
+    expect replies.count(reply => reply.status() == 409) == 1
+    latest = ann.get("/applications/1/draft")
+    expect keys_of(latest).has("fence") == (latest.text_at("draft.status") == "approved")
+  })
+}
+
+test "the database itself refuses a broken approval, and any change to an issued one" {
+  with_library(() => {
+    ann = add_assessor("ann")
+    for reference in ["DA-1", "DA-2"] { _ = lodge_as(ann, reference, ["pool"]) }
+    _ = ann.delete("/applications/1/conditions/fence?revision=1")
+
+    with db.Pool = db.new_pool(), db.Db = test_db.of_scene() {
+      expect db.execute("update application set status = 'approved' where id = 1") fails
+      expect db.execute("update application set status = 'approved' where id = 2") == 1
+      expect db.execute("update application set status = 'open' where id = 2") fails
+      expect db.execute("update revision set draft = '[]' where application_id = 2") fails
+      expect db.execute("delete from revision where application_id = 2") fails
+    }
+  })
+}
