@@ -17,6 +17,7 @@ import ./database
 import ./editing
 import ./features
 import ./history
+import ./outdated
 
 fn add_routes(edit router: http.Router<Text>) {
   accounts.add_routes(edit router)
@@ -26,6 +27,7 @@ fn add_routes(edit router: http.Router<Text>) {
   editing.add_routes(edit router)
   approvals.add_routes(edit router)
   history.add_routes(edit router)
+  outdated.add_routes(edit router)
   router.health("/healthz", () => true)
 }
 

@@ -1,0 +1,55 @@
+import keys
+import server/scenarios { TestClient }
+import ./scenes { add_assessor, amend_as, keys_of, lodge_as, manager, publish_clause, with_library }
+
+with scenarios
+with Keys, keys.KeyChecks = scenes.test_keys()
+
+fn reported(client: TestClient, query: Str = "") -> List<Text> {
+  page = client.get("/outdated-clauses{query}")
+  List.filled_by(page.int_at("items.size"), index => {
+    page.text_at("items.{index}.reference") + " " + page.text_at("items.{index}.clause")
+  })
+}
+
+test "the report has the open applications whose drafts have an old version" {
+  with_library(() => {
+    (ann, bo) = (add_assessor("ann"), add_assessor("bo"))
+    for reference in ["plain", "reworded", "removed", "approved", "withdrawn"] {
+      _ = lodge_as(ann, reference, ["spa"])
+    }
+
+    _ = ann.patch("/applications/2/conditions/fence?revision=1", `{"wording":"Use glass."}`)
+    _ = ann.delete("/applications/3/conditions/fence?revision=1")
+    _ = ann.post("/applications/4/approval?revision=1", "")
+    _ = ann.post("/applications/5/withdrawal?revision=1", "")
+    _ = lodge_as(bo, "bo's", ["pool"])
+    expect reported(manager()).is_empty()
+
+    _ = publish_clause("fence", 20, "Fence it well.", ["pool", "spa"])
+    _ = lodge_as(ann, "later", ["spa"])
+    expect reported(manager()) == ["plain fence", "reworded fence", "bo's fence"]
+    expect reported(manager(), "?clause=filling").is_empty()
+    expect reported(bo) == ["bo's fence"]
+
+    next = manager().get("/outdated-clauses?limit=2").text_at("next")
+    expect reported(manager(), "?after={next}") == ["bo's fence"]
+
+    _ = ann.post("/applications/1/conditions/fence/adopt?revision=1", "")
+    expect reported(ann) == ["reworded fence"]
+  })
+}
+
+test "a withdrawn clause is reported until the next amendment retires it" {
+  with_library(() => {
+    ann = add_assessor("ann")
+    _ = lodge_as(ann, "DA-1", ["spa"])
+    withdrawn = `{"title":"A","wording":"B","position":1,"triggers":["spa"],"is_withdrawn":true}`
+    _ = manager().put("/clauses/fence", withdrawn)
+    expect manager().get("/outdated-clauses").json_at("items.0.is_withdrawn") == "true"
+
+    adoption = ann.post("/applications/1/conditions/fence/adopt?revision=1", "")
+    expect adoption.text_at("code") == "clause_withdrawn"
+    expect keys_of(amend_as(ann, 1, ["spa"])).is_empty() and reported(manager()).is_empty()
+  })
+}
