@@ -93,6 +93,10 @@ pub fn own_applications(assessor: SignedIn<Text>) -> sql.Writable<Applications, 
   Applications.rows().restrict_to("assessor_id = {assessor.id}::bigint")
 }
 
+pub fn open_applications_to_assign(_: Staff<Text>) -> sql.Writable<Applications, sql.Everyone> {
+  Applications.rows().where("status = 'open'")
+}
+
 // A manager sees every application, and an assessor only their own.
 fn seen_by(user: MaybeStaff<Text>) -> sql.Writable<Applications, sql.Everyone> {
   if user.staff is none { own_applications(user.caller) } else { Applications.rows() }

@@ -2,17 +2,26 @@
 import json { Json }
 import sql { Row }
 import server/auth
-import server/db { Tx }
+import server/db { Page, Tx }
 import server/http { Created, Staff }
+import server/owned
 import server/row
 import server/verbs { Verbs }
 import ./access { Role }
 
 pub fn add_routes(edit router: http.Router<Text>) {
+  router.read("GET /accounts", list)
   router.change("POST /accounts", add_account)
 
   // A token is never stored, so a retry can't be sent the same one. It gets a new one.
   router.change("POST /accounts/:id/token", replace_token, key: :ignored)
+  router.change("DELETE /accounts/:id/token", revoke_token)
+}
+
+data Account is Json, Row { id: Int, name: Text, role: Role }
+
+fn list(manager: Staff<Text>, paging: owned.Wanted<100>) -> Page<Account> {
+  db.page<Account>(access.accounts(manager), "id", paging.page())
 }
 
 type Name = Text where 1 <= it.char_count() <= 100
@@ -32,4 +41,8 @@ fn replace_token(manager: Staff<Text>, edit tx: Tx, id: Int) -> http.Response {
   token = auth.new_token()
   tx.must_change("update {access.accounts(manager)} set token_hash = {token.hash} where id = {id}")
   http.json_with_token(201, "token", token)
+}
+
+fn revoke_token(manager: Staff<Text>, edit tx: Tx, id: Int) {
+  tx.must_change("update {access.accounts(manager)} set token_hash = null where id = {id}")
 }

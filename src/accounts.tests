@@ -14,3 +14,13 @@ test "only managers hand out tokens, and a new token ends the last one" {
     expect ann.post("/accounts/2/token", "").status() == 401
   })
 }
+
+test "someone who has left can't sign in, and their account stays for the record" {
+  with_server(() => {
+    ann = add_assessor("ann")
+    expect ann.get("/applications").status() == 200
+    expect manager().delete("/accounts/2/token").status() == 204
+    expect ann.get("/applications").status() == 401
+    expect manager().get("/accounts").text_at("items.1.name") == "ann"
+  })
+}

@@ -1,9 +1,9 @@
-// Lodging, finding and amending applications.
+// Lodging, finding, amending and handing over applications.
 import error
 import json { Json }
 import sql { Row }
 import server/db { Page, Tx }
-import server/http { MaybeStaff, SignedIn }
+import server/http { MaybeStaff, SignedIn, Staff }
 import server/owned
 import server/verbs { Verbs }
 import ./access
@@ -19,6 +19,7 @@ pub fn add_routes(edit router: http.Router<Text>) {
   router.read("GET /applications/:id", show)
   router.change_then("POST /applications", lodge, history.reply_created)
   router.change_then("POST /applications/:id/amendments", amend, history.reply)
+  router.change("PUT /applications/:id/assessor", assign)
 }
 
 data Application is Json, Row {
@@ -71,4 +72,13 @@ fn amend(
   proposed = features.checked(edit tx, "features", amendment.features)
   library = clauses.library(edit tx)
   revisions.make(edit tx, assessor, id, seen, :amend(proposed, library))
+}
+
+data Assignment is Json { assessor_id: Int }
+
+fn assign(manager: Staff<Text>, edit tx: Tx, id: Int, to: Assignment) {
+  found = tx.one<Int>("select id from {access.accounts(manager)} where id = {to.assessor_id}")
+  assessor_id = error.check_field("assessor_id", found, "isn't an account's")
+  applications = access.open_applications_to_assign(manager)
+  tx.must_change("update {applications} set assessor_id = {assessor_id} where id = {id}")
 }

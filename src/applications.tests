@@ -58,3 +58,18 @@ test "a manager sees every application, and only its assessor changes it" {
     expect amend_as(bo, 1, []).status() == 404 and amend_as(manager(), 1, []).status() == 404
   })
 }
+
+test "a manager hands an application to another assessor" {
+  with_library(() => {
+    (ann, bo) = (add_assessor("ann"), add_assessor("bo"))
+    _ = lodge_as(ann, "DA-1", ["pool"])
+    expect bo.put("/applications/1/assessor", `{"assessor_id":3}`).status() == 403
+    expect manager().put("/applications/1/assessor", `{"assessor_id":9}`).status() == 400
+    expect manager().put("/applications/1/assessor", `{"assessor_id":3}`).status() == 204
+
+    expect amend_as(ann, 1, []).status() == 404
+      and ann.get("/applications/1/revisions/1").status() == 404
+    expect amend_as(bo, 1, []).int_at("author_id") == 3
+    expect bo.get("/applications/1/revisions/1").int_at("author_id") == 2
+  })
+}

@@ -1,0 +1,60 @@
+import json
+import server/access_test { Customer }
+import server/scenarios
+import ./scenes { add_assessor, lodge_as, manager, publish_clause, with_library }
+
+with scenarios
+with Keys, keys.KeyChecks = scenes.test_keys()
+
+fn set_up_assessor(name: Str) -> Customer {
+  assessor = add_assessor(name)
+  paths = List.filled_by(10, index => {
+    "/applications/{lodge_as(assessor, "{name}-{index}", ["pool", "driveway"]).int_at("application_id")}"
+  })
+
+  // Each route gets one request that works. The last applications are left at revision 1, so that
+  // the same requests can be tried on them.
+  words = json.object()
+    .put("title", "Gate")
+    .put("position", 500)
+    .put("wording", "The words of {name}.")
+    .finish()
+  _ = assessor.post("{paths[0]}/amendments?revision=1", `{"features":["spa"]}`)
+  _ = assessor.post("{paths[1]}/conditions?revision=1", words)
+  _ = assessor.patch("{paths[2]}/conditions/fence?revision=1", words)
+  _ = assessor.delete("{paths[3]}/conditions/fence?revision=1")
+  _ = assessor.post("{paths[4]}/conditions/fence/keep?revision=1", "")
+  _ = assessor.post("{paths[5]}/conditions/fence/adopt?revision=1", "")
+  _ = assessor.post("{paths[6]}/withdrawal?revision=1", "")
+  _ = assessor.post("{paths[7]}/approval?revision=1", "")
+  _ = assessor.get("{paths[7]}/approval")
+
+  // This clause is for one assessor alone, so that its new version can't change the other's report.
+  clause = "clause{paths[0].replace("/", "-")}"
+  _ = publish_clause(clause, 1, "Seal it.", [])
+  for path in paths[..2] {
+    _ = assessor.post("{path}/conditions/{clause}/adopt?revision=2", "")
+  }
+
+  _ = publish_clause(clause, 1, "Seal it well.", [])
+
+  Customer {
+    people: [assessor],
+    staff: [manager()],
+    staff_only: [
+      "/accounts/*",
+      "PUT /features/:key",
+      "PUT /clauses/:key",
+      "PUT /applications/:id/assessor",
+    ],
+  }
+}
+
+// This finds each route by itself, and fails if one assessor can see or change another's work.
+test "each route keeps assessors apart" {
+  set_time_limit(5m)
+  access_test.run(with_library, set_up_assessor, [
+    :shared("GET /features"),
+    :shared("GET /clauses/*"),
+  ])
+}
