@@ -23,12 +23,16 @@ fn add_routes(edit router: http.Router<Text>) {
   accounts.add_routes(edit router)
   features.add_routes(edit router)
   clauses.add_routes(edit router)
-  applications.add_routes(edit router)
-  editing.add_routes(edit router)
-  approvals.add_routes(edit router)
-  history.add_routes(edit router)
   outdated.add_routes(edit router)
   router.health("/healthz", () => true)
+
+  // The largest draft that the quotas allow is tens of megabytes, and takes seconds to make.
+  router.with(http.Options { cpu: 20s, memory: 1 << 30 }, group => {
+    applications.add_routes(edit group)
+    editing.add_routes(edit group)
+    approvals.add_routes(edit group)
+    history.add_routes(edit group)
+  })
 }
 
 // HOSTS lists the names that the server answers to, and DATABASE_URL names the database.

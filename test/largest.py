@@ -1,0 +1,93 @@
+#!/usr/bin/env python3
+"""Takes the largest application that the limits allow through the built server."""
+import json
+import os
+import subprocess
+import time
+import urllib.error
+import urllib.request
+
+TOKEN = "a token that only this test uses"
+FEATURES = [f"f{n:039}" for n in range(200)]
+CLAUSES = [f"c{n}" for n in range(1000)]
+OWN_CONDITIONS = 200
+
+
+def call(method, path, body=None, status=200):
+    request = urllib.request.Request(
+        os.environ["URL"] + path,
+        method=method,
+        data=None if body is None else json.dumps(body).encode(),
+        headers={"authorization": f"Bearer {TOKEN}", "content-type": "application/json"},
+    )
+    try:
+        response = urllib.request.urlopen(request, timeout=120)
+    except urllib.error.HTTPError as refusal:
+        response = refusal
+    text = response.read()
+    assert response.status == status, (method, path, response.status, text[:300])
+    return json.loads(text) if text else None
+
+
+def wait_until_up():
+    for _ in range(300):
+        try:
+            return urllib.request.urlopen(os.environ["URL"] + "/healthz")
+        except OSError:
+            time.sleep(0.1)
+    raise SystemExit("the server didn't start")
+
+
+def longest_words(targets):
+    return {"title": "t" * 200, "wording": "".join(f"[[{key}]]" for key in targets).ljust(8000, '"')}
+
+
+def publish(index, position, status=200):
+    clause = longest_words(CLAUSES[:index]) | {"position": position, "triggers": FEATURES}
+    call("PUT", f"/clauses/c{index}", clause, status)
+
+
+def change(method, path, body=None, status=200):
+    revision = call("GET", "/applications/1")["revision"]
+    started = time.monotonic()
+    reply = call(method, f"/applications/1/{path}?revision={revision}", body, status)
+    if (took := time.monotonic() - started) > 0.5:
+        print(f"{method} {path} took {took:.1f} s", flush=True)
+    return reply
+
+
+def run():
+    for key in FEATURES:
+        call("PUT", f"/features/{key}", {"name": "n" * 200}, 204)
+    for index in range(len(CLAUSES)):
+        publish(index, index)
+    publish(len(CLAUSES), 0, 409)
+
+    call("POST", "/applications", {"reference": "r" * 500, "site": "s" * 500, "features": []}, 201)
+    own = longest_words(CLAUSES[:1]) | {"position": 1_000_000_000}
+    for _ in range(OWN_CONDITIONS):
+        change("POST", "conditions", own, 201)
+    change("POST", "conditions", own, 409)
+
+    draft = change("POST", "amendments", {"features": FEATURES})["draft"]
+    assert [line["number"] for line in draft["conditions"]] == list(range(1, 1201))
+    assert draft["conditions"][3]["text"].rstrip('"') == "123"
+
+    assert len(change("DELETE", "conditions/c0")["draft"]["broken_references"]) == 1199
+    assert change("POST", "approval", status=409)["code"] == "broken_reference"
+    change("POST", "conditions/c0/keep")
+
+    publish(0, 1)
+    assert len(call("GET", "/outdated-clauses")["items"]) == 1
+    call("GET", "/clauses?limit=100")
+    issued = change("POST", "approval", status=201)
+    assert call("GET", "/applications/1/approval") == issued
+
+
+server = subprocess.Popen([os.environ["PROGRAM"]], env=os.environ | {"ADMIN_TOKEN": TOKEN})
+try:
+    wait_until_up()
+    run()
+finally:
+    server.terminate()
+    server.wait()
