@@ -95,7 +95,8 @@ fn Assessment.amend(edit self, features: [Text], library: Library) {
   // While any feature calls for a clause, it's in the draft, unless the assessor had removed it.
   claim every key, clause in library {
     if is_needed(clause, features) {
-      @is_in_draft(key) or (old @conditions).get(key)?.standing == :removed
+      @conditions.get(key)?.standing == :triggered
+        or (old @conditions).get(key)?.standing == :removed
     }
   }
 
@@ -145,9 +146,12 @@ fn Assessment.amend(edit self, features: [Text], library: Library) {
 // What `amend` claims, for one clause.
 spec fn is_regenerated(before: Condition?, after: Condition?, is_called_for: Bool) -> Bool {
   now = after else return before is none and not is_called_for
-  was = before else return is_called_for and now.standing.is_in_draft
+  was = before else return is_called_for and now.standing == :triggered
   if not keeps_work(was, now) { return false }
-  if is_called_for { return now.standing.is_in_draft or was.standing == :removed }
+  if is_called_for {
+    return now.standing == :triggered or was.standing == :removed
+  }
+
   if was.standing != :triggered { return now.standing == was.standing }
   if was.is_edited { now.flag() == :lost_cause } else { now.standing == :retired }
 }

@@ -122,6 +122,7 @@ table next_standing(standing: Standing, has_cause: Bool, is_edited: Bool) -> Sta
 // Puts it in the draft, or confirms that it stays there.
 pub fn Condition.keep(edit self) {
   claim @standing.is_in_draft and @flag() is none
+  claim @causes.is_empty() or @standing == :triggered
 
   @standing = if @causes.is_empty() { :kept } else { :triggered }
   @waived_causes = []
