@@ -1,3 +1,109 @@
 # Conditions
 
-A planning service that regenerates a development's approval conditions after amendments.
+A planning service that regenerates a development's approval conditions after amendments. It keeps
+the assessor's own edits, renumbers the draft, and repairs the references between conditions. It's
+an HTTP API on Postgres 14 or later.
+
+## Running it
+
+    stet build
+    export ADMIN_TOKEN=$(openssl rand -hex 16)
+    tmp/main
+
+Set DATABASE_URL first, to the URL of an empty database. The server makes its own tables, and listens
+on HOST and PORT, which are 127.0.0.1 and 8080 by default. ADMIN_TOKEN signs in the first manager.
+With that token in another shell, try this:
+
+    api() { curl -s -X "$1" "127.0.0.1:8080$2" -H "Authorization: Bearer $ADMIN_TOKEN" ${3:+--json "$3"}; echo; }
+
+    api PUT /features/pool '{"name": "Swimming pool"}'
+    api PUT /features/driveway '{"name": "New driveway"}'
+    api PUT /clauses/crossover '{"title": "Crossover", "wording": "Seal the crossover.", "position": 10, "triggers": ["driveway"]}'
+    api PUT /clauses/fence '{"title": "Fence", "wording": "Fence the pool.", "position": 20, "triggers": ["pool"]}'
+
+    api POST /applications '{"reference": "DA-1", "site": "4 Wattle St", "features": ["pool"]}'
+    api POST '/applications/1/conditions?revision=1' '{"title": "Filling", "wording": "Meet condition [[fence]] first."}'
+    api POST '/applications/1/amendments?revision=2' '{"features": ["pool", "driveway"]}'
+    api POST '/applications/1/approval?revision=3'
+
+The assessor's condition reads "Meet condition 1 first." until the amendment, and then "Meet
+condition 2 first."
+
+## How it works
+
+**References.** A wording names another condition by its key, as in `[[fence]]`, or `[[own-1]]` for
+one that the assessor added. A draft has that `wording`, and a `text` with the current numbers. A
+typed "condition 3" is refused, since it would go stale. For a number that never changes, as in
+another permit, write `condition [[=3]]`.
+
+**Amendments.** An amendment lists all of the proposal's features as they now are.
+
+| The condition | If a feature calls for its clause | If none does |
+|-|-|-|
+| Isn't there, or was retired | It's added, in the latest version | It stays out |
+| Has the standard wording | It stays | It's retired |
+| Was reworded | It stays | It stays, flagged `lost_cause` |
+| Was kept or adopted with no cause | It stays, and follows the features from then on | It stays |
+| Was removed | It stays out, flagged `new_cause` if that feature came after the removal | It stays out |
+| Is the assessor's own | | It stays |
+
+The assessor decides a flag by keeping or removing the condition. They mend a broken reference by
+rewording or removing the condition that has it, or by keeping or adopting the one that it names.
+
+**Revisions.** Each change to an application takes `?revision=N`, the revision that the assessor was
+looking at, and gets 409 if that isn't the latest. The reply is the new revision, whose `draft` has
+the numbered `conditions`, those `left_out`, the `moves` in numbering since the draft before, the
+`decisions_needed` and the `broken_references`. Every revision is kept.
+
+## Routes
+
+Send `Authorization: Bearer TOKEN`. Lists take `limit` and `after`, and reply with `items` and `next`.
+A change can be retried safely under an `Idempotency-Key` header.
+
+| Route | Body | What it does |
+|-|-|-|
+| **For an application's assessor** | | |
+| `POST /applications` | `reference`, `site`, `features` | Lodges one, with its first draft |
+| `POST /applications/:id/amendments` | `features` | Regenerates its conditions |
+| `POST /applications/:id/conditions` | `title`, `wording`, `position`? | Adds the assessor's own |
+| `PATCH /applications/:id/conditions/:key` | `title`?, `wording`?, `position`? | Rewords or moves one |
+| `DELETE /applications/:id/conditions/:key` | | Removes one |
+| `POST /applications/:id/conditions/:key/keep` | | Keeps one, or brings it back |
+| `POST /applications/:id/conditions/:key/adopt` | | Takes a clause's latest wording, in place of any other |
+| `POST /applications/:id/approval` | | Issues the approval |
+| `POST /applications/:id/withdrawal` | | Closes it with none |
+| **For its assessor, and managers** | | |
+| `GET /applications`, `/applications/:id` | | The list takes `?status=open` |
+| `GET /applications/:id/draft`, `/approval`, `/revisions`, `/revisions/:n` | | |
+| `GET /outdated-clauses` | | Each use of an old version in an open application. It takes `?clause=KEY` |
+| **For anyone who's signed in** | | |
+| `GET /features`, `/clauses`, `/clauses/:key/versions` | | |
+| **For managers** | | |
+| `PUT /features/:key` | `name` | |
+| `PUT /clauses/:key` | `title`, `wording`, `position`, `triggers`, `is_withdrawn`? | Publishes a version |
+| `PUT /applications/:id/assessor` | `assessor_id` | Hands over an open one. It takes no revision |
+| `GET /accounts`, `POST /accounts` | `name`, `role` | A role is `assessor` or `manager` |
+| `POST` or `DELETE /accounts/:id/token` | | Replaces or revokes a token |
+
+## What's proved, and what's tested
+
+These are proved of the code that changes an application and makes its draft (src/conditions.stet,
+src/assessment.stet and src/draft.stet):
+- An assessor's title and wording change only when they reword or adopt that very condition.
+- After an amendment, each clause that a feature calls for is in the draft, unless the assessor had
+  removed it. One that has lost its last cause is retired, or flagged if it was reworded. Nothing
+  enters without a cause.
+- An amendment never takes out a condition that the assessor reworded or wrote, and never puts back
+  one that they removed.
+- An open application's approval is issued exactly when each reference that was found names a
+  condition in the draft, no flag is waiting, and no needed clause is missing. A closed application
+  never changes.
+- A draft lists each of its conditions once, with its wording, numbered from 1 with no gaps.
+
+These are only tested: finding the references in a wording and putting numbers in their place, a
+draft's other lists, saving and loading, simultaneous requests and retries, who may see and do what,
+and the report of outdated clauses. One test compares the whole server with a plain model, and
+test/largest.py takes the largest allowed application through the built program.
+
+At run time, the database also refuses an approval that refers to a removed or retired condition,
+the reopening of a closed application, and any change to a saved draft.
