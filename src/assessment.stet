@@ -64,10 +64,34 @@ pub fn Assessment.apply(edit self, change: Change) {
     @conditions.get(key) is some(now) and (rewords(change, key) or keeps_wording(was, now))
   }
 
-  claim if old @status != :open { fails and identical(self, old self) }
+  claim if old @status != :open { fails }
+  claim if fails { identical(self, old self) }
 
-  claim if old @status == :open and @status == :approved {
-    @has_sound_references() and @is_decided()
+  // An open application can always be amended.
+  claim if old @status == :open and change is :amend(features, library) {
+    succeeds
+      and @status == :open
+      and @features == features
+      and @has_needed_clauses(old self, library)
+      and @has_retired_unneeded(old self, library)
+      and @has_added_only_needed(old self, library)
+      and @has_flagged_new_causes(old self, library)
+      and @has_kept_work(old self)
+  }
+
+  // An approval that's asked for is issued, unless one of these stands in its way.
+  claim if old @status == :open and change is :approve(library) {
+    (@status == :approved) == (@has_sound_references() and @is_decided() and @is_complete(library))
+      and succeeds == (@status == :approved)
+  }
+
+  claim if old @status == :open and change is :withdraw { succeeds and @status == :withdrawn }
+
+  // Nothing else closes it, and it's closed with the conditions that the assessor last saw.
+  claim if change is :approve(_) | :withdraw {
+    identical(self, Assessment { ..old self, status: @status })
+  } else {
+    @status == old @status
   }
 
   if @status != :open { fail Refusal.closed }
@@ -89,45 +113,82 @@ spec fn is_needed(clause: Clause, features: [Text]) -> Bool {
   not clause.is_withdrawn and any feature in features { clause.triggers.has(feature) }
 }
 
-fn Assessment.amend(edit self, features: [Text], library: Library) {
-  claim @features == features
-
-  // While any feature calls for a clause, it's in the draft, unless the assessor had removed it.
-  claim every key, clause in library {
-    if is_needed(clause, features) {
+// While any feature calls for a clause, it's in the draft, unless the assessor had removed it.
+spec fn Assessment.has_needed_clauses(self, before: Assessment, library: Library) -> Bool {
+  every key, clause in library {
+    if is_needed(clause, @features) {
       @conditions.get(key)?.standing == :triggered
-        or (old @conditions).get(key)?.standing == :removed
+        or before.conditions.get(key)?.standing == :removed
     }
   }
+}
 
-  // When the last of those is gone, it's retired, or flagged if the assessor edited it.
-  claim every key, was in old @conditions {
+// When the last of those is gone, it's retired, or flagged if the assessor edited it.
+spec fn Assessment.has_retired_unneeded(self, before: Assessment, library: Library) -> Bool {
+  every key, was in before.conditions {
     if was.standing == :triggered
         and library.get(key) is some(clause)
-        and not is_needed(clause, features) {
+        and not is_needed(clause, @features) {
       @conditions.get(key) is some(now)
         and if was.is_edited { now.flag() == :lost_cause } else { now.standing == :retired }
     }
   }
+}
 
-  // Nothing enters the draft without a cause.
-  claim every key: Text {
-    if @is_in_draft(key) and not (old self).is_in_draft(key) {
-      library.get(key) is some(clause) and is_needed(clause, features)
+// Nothing enters the draft without a cause, or in an old version.
+spec fn Assessment.has_added_only_needed(self, before: Assessment, library: Library) -> Bool {
+  every key, now in @conditions {
+    if now.standing.is_in_draft and not before.is_in_draft(key) {
+      library.get(key) is some(clause)
+        and is_needed(clause, @features)
+        and (before.conditions.get(key)?.is_edited == true or is_standard(now, clause))
     }
   }
+}
 
-  // The assessor loses none of their work.
-  claim every key, was in old @conditions {
-    @conditions.get(key) is some(now) and keeps_work(was, now)
+spec fn is_standard(condition: Condition, clause: Clause) -> Bool {
+  not condition.is_edited
+    and condition.clause_version == clause.version
+    and condition.title == clause.title
+    and condition.wording == clause.wording
+}
+
+// The assessor is asked again about a clause that they removed, if it gains a cause.
+spec fn Assessment.has_flagged_new_causes(self, before: Assessment, library: Library) -> Bool {
+  every key, was in before.conditions {
+    if was.standing == :removed
+        and library.get(key) is some(clause)
+        and has_new_cause(was, clause, @features) {
+      @conditions.get(key) is some(now) and now.flag() == :new_cause
+    }
   }
+}
+
+spec fn has_new_cause(condition: Condition, clause: Clause, features: [Text]) -> Bool {
+  not clause.is_withdrawn and any feature in features {
+    clause.triggers.has(feature) and not condition.causes.has(feature)
+  }
+}
+
+// The assessor loses none of their work.
+spec fn Assessment.has_kept_work(self, before: Assessment) -> Bool {
+  every key, was in before.conditions { @conditions.get(key) is some(now) and keeps_work(was, now) }
+}
+
+fn Assessment.amend(edit self, features: [Text], library: Library) {
+  claim @features == features
+  claim @has_needed_clauses(old self, library)
+  claim @has_retired_unneeded(old self, library)
+  claim @has_added_only_needed(old self, library)
+  claim @has_flagged_new_causes(old self, library)
+  claim @has_kept_work(old self)
 
   @features = features
   for key, clause in library {
     invariant every other: Text {
       (was, now) = ((old @conditions).get(other), @conditions.get(other))
       if library.get(other) is some(done) and not _rest.has(other) {
-        is_regenerated(was, now, is_needed(done, features))
+        is_regenerated(was, now, done, features)
       } else {
         now == was
       }
@@ -144,10 +205,24 @@ fn Assessment.amend(edit self, features: [Text], library: Library) {
 }
 
 // What `amend` claims, for one clause.
-spec fn is_regenerated(before: Condition?, after: Condition?, is_called_for: Bool) -> Bool {
+spec fn is_regenerated(
+  before: Condition?,
+  after: Condition?,
+  clause: Clause,
+  features: [Text],
+) -> Bool {
+  is_called_for = is_needed(clause, features)
   now = after else return before is none and not is_called_for
-  was = before else return is_called_for and now.standing == :triggered
+  was = before else return is_called_for and now.standing == :triggered and is_standard(now, clause)
   if not keeps_work(was, now) { return false }
+  if was.standing == :removed and has_new_cause(was, clause, features) {
+    return now.flag() == :new_cause
+  }
+
+  if is_called_for and was.standing == :retired and not was.is_edited {
+    return now.standing == :triggered and is_standard(now, clause)
+  }
+
   if is_called_for {
     return now.standing == :triggered or was.standing == :removed
   }
@@ -156,13 +231,22 @@ spec fn is_regenerated(before: Condition?, after: Condition?, is_called_for: Boo
   if was.is_edited { now.flag() == :lost_cause } else { now.standing == :retired }
 }
 
+spec fn has_same_words(was: Condition, now: Condition) -> Bool {
+  now.title == was.title
+    and now.wording == was.wording
+    and now.is_edited == was.is_edited
+    and now.clause_version == was.clause_version
+}
+
 spec fn keeps_wording(was: Condition, now: Condition) -> Bool {
-  not was.is_edited or (now.is_edited and now.title == was.title and now.wording == was.wording)
+  not was.is_edited or has_same_words(was, now)
 }
 
 spec fn keeps_work(was: Condition, now: Condition) -> Bool {
   is_theirs = was.standing == :kept or (was.is_edited and was.standing.is_in_draft)
   keeps_wording(was, now)
+    and (was.standing == :retired or has_same_words(was, now))
+    and now.position == was.position
     and (not is_theirs or now.standing.is_in_draft)
     and (was.standing != :removed or now.standing == :removed)
 }
