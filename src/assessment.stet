@@ -79,6 +79,29 @@ pub fn Assessment.apply(edit self, change: Change) {
       and @has_kept_work(old self)
   }
 
+  // An edit to one condition leaves the features, and all of every other condition, as they were.
+  claim if edited_key(change) is some(key) {
+    @features == old @features and every other: Text {
+      other == key or @conditions.get(other) == (old @conditions).get(other)
+    }
+  }
+
+  // It does what was asked, and is refused only if that can't be done.
+  claim if old @status == :open and edited_key(change) is some(key) {
+    was = (old @conditions).get(key)
+    succeeds == can_edit(was, change)
+      and (fails or (@conditions.get(key) is some(now) and is_edited_as_asked(was, now, change)))
+  }
+
+  // A condition of the assessor's own takes a new key, and nothing else changes.
+  claim if succeeds and change is :add(title, wording, position) {
+    @features == old @features and @has_added_own(old self, title, wording, position)
+  }
+
+  claim if old @status == :open and change is :add(_, _, _) {
+    succeeds == any number in 1..=200 { not (old @conditions).has("own-{number}") }
+  }
+
   // An approval that's asked for is issued, unless one of these stands in its way.
   claim if old @status == :open and change is :approve(library) {
     (@status == :approved) == (@has_sound_references() and @is_decided() and @is_complete(library))
@@ -253,16 +276,85 @@ spec fn keeps_work(was: Condition, now: Condition) -> Bool {
 
 // ## The assessor's edits
 
+spec fn edited_key(change: Change) -> Text? {
+  match change {
+    :revise(key, _) | :remove(key) | :keep(key) | :adopt(key, _) => key
+    :amend(_, _) | :add(_, _, _) | :approve(_) | :withdraw => none
+  }
+}
+
+spec fn can_edit(condition: Condition?, change: Change) -> Bool {
+  match change {
+    :adopt(_, clause) => not clause.is_withdrawn
+    :revise(_, _) => condition?.standing.is_in_draft == true
+    else => condition is not none
+  }
+}
+
+spec fn is_edited_as_asked(before: Condition?, now: Condition, change: Change) -> Bool {
+  is_settled = now.flag() is none
+  if change is :adopt(_, clause) {
+    return is_standard(now, clause)
+      and now.standing.is_in_draft
+      and is_settled
+      and now.position == (before?.position else clause.position)
+  }
+
+  was = before else return false
+  is_same_otherwise =
+    has_same_words(was, now) and now.position == was.position and now.causes == was.causes
+
+  match change {
+    :revise(_, parts) => is_revised(was, now, parts)
+    :remove(_) => now.standing == :removed and is_settled and is_same_otherwise
+    :keep(_) => now.standing.is_in_draft and is_settled and is_same_otherwise
+    else => false
+  }
+}
+
+// New words are marked as the assessor's, which is what protects them from then on.
+spec fn is_revised(was: Condition, now: Condition, parts: Edit) -> Bool {
+  now.is_edited == (was.is_edited or now.title != was.title or now.wording != was.wording)
+    and now == Condition {
+      ..was,
+      title: parts.title else was.title,
+      wording: parts.wording else was.wording,
+      position: parts.position else was.position,
+      is_edited: now.is_edited,
+    }
+}
+
+spec fn Assessment.has_added_own(
+  self,
+  before: Assessment,
+  title: Text,
+  wording: Text,
+  position: Int?,
+) -> Bool {
+  @conditions.size == before.conditions.size + 1
+    and (every key, was in before.conditions { @conditions.get(key) == was })
+    and every key, now in @conditions {
+      if not before.conditions.has(key) {
+        key.starts_with(own_prefix)
+          and now.is_edited
+          and now.standing == :kept
+          and now.title == title
+          and now.wording == wording
+          and if position is some(asked) {
+            now.position == asked
+          } else {
+            every _, other in before.conditions { other.position < now.position }
+          }
+      }
+    }
+}
+
 fn Assessment.condition(self, key: Str) -> edit Condition fails Refusal {
   @conditions.get(key) else fail Refusal.no_such_condition
 }
 
 fn Assessment.add(edit self, title: Str, wording: Str, position: Int?) {
-  claim every key, was in old @conditions { @conditions.get(key) == was }
-  claim every key, now in @conditions {
-    (old @conditions).has(key)
-      or (now.is_edited and now.standing == :kept and now.wording == wording)
-  }
+  claim if succeeds { @has_added_own(old self, title, wording, position) }
 
   key = @unused_own_key() else fail Refusal.too_many_conditions
   @conditions[key] = Condition {
@@ -290,14 +382,6 @@ fn Assessment.position_at_end(self) -> Int {
 }
 
 fn Assessment.revise(edit self, key: Str, parts: Edit) {
-  // New words are saved, and marked as the assessor's, which is what protects them from then on.
-  claim if succeeds and (old @conditions).get(key) is some(was) {
-    @conditions.get(key) is some(now)
-      and now.title == (parts.title else was.title)
-      and now.wording == (parts.wording else was.wording)
-      and (now.is_edited or (now.title == was.title and now.wording == was.wording))
-  }
-
   was = @condition(key)
   if not was.standing.is_in_draft { fail Refusal.not_in_draft }
 

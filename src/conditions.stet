@@ -70,6 +70,11 @@ pub Flag is Json
 
 // A flag isn't stored, so it goes by itself when a later amendment undoes what raised it.
 pub fn Condition.flag(self) -> Flag? {
+  // The claims about amendments and approvals go by this, so it has claims of its own.
+  claim (result == :lost_cause) == (@standing == :triggered and @causes.is_empty())
+  claim (result == :new_cause)
+    == (@standing == :removed and any cause in @causes { not @waived_causes.has(cause) })
+
   match @standing {
     :triggered if @causes.is_empty() => :lost_cause
     :removed if @causes.any(cause => not @waived_causes.has(cause)) => :new_cause
