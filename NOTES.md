@@ -23,7 +23,7 @@
 - Any change to a clause makes a new version, even to its position. Sending it unchanged doesn't.
 - An amendment goes by the latest triggers. A withdrawn clause has none, and can't be adopted.
 - If the library has come to call for a clause since the last amendment, the approval is refused
-  until the features are sent again.
+  until the features are sent again. That includes a new cause for a clause that was removed.
 - A reworded condition is outdated until the assessor adopts the new version. They can then reword
   that, and their earlier words are in the earlier revisions.
 - A condition that's out of the draft can't be revised until it's kept.

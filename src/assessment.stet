@@ -77,6 +77,7 @@ pub fn Assessment.apply(edit self, change: Change) {
       and @has_added_only_needed(old self, library)
       and @has_flagged_new_causes(old self, library)
       and @has_kept_work(old self)
+      and @is_complete(library)
   }
 
   // An edit to one condition leaves the features, and all of every other condition, as they were.
@@ -205,6 +206,7 @@ fn Assessment.amend(edit self, features: [Text], library: Library) {
   claim @has_added_only_needed(old self, library)
   claim @has_flagged_new_causes(old self, library)
   claim @has_kept_work(old self)
+  claim @is_complete(library)
 
   @features = features
   for key, clause in library {
@@ -237,7 +239,7 @@ spec fn is_regenerated(
   is_called_for = is_needed(clause, features)
   now = after else return before is none and not is_called_for
   was = before else return is_called_for and now.standing == :triggered and is_standard(now, clause)
-  if not keeps_work(was, now) { return false }
+  if not keeps_work(was, now) or has_new_cause(now, clause, features) { return false }
   if was.standing == :removed and has_new_cause(was, clause, features) {
     return now.flag() == :new_cause
   }
@@ -418,12 +420,15 @@ spec fn Assessment.is_decided(self) -> Bool {
   every _, condition in @conditions { condition.flag() is none }
 }
 
-// Each clause that a feature calls for is in the draft, unless the assessor removed it.
+// Each clause that a feature calls for is in the draft, unless the assessor removed it and it has
+// gained no cause since the latest amendment.
 spec fn Assessment.is_complete(self, library: Library) -> Bool {
   every key, clause in library {
     not is_needed(clause, @features)
       or @is_in_draft(key)
-      or @conditions.get(key)?.standing == :removed
+      or (@conditions.get(key) is some(condition)
+        and condition.standing == :removed
+        and not has_new_cause(condition, clause, @features))
   }
 }
 
@@ -436,8 +441,12 @@ pub fn Assessment.broken_references(self, condition: Condition) -> List<Text> {
 
 // This happens when a clause is published, or given a trigger, after the latest amendment.
 fn Assessment.lacks(self, key: Str, clause: Clause) -> Bool {
-  is_dealt_with = @is_in_draft(key) or @conditions.get(key)?.standing == :removed
-  not is_dealt_with and not clause.causes(@features).is_empty()
+  causes = clause.causes(@features)
+  if @conditions.get(key) is some(condition) and condition.standing == :removed {
+    return causes.any(cause => not condition.causes.has(cause))
+  }
+
+  not @is_in_draft(key) and not causes.is_empty()
 }
 
 fn Assessment.approve(edit self, library: Library) {

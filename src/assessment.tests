@@ -92,6 +92,21 @@ test "a clause that was published since the last amendment can't be missed" {
   expect after([:amend(["spa"], Map()), approval]) fails :clause_missing
 }
 
+test "nor can a removed clause that has since been given another of the features as a trigger" {
+  var library = copy samples.library
+  edit crossover = library.get("crossover") else panic("it's a sample")
+  crossover.triggers.push("spa")
+
+  var assessment = after([amendment(["driveway", "spa"]), :remove("crossover")])
+  expect assessment.apply(:approve(library)) fails :clause_missing
+
+  assessment.apply(:amend(["driveway", "spa"], library))
+  expect assessment.apply(:approve(library)) fails :decision_needed
+
+  assessment.apply(each(Change.keep("crossover"), :remove("crossover")))
+  assessment.apply(:approve(library))
+}
+
 test "a closed application doesn't change" {
   expect after([each(approval, :withdraw), amendment(["spa"])]) fails :closed
 }
