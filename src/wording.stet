@@ -38,7 +38,16 @@ fn has_typed_number(text: Str) -> Bool {
   })
 }
 
-type Piece = words(Text) | reference(Text) | malformed(Text)
+type Piece = words(Text) | reference(Text) | fixed_number(Text) | malformed(Text)
+
+// The piece as the applicant reads it.
+spec fn Piece.shown(self, numbers: Map<Text, Int>) -> [u8] {
+  match self {
+    :words(text) | :fixed_number(text) | :malformed(text) => text
+    :reference(key) if numbers.get(key) is some(number) => signed_decimal(number)
+    :reference(key) => "[missing: " + key + "]"
+  }
+}
 
 fn pieces(text: Str) -> List<Piece> {
   var found = List<Piece>()
@@ -63,7 +72,7 @@ fn outside_brackets(text: Str) -> Piece {
 fn inside_brackets(text: Str) -> Piece {
   if is_key(text) { return :reference(text) }
   if text.strip_prefix("=") is some(digits) and digits.to_u64() is not none {
-    return :words(digits)
+    return :fixed_number(digits)
   }
 
   :malformed("[[{text}]]")
@@ -73,8 +82,13 @@ fn is_well_formed(text: Str) -> Bool { pieces(text).all(piece => piece is not :m
 
 // Returns the keys that the text refers to, once each, in the order that they first appear.
 pub fn references(text: Str) -> List<Text> {
+  claim every key: Text { result.has(key) == pieces(text).has(:reference(key)) }
+
   var keys = Set<Text>()
-  for piece in pieces(text) {
+  found = pieces(text)
+  for index, piece in found {
+    invariant every key: Text { keys.has(key) == found[..index].has(:reference(key)) }
+
     if piece is :reference(key) { keys.add(key) }
   }
 
@@ -83,14 +97,25 @@ pub fn references(text: Str) -> List<Text> {
 
 // Puts a number in place of each reference. One whose key has no number is marked as missing.
 pub fn render(text: Str, numbers: Map<Text, Int>) -> Text {
+  claim result == pieces(text).flat_map(piece => piece.shown(numbers))
+
   var rendered = ""
   for piece in pieces(text) {
     match piece {
-      :words(words) | :malformed(words) => rendered.add(words)
+      :words(words) | :fixed_number(words) | :malformed(words) => rendered.add(words)
       :reference(key) if numbers.get(key) is some(number) => rendered.add_int(number)
       :reference(key) => rendered.add("[missing: {key}]")
     }
   }
 
   rendered
+}
+
+// `render` looks up the keys that `references` returns, and no others.
+pub proof fn renders_only_references(text: Str, a: Map<Text, Int>, b: Map<Text, Int>) {
+  require every key in references(text) { a.get(key) == b.get(key) }
+  claim render(text, a) == render(text, b) by {
+    prove every piece in pieces(text) { piece.shown(a) == piece.shown(b) }
+    flat_map_same(pieces(text), piece => piece.shown(a), pieces(text), piece => piece.shown(b))
+  }
 }
