@@ -2,7 +2,7 @@
 import json { Json }
 import sql { Row }
 import ./conditions { Clause, Condition }
-import ./wording { references }
+import ./wording { Wording, cites, references }
 
 // Every standard clause, by its key. A clause is withdrawn and never deleted, so its key stays.
 pub type Library = Map<Text, Clause>
@@ -107,6 +107,18 @@ pub fn Assessment.apply(edit self, change: Change) {
   claim if old @status == :open and change is :approve(library) {
     (@status == :approved) == (@has_sound_references() and @is_decided() and @is_complete(library))
       and succeeds == (@status == :approved)
+  }
+
+  // Whatever the rule above says, an applicant is never sent to a condition that isn't there.
+  claim if old @status == :open and @status == :approved {
+    every _, source in @conditions {
+      if source.standing is :triggered | :kept and Wording.of(source.wording) is not none {
+        every key: Text {
+          not cites(source.wording, key)
+            or @conditions.get(key)?.standing is some(:triggered | :kept)
+        }
+      }
+    }
   }
 
   claim if old @status == :open and change is :withdraw { succeeds and @status == :withdrawn }

@@ -1,6 +1,7 @@
 // The words of a clause or a condition, and the references in them. A reference is the other
 // condition's key in double brackets, as in "the fence in condition [[pool-fence]]". It only
 // becomes a number when a draft is made, so renumbering never has to change what someone wrote.
+part proofs/wording
 
 pub type Key = Text
   where is_key(it),
@@ -40,6 +41,15 @@ fn has_typed_number(text: Str) -> Bool {
 
 type Piece = words(Text) | reference(Text) | fixed_number(Text) | malformed(Text)
 
+// The piece as the assessor wrote it.
+spec fn Piece.source(self) -> [u8] {
+  match self {
+    :words(text) | :malformed(text) => text
+    :reference(key) => "[[" + key + "]]"
+    :fixed_number(digits) => "[[=" + digits + "]]"
+  }
+}
+
 // The piece as the applicant reads it.
 spec fn Piece.shown(self, numbers: Map<Text, Int>) -> [u8] {
   match self {
@@ -50,8 +60,33 @@ spec fn Piece.shown(self, numbers: Map<Text, Int>) -> [u8] {
 }
 
 fn pieces(text: Str) -> List<Piece> {
+  // Nothing that was written is lost, repeated or moved.
+  claim result.flat_map(piece => piece.source()) == text
+
+  // No reference is taken for plain words.
+  claim every key: Text {
+    if cites(text, key) { has_found(result, key) }
+  }
+
+  claim every piece in result {
+    if piece is :reference(key) { is_key(key) }
+  }
+
   var found = List<Piece>()
-  for index, part in text.split_text("[[").list() {
+  parts = text.split_text("[[")
+  proof parts_spell_text(text)
+  for index, part in parts {
+    invariant found.flat_map(piece => piece.source()) == rejoined(parts[..index])
+    invariant every piece in found {
+      if piece is :reference(key) { is_key(key) }
+    }
+
+    invariant every key: Text {
+      every earlier in 1..index {
+        if is_key(key) and may_open(parts[earlier], key) { has_found(found, key) }
+      }
+    }
+
     if index == 0 {
       found.push(outside_brackets(part))
     } else if part.cut_text("]]") is (inside, some(after)) {
@@ -62,7 +97,18 @@ fn pieces(text: Str) -> List<Piece> {
     }
   }
 
+  prove every key: Text {
+    if cites(text, key) { has_found(found, key) }
+  } by {
+    written_key_opens_part(text, key)
+  }
+
   found
+}
+
+// A text that has a malformed piece is refused before it's saved.
+spec fn has_found(found: [Piece], key: Text) -> Bool {
+  found.has(:reference(key)) or any piece in found { piece is :malformed(_) }
 }
 
 fn outside_brackets(text: Str) -> Piece {
@@ -80,9 +126,19 @@ fn inside_brackets(text: Str) -> Piece {
 
 fn is_well_formed(text: Str) -> Bool { pieces(text).all(piece => piece is not :malformed(_)) }
 
+// What it means to refer to a condition, without any of the code that reads a wording.
+pub spec fn cites(text: Str, key: Text) -> Bool { is_key(key) and text.contains("[[" + key + "]]") }
+
 // Returns the keys that the text refers to, once each, in the order that they first appear.
 pub fn references(text: Str) -> List<Text> {
   claim every key: Text { result.has(key) == pieces(text).has(:reference(key)) }
+  claim every key in result { cites(text, key) } by {
+    piece_is_in_text(pieces(text), :reference(key))
+  }
+
+  claim if Wording.of(text) is not none {
+    every key: Text { not cites(text, key) or result.has(key) }
+  }
 
   var keys = Set<Text>()
   found = pieces(text)

@@ -1,0 +1,48 @@
+// Lemmas about splitting a wording into pieces.
+part of wording
+
+spec fn rejoined(parts: [[u8]]) -> [u8] {
+  if parts.size == 0 { [] } else { parts[0] + parts[1..].flat_map(part => "[[" + part) }
+}
+
+proof fn parts_spell_text(text: [u8]) {
+  decreases text.size
+  claim rejoined(text.text_parts("[[")) == text
+
+  at = first_split_index(text, "[[", 0)
+  if at >= 0 { parts_spell_text(text[at + 2..]) }
+}
+
+// In "[[[key]]", the text is split at the first two brackets, and the third begins the part.
+spec fn may_open(part: [u8], key: [u8]) -> Bool {
+  appears_at(part, key + "]]", 0) or appears_at(part, "[", 0)
+}
+
+proof fn written_key_opens_part(text: [u8], key: Text) {
+  require is_key(key), text.contains("[[" + key + "]]")
+  decreases text.size
+  claim any index in 1..text.text_parts("[[").size { may_open(text.text_parts("[[")[index], key) }
+
+  at = first_split_index(text, "[[", 0)
+  prove at >= 0
+  rest = text[at + 2..]
+  if rest.contains("[[" + key + "]]") {
+    written_key_opens_part(rest, key)
+  } else {
+    prove may_open(rest, key)
+    prove may_open(rest.text_parts("[[")[0], key)
+  }
+}
+
+proof fn piece_is_in_text(found: [Piece], piece: Piece) {
+  require found.has(piece)
+  claim found.flat_map(each => each.source()).contains(piece.source())
+
+  if found.find(piece) is some(index) {
+    prove found == found[..index] + [piece] + found[index + 1..]
+    before = found[..index].flat_map(each => each.source())
+    after = found[index + 1..].flat_map(each => each.source())
+    prove found.flat_map(each => each.source()) == before + piece.source() + after
+    prove appears_at(before + piece.source() + after, piece.source(), before.size)
+  }
+}
