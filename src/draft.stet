@@ -40,7 +40,29 @@ pub data BrokenReferences { key: Text, missing: List<Text> }
 
 // `previous` is the assessment as it was at the revision before.
 pub fn Draft.new(current: Assessment, previous: Assessment) -> Draft {
-  claim is_listing_of(result.conditions, current)
+  claim result.status == current.status and result.features == current.features
+  claim is_listing_of(result.conditions, current) and is_in_order(result.conditions)
+
+  // In the text that the applicant reads, a reference has the number that this very list gives that
+  // condition, or is marked as missing if the list doesn't have it.
+  claim is_numbering_of(numbers_of(keys_in_draft(current)), result.conditions)
+  claim every line in result.conditions {
+    line.text == render(line.wording, numbers_of(keys_in_draft(current)))
+  }
+
+  // The assessor is shown everything that's left out, and everything that holds up the approval.
+  claim every key, condition in current.conditions {
+    (any entry in result.left_out { entry.key == key }) == not condition.standing.is_in_draft
+  }
+
+  claim every key, condition in current.conditions {
+    (any entry in result.decisions_needed { entry.key == key }) == (condition.flag() is not none)
+  }
+
+  claim every key, condition in current.conditions {
+    (any entry in result.broken_references { entry.key == key })
+      == (condition.standing.is_in_draft and not current.broken_references(condition).is_empty())
+  }
 
   keys = sorted_keys(current)
   Draft {
@@ -50,12 +72,7 @@ pub fn Draft.new(current: Assessment, previous: Assessment) -> Draft {
     left_out: keys.filter_map(key => left_out(key, current.conditions[key])),
     moves: moves(keys, numbers_of(keys_in_draft(previous)), numbers_of(keys_in_draft(current))),
     decisions_needed: keys.filter_map(key => decision(key, current.conditions[key])),
-    broken_references: keys_in_draft(current)
-      .map(key => BrokenReferences {
-        key,
-        missing: current.broken_references(current.conditions[key]),
-      })
-      .filter(broken => not broken.missing.is_empty()),
+    broken_references: keys.filter_map(key => broken(key, current)),
   }
 }
 
@@ -73,6 +90,23 @@ spec fn shows(line: Numbered, current: Assessment) -> Bool {
   condition.standing.is_in_draft
     and line.title == condition.title
     and line.wording == condition.wording
+    and line.position == condition.position
+    and line.clause_version == condition.clause_version
+    and line.is_edited == condition.is_edited
+    and line.causes == condition.causes
+}
+
+spec fn is_in_order(listed: [Numbered]) -> Bool {
+  every index in 1..listed.size {
+    (above, below) = (listed[index - 1], listed[index])
+    above.position < below.position or (above.position == below.position and above.key < below.key)
+  }
+}
+
+spec fn is_numbering_of(numbers: Map<Text, Int>, listed: [Numbered]) -> Bool {
+  (every line in listed { numbers.get(line.key) == line.number }) and every key, _ in numbers {
+    any line in listed { line.key == key }
+  }
 }
 
 fn sorted_keys(current: Assessment) -> List<Text> {
@@ -96,12 +130,10 @@ fn numbers_of(keys: [Text]) -> Map<Text, Int> {
 }
 
 fn numbered(current: Assessment) -> List<Numbered> {
-  claim is_listing_of(result, current)
-
-  // References are rendered with the same numbers that the conditions are given.
+  claim is_listing_of(result, current) and is_in_order(result)
+  claim is_numbering_of(numbers_of(keys_in_draft(current)), result)
   claim every line in result {
-    numbers_of(keys_in_draft(current)).get(line.key) == line.number
-      and line.text == render(line.wording, numbers_of(keys_in_draft(current)))
+    line.text == render(line.wording, numbers_of(keys_in_draft(current)))
   }
 
   keys = keys_in_draft(current)
@@ -135,4 +167,11 @@ fn moves(keys: [Text], from: Map<Text, Int>, to: Map<Text, Int>) -> List<Move> {
 
 fn decision(key: Str, condition: Condition) -> Decision? {
   Decision { key, reason: try condition.flag(), causes: condition.causes }
+}
+
+fn broken(key: Str, current: Assessment) -> BrokenReferences? {
+  condition = current.conditions[key]
+  if not condition.standing.is_in_draft { return none }
+  missing = current.broken_references(condition)
+  if missing.is_empty() { none } else { BrokenReferences { key, missing } }
 }
