@@ -81,7 +81,6 @@ pub Migrations is db.Schema {
     db_rules.on_update("closed_application_is_final", "application", "old.status = 'open'"),
     db_rules.on_update("revision_is_final", "revision", "false"),
     db_rules.on_delete("revision_is_kept", "revision", "false"),
-    // This searches the wording itself, so it doesn't rely on the server's reading of references.
     db_rules.on_update(
       "approval_has_sound_references",
       "application",
@@ -91,6 +90,60 @@ pub Migrations is db.Schema {
           where source.application_id = new.id and source.standing in ('triggered', 'kept')
             and target.application_id = new.id and target.standing in ('retired', 'removed')
             and strpos(source.wording, '[[' || target.key || ']]') > 0)
+        """,
+    ),
+    // This replaces the rule above, which missed a key that the application never had. It searches
+    // the wording itself, so it doesn't rely on the server's reading of references. Like each rule,
+    // it's checked at the commit, so it sees all of the conditions that the change has saved.
+    db_rules.on_update(
+      "approval_cites_its_own_conditions",
+      "application",
+      """
+        new.status <> 'approved' or not exists (
+          select (regexp_matches(wording, '\\[\\[([a-z][a-z0-9-]*)\\]\\]', 'g'))[1] from condition
+          where application_id = new.id and standing in ('triggered', 'kept')
+          except
+          select key from condition
+          where application_id = new.id and standing in ('triggered', 'kept'))
+        """,
+    ),
+    db_rules.drop("approval_has_sound_references"),
+    db_rules.on_update(
+      "approval_waits_for_decisions",
+      "application",
+      """
+        new.status <> 'approved' or not exists (
+          select 1 from condition
+          where application_id = new.id
+            and ((standing = 'triggered' and cardinality(causes) = 0)
+              or (standing = 'removed' and not causes <@ waived_causes)))
+        """,
+    ),
+    // The change that closes an application can't write its conditions either.
+    db_rules.on_insert(
+      "condition_is_added_while_open",
+      "condition",
+      "exists (select 1 from application where id = new.application_id and status = 'open')",
+    ),
+    db_rules.on_update(
+      "condition_is_changed_while_open",
+      "condition",
+      """
+        new.application_id = old.application_id and new.key = old.key
+          and exists (select 1 from application where id = new.application_id and status = 'open')
+        """,
+    ),
+    db_rules.on_delete("condition_is_kept", "condition", "false"),
+    // An approval is read from the latest draft, so that can't be a way around the rules above.
+    db_rules.on_insert(
+      "revision_matches_application",
+      "revision",
+      """
+        exists (
+          select 1 from application, revision saved
+          where application.id = new.application_id and application.revision = new.revision
+            and saved.application_id = new.application_id and saved.revision = new.revision
+            and saved.draft ->> 'status' = application.status)
         """,
     ),
   ]
