@@ -146,5 +146,62 @@ pub Migrations is db.Schema {
             and saved.draft ->> 'status' = application.status)
         """,
     ),
+    // An assessor's words only change along with a revision of theirs that asks for that. Its draft
+    // has to show the new words, or a revision that was saved earlier would do.
+    db_rules.on_update(
+      "assessors_wording_is_kept",
+      "condition",
+      """
+        not old.is_edited
+          or (new.is_edited and new.title = old.title and new.wording = old.wording)
+          or exists (
+            select 1 from application, revision latest
+            where application.id = new.application_id and latest.application_id = new.application_id
+              and latest.revision = application.revision
+              and latest.author_id = application.assessor_id
+              and latest.action in ('revise ' || new.key, 'adopt ' || new.key)
+              and latest.draft -> 'conditions' @> jsonb_build_array(jsonb_build_object(
+                'key', new.key, 'title', new.title, 'wording', new.wording,
+                'is_edited', new.is_edited)))
+        """,
+    ),
+    // The rule above only protects words that are marked as the assessor's.
+    db.step(
+      "own_condition_is_edited",
+      """
+        alter table condition add constraint own_condition_is_edited
+          check (is_edited or clause_version is not null)
+        """,
+    ),
+    db_rules.on_update(
+      "rewording_is_marked",
+      "condition",
+      """
+        old.is_edited or new.is_edited or new.clause_version > old.clause_version
+          or (new.title = old.title and new.wording = old.wording)
+        """,
+    ),
+    db_rules.on_update(
+      "assessors_condition_is_not_retired",
+      "condition",
+      """
+        new.standing <> 'retired' or old.standing = 'retired'
+          or (old.standing = 'triggered' and not old.is_edited)
+        """,
+    ),
+    db_rules.on_update(
+      "only_assessor_removes_or_restores",
+      "condition",
+      """
+        (new.standing = 'removed') = (old.standing = 'removed') or exists (
+          select 1 from application, revision latest
+          where application.id = new.application_id and latest.application_id = new.application_id
+            and latest.revision = application.revision
+            and latest.author_id = application.assessor_id
+            and case new.standing
+              when 'removed' then latest.action = 'remove ' || new.key
+              else latest.action in ('keep ' || new.key, 'adopt ' || new.key) end)
+        """,
+    ),
   ]
 }

@@ -3,7 +3,7 @@ import json
 import keys
 import sql { Statement }
 import server/db
-import server/scenarios
+import server/scenarios { TestClient }
 import server/test_db
 import ./scenes { add_assessor, amend_as, lodge_as, with_library }
 
@@ -117,5 +117,87 @@ test "a draft can't pass for an approval, or follow one" {
 
     _ = ann.post("/applications/1/approval?revision=1", "")
     expect outcome([add_draft(3, "approved")]) == refusal_by("revision_matches_application")
+  })
+}
+
+// The assessor has reworded the fence, and added own-1, and the filling has the standard words.
+fn with_edits(scene: fn(TestClient)) {
+  with_library(() => {
+    ann = add_assessor("ann")
+    _ = lodge_as(ann, "DA-1", ["pool"])
+    _ = ann.post(
+      "/applications/1/conditions?revision=1",
+      `{"title":"Trees","wording":"Keep them."}`,
+    )
+    reply = ann.patch("/applications/1/conditions/fence?revision=2", `{"wording":"Use glass."}`)
+    expect reply.status() == 200
+    scene(ann)
+  })
+}
+
+test "an assessor's words can't be overwritten, even just after they've revised them" {
+  with_edits(_ => {
+    overwrites: List<Statement> = [
+      "update condition set wording = 'Fence the water.' where key = 'fence'",
+      "update condition set title = 'Other' where key = 'fence'",
+      "update condition set is_edited = false where key = 'fence'",
+      "update condition set wording = 'Fell them.' where key = 'own-1'",
+    ]
+
+    for overwrite in overwrites {
+      expect outcome([overwrite]) == refusal_by("assessors_wording_is_kept")
+    }
+
+    expect outcome(["update condition set key = 'own-2' where key = 'own-1'"])
+      == refusal_by("condition_is_changed_while_open")
+    expect outcome(["delete from condition where key = 'own-1'", add_row("own-1")])
+      == refusal_by("condition_is_kept")
+  })
+}
+
+// What a route would save if it gave the fence new words in a revision of its own.
+fn reword_fence(action: Str, author_id: Int) -> Text {
+  outcome([
+    "update application set revision = 4",
+    "update condition set wording = 'Use steel.' where key = 'fence'",
+    """
+      insert into revision (application_id, revision, action, author_id, draft)
+      select 1, 4, {action}, {author_id}, replace(draft::text, 'glass', 'steel')::jsonb
+      from revision where revision = 3
+      """,
+  ])
+}
+
+test "nor by a revision that's an amendment, is for another condition or is someone else's" {
+  with_edits(_ => {
+    for (action, author_id) in [("set features", 2), ("revise own-1", 2), ("revise fence", 1)] {
+      expect reword_fence(action, author_id) == refusal_by("assessors_wording_is_kept")
+    }
+
+    expect reword_fence("revise fence", 2) == "saved"
+  })
+}
+
+test "an assessor's words can't be saved as standard ones" {
+  with_edits(_ => {
+    expect outcome(["update condition set wording = 'Fill it.' where key = 'filling'"])
+      == refusal_by("rewording_is_marked")
+    expect outcome(["update condition set clause_version = null where key = 'filling'"])
+      == "a value is invalid"
+  })
+}
+
+test "only the assessor takes their condition out, or puts back one that they removed" {
+  with_edits(ann => {
+    _ = ann.delete("/applications/1/conditions/filling?revision=3")
+    for key in ["fence", "own-1"] {
+      expect outcome(["update condition set standing = 'retired' where key = {key}"])
+        == refusal_by("assessors_condition_is_not_retired")
+      expect outcome(["update condition set standing = 'removed' where key = {key}"])
+        == refusal_by("only_assessor_removes_or_restores")
+    }
+
+    expect outcome(["update condition set standing = 'triggered' where key = 'filling'"])
+      == refusal_by("only_assessor_removes_or_restores")
   })
 }

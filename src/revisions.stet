@@ -62,7 +62,6 @@ fn load(edit tx: Tx, assessor: SignedIn<Text>, header: Header) -> Assessment {
   }
 }
 
-// A change is proved never to drop a condition, so there are no rows to delete.
 fn save_conditions(
   edit tx: Tx,
   assessor: SignedIn<Text>,
@@ -70,6 +69,9 @@ fn save_conditions(
   before: Assessment,
   after: Assessment,
 ) {
+  // A change never drops a condition, so there are no rows to delete.
+  proved require every key, _ in before.conditions { after.conditions.has(key) }
+
   changed = after.conditions.filter_map((key, condition) => {
     if before.conditions.get(key) == condition { none } else { ConditionRow { key, condition } }
   })
@@ -82,6 +84,7 @@ fn save_conditions(
     """)
 }
 
+// The database's rules read these words, to tell which condition the assessor asked to change.
 fn describe(change: Change) -> Text {
   match change {
     :amend(_, _) => "set features"

@@ -73,6 +73,10 @@ def run():
     assert [line["number"] for line in draft["conditions"]] == list(range(1, 1201))
     assert draft["conditions"][3]["text"].rstrip('"') == "123"
 
+    # The database's rules have the most to check when every row changes, or an assessor's words do.
+    change("POST", "amendments", {"features": FEATURES[1:]})
+    change("PATCH", "conditions/own-1", {"title": "u" * 200})
+
     assert len(change("DELETE", "conditions/c0")["draft"]["broken_references"]) == 1199
     assert change("POST", "approval", status=409)["code"] == "broken_reference"
     change("POST", "conditions/c0/keep")
