@@ -1,8 +1,10 @@
-import ./assessment { Edit }
+import ./assessment { Change, Edit, Library }
+import ./conditions { Clause }
+import ./model { Action, File, Proposal, Shelf, Step }
 import ./samples { after, amendment, rewording }
 
 test "a new clause renumbers those after it, and the references to them" {
-  own = assessment.Change.add("Gate", "Conditions [[fence]] and [[filling]] apply.", none)
+  own = Change.add("Gate", "Conditions [[fence]] and [[filling]] apply.", none)
   previous = after([amendment(["pool"]), own])
   draft = Draft(after([amendment(["pool"]), own, amendment(["pool", "driveway"])]), previous)
 
@@ -43,3 +45,66 @@ test "a draft lists the decisions that it's waiting for" {
 }
 
 expect Draft(Assessment {}, Assessment {}).conditions.is_empty()
+
+// ## Against the plain model
+// With no server, this can try many more histories than main.tests does.
+
+fn library_of(shelf: Shelf) -> Library {
+  Map.of_pairs(shelf.latest.map((key, latest) => {
+    (
+      key,
+      Clause {
+        version: latest.number,
+        title: latest.title,
+        wording: latest.sentence.wording(),
+        position: latest.position,
+        triggers: latest.triggers,
+        is_withdrawn: latest.is_withdrawn,
+      },
+    )
+  }))
+}
+
+fn change_for(action: Action, library: Library) -> Change? {
+  match action {
+    :amend(proposal) => :amend(proposal.names(), library)
+    :add(sentence, place) => :add("Own", sentence.wording(), place?.position)
+    :reword(name, sentence) => :revise(name.key, Edit { wording: sentence.wording() })
+    :retitle(name, heading) => :revise(name.key, Edit { title: heading.text })
+    :move(name, place) => :revise(name.key, Edit { position: place.position })
+    :remove(name) => :remove(name.key)
+    :keep(name) => :keep(name.key)
+    :adopt(name) => :adopt(name.key, try library.get(name.key))
+  }
+}
+
+fn refusal_of(edit current: Assessment, change: Change) -> Text? {
+  current.apply(change) catch refusal {
+    return if refusal == :no_such_condition { "not_found" } else { refusal.name }
+  }
+
+  none
+}
+
+fn expect_action(edit current: Assessment, edit file: File, action: Action, shelf: Shelf) {
+  refusal = file.perform(action, shelf)
+  change = change_for(action, library_of(shelf)) else return
+  previous = copy current
+  expect refusal_of(edit current, change) == refusal
+  if refusal is none { expect Draft(current, previous) == file.draft() }
+}
+
+test "drafts and refusals agree with a plain model" (first: Proposal, steps: List<Step>) {
+  var shelf = Shelf {}, current = after([amendment(first.names())])
+  var file = File(first, shelf)
+  for step in steps {
+    match step {
+      :act(action) => expect_action(edit current, edit file, action, shelf)
+      :amend(proposal) => expect_action(edit current, edit file, :amend(proposal), shelf)
+      :publish(name, change) => _ = shelf.publish(name.key, shelf.changed(name.key, change))
+    }
+
+    var tried = copy current
+    expect refusal_of(edit tried, :approve(library_of(shelf))) == file.approval_refusal(shelf)
+  }
+}
