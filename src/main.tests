@@ -1,160 +1,130 @@
-// Compares the whole server with a plain model, which is written from the rules in README.md and
-// calls none of the server's code.
+// Compares the whole server with the plain model in model.tests.
 import json
+import keys
 import server/scenarios { Reply, TestClient }
-import ./scenes { add_assessor, amend_as, keys_of, lodge_as, with_library }
+import ./model { Action, ClauseChange, File, Proposal, Shelf, Step }
+import ./scenes { add_assessor, amend_as, lodge_as, manager, with_library }
 
 with scenarios
 with Keys, keys.KeyChecks = scenes.test_keys()
-
-data Proposal { has_driveway: Bool, has_pool: Bool, has_spa: Bool }
-
-fn Proposal.names(self) -> List<Text> {
-  var names = List<Text>()
-  if @has_driveway { names.push("driveway") }
-  if @has_pool { names.push("pool") }
-  if @has_spa { names.push("spa") }
-  names
-}
-
-// The sample clauses, in the order of their positions.
-type Sample = crossover | fence | filling
-
-fn Sample.causes(self, proposal: Proposal) -> List<Text> {
-  proposal.names().filter(name => match self {
-    :crossover => name == "driveway"
-    :fence => name != "driveway"
-    :filling => name == "pool"
-  })
-}
-
-type Action =
-  | amend(Proposal)
-  | reword(sample: Sample, to_cite: Sample)
-  | remove(Sample)
-  | keep(Sample)
-  | adopt(Sample)
-
-data Entry {
-  exists: Bool = false,
-  is_shown: Bool = false,
-  is_confirmed: Bool = false,  // The assessor wants it although it has no cause.
-  reworded_to_cite: Sample? = none,
-  removed_despite: List<Text>? = none,
-}
-
-data Model { proposal: Proposal, entries: List<Entry> = [Entry {}, Entry {}, Entry {}] }
-
-fn Model.entry(self, sample: Sample) -> edit Entry { @entries[Int(sample)] }
-
-fn Model.amend(edit self, proposal: Proposal) {
-  @proposal = proposal
-  for sample in Sample.all {
-    causes = sample.causes(proposal)
-    edit entry = @entry(sample)
-    if edit entry.removed_despite is some(known) {
-      known.retain(cause => causes.has(cause))
-    } else if not causes.is_empty() {
-      entry = Entry { exists: true, is_shown: true, reworded_to_cite: entry.reworded_to_cite }
-    } else if entry.reworded_to_cite is none and not entry.is_confirmed {
-      entry.is_shown = false
-    }
-  }
-}
-
-// Returns the status that the server should give.
-fn Model.perform(edit self, action: Action) -> Int {
-  match action {
-    :amend(proposal) => @amend(proposal)
-    :reword(sample, _) | :remove(sample) | :keep(sample) if not @entry(sample).exists => return 404
-    :reword(sample, _) if not @entry(sample).is_shown => return 409
-    :reword(sample, cited) => @entry(sample).reworded_to_cite = cited
-    :remove(sample) => {
-      @entry(sample).is_shown = false
-      @entry(sample).removed_despite = sample.causes(@proposal)
-    }
-    :keep(sample) => @confirm(sample, @entry(sample).reworded_to_cite)
-    :adopt(sample) => @confirm(sample, none)
-  }
-
-  200
-}
-
-fn Model.confirm(edit self, sample: Sample, reworded_to_cite: Sample?) {
-  is_confirmed = sample.causes(@proposal).is_empty()
-  @entry(sample) = Entry { exists: true, is_shown: true, is_confirmed, reworded_to_cite }
-}
-
-fn Model.shown(self) -> List<Sample> { Sample.all.filter(sample => @entry(sample).is_shown) }
-
-fn Model.needs_decision(self, sample: Sample) -> Bool {
-  (entry, causes) = (@entry(sample), sample.causes(@proposal))
-  if entry.removed_despite is some(known) { return known != causes }
-  entry.is_shown and causes.is_empty() and not entry.is_confirmed
-}
-
-fn Model.number(self, sample: Sample) -> Text {
-  index = @shown().find(sample) else return "[missing: {sample.name}]"
-  "{index + 1}"
-}
-
-fn Model.text(self, sample: Sample) -> Text {
-  if @entry(sample).reworded_to_cite is some(cited) { return "See {@number(cited)}." }
-  match sample {
-    :crossover => "Seal the crossover."
-    :fence => "Fence the water."
-    :filling => "Meet condition {@number(:fence)} before filling."
-  }
-}
 
 fn send(assessor: TestClient, revision: Int, action: Action) -> Reply {
   (path, query) = ("/applications/1/conditions", "?revision={revision}")
   match action {
     :amend(proposal) => amend_as(assessor, revision, proposal.names())
-    :reword(sample, cited) => {
-      body = json.object().put("wording", "See [[{cited.name}]].").finish()
-      assessor.patch("{path}/{sample.name}{query}", body)
+    :add(sentence, place) => {
+      var body = json.object().put("title", "Own").put("wording", sentence.wording())
+      if place is some(chosen) { body = body.put("position", chosen.position) }
+      assessor.post("{path}{query}", body.finish())
     }
-    :remove(sample) => assessor.delete("{path}/{sample.name}{query}")
-    :keep(sample) => assessor.post("{path}/{sample.name}/keep{query}", "")
-    :adopt(sample) => assessor.post("{path}/{sample.name}/adopt{query}", "")
+    :reword(name, sentence) => {
+      body = json.object().put("wording", sentence.wording())
+      assessor.patch("{path}/{name.key}{query}", body.finish())
+    }
+    :retitle(name, heading) => {
+      body = json.object().put("title", heading.text)
+      assessor.patch("{path}/{name.key}{query}", body.finish())
+    }
+    :move(name, place) => {
+      body = json.object().put("position", place.position)
+      assessor.patch("{path}/{name.key}{query}", body.finish())
+    }
+    :remove(name) => assessor.delete("{path}/{name.key}{query}")
+    :keep(name) => assessor.post("{path}/{name.key}/keep{query}", "")
+    :adopt(name) => assessor.post("{path}/{name.key}/adopt{query}", "")
   }
 }
 
-fn expect_draft(reply: Reply, model: Model) {
-  expect keys_of(reply) == model.shown().map(sample => "{sample.name}")
-  for index, sample in model.shown() {
-    expect reply.int_at("draft.conditions.{index}.number") == index + 1
-    expect reply.text_at("draft.conditions.{index}.text") == model.text(sample)
+fn expect_answer(reply: Reply, success: Int, refusal: Text?) {
+  expect reply.status() == match refusal {
+    none => success
+    some("not_found") => 404
+    some("reserved_key" | "unknown_clause") => 400
+    some(_) => 409
   }
 
-  for sample in Sample.all {
-    expect reply.json_at("draft.decisions_needed").contains(sample.name)
-      == model.needs_decision(sample)
-  }
+  // A 404 has no code.
+  if refusal is some(code) and code != "not_found" { expect reply.text_at("code") == code }
 }
 
-type Actions = List<Action> where it.size <= 24
+fn expect_draft(reply: Reply, file: File) {
+  expect reply.int_at("revision") == file.revision
+  expect reply.json_at("draft") == json.encode(file.draft())
+}
 
-test "the server agrees with a plain model" (first: Proposal, actions: Actions) {
+// Ann's application is the one that changes. Bo's shares its clauses, and is only lodged.
+type Shire { shelf: Shelf, ann: TestClient, anns: File, bos: File }
+
+fn Shire.act(edit self, action: Action) {
+  reply = send(@ann, @anns.revision, action)
+  expect_answer(reply, if action is :add(_, _) { 201 } else { 200 }, @anns.perform(action, @shelf))
+}
+
+fn Shire.publish(edit self, key: Str, change: ClauseChange) {
+  sent = @shelf.changed(key, change)
+  body = json.object()
+    .put("title", sent.title)
+    .put("wording", sent.sentence.wording())
+    .put("position", sent.position)
+    .put("triggers", sent.triggers)
+    .put("is_withdrawn", sent.is_withdrawn)
+
+  reply = manager().put("/clauses/{key}", body.finish())
+  refusal = @shelf.publish(key, sent)
+  expect_answer(reply, 200, refusal)
+  if refusal is none { expect reply.int_at("version") == @shelf.latest[key].number }
+}
+
+fn Shire.approve(edit self) {
+  reply = @ann.post("/applications/1/approval?revision={@anns.revision}", "")
+  refusal = @anns.approval_refusal(@shelf)
+  expect_answer(reply, 201, refusal)
+  if refusal is none { @anns.close(:approved) }
+}
+
+fn Shire.withdraw(edit self) {
+  expect @ann.post("/applications/1/withdrawal?revision={@anns.revision}", "").status() == 200
+  @anns.close(:withdrawn)
+}
+
+fn Shire.perform(edit self, step: Step) {
+  match step {
+    :act(action) => @act(action)
+    :amend(proposal) => @act(:amend(proposal))
+    :publish(name, change) => @publish(name.key, change)
+  }
+
+  // An approval that should be refused is tried at every step, since it changes nothing.
+  if @anns.approval_refusal(@shelf) is not none { @approve() }
+
+  expect_draft(@ann.get("/applications/1/draft"), @anns)
+  report = @anns.outdated(1, 2, @shelf) + @bos.outdated(2, 3, @shelf)
+  expect manager().get("/outdated-clauses").json_at("items") == json.encode(report)
+}
+
+type Steps = List<Step> where it.size <= 32
+
+test "the server agrees with a plain model" (first: Proposal, steps: Steps, last: Step) {
   set_time_limit(5m)
   with_library(() => {
-    ann = add_assessor("ann")
-    var model = Model { proposal: first }, revision = 1
-    model.amend(first)
-    expect_draft(lodge_as(ann, "DA-1", first.names()), model)
+    (ann, bo, shelf) = (add_assessor("ann"), add_assessor("bo"), Shelf {})
+    everything = Proposal { has_driveway: true, has_pool: true, has_spa: true }
+    var shire = Shire { anns: File(first, shelf), bos: File(everything, shelf), ann, shelf }
+    expect_draft(lodge_as(shire.ann, "DA-1", first.names()), shire.anns)
+    expect_draft(lodge_as(bo, "DA-2", everything.names()), shire.bos)
 
-    for action in actions {
-      status = model.perform(action)
-      expect send(ann, revision, action).status() == status
-      if status == 200 { revision += 1 }
-      expect_draft(ann.get("/applications/1/draft"), model)
+    for step in steps { shire.perform(step) }
+
+    if shire.anns.approval_refusal(shire.shelf) is none {
+      shire.approve()
+    } else {
+      shire.withdraw()
     }
 
-    is_held_up = Sample.all.any(sample => model.needs_decision(sample))
-      or model.shown().any(sample => model.text(sample).contains("missing"))
+    shire.perform(last)
 
-    approval = ann.post("/applications/1/approval?revision={revision}", "")
-    expect approval.status() == if is_held_up { 409 } else { 201 }
+    // This reads Bo's conditions from their rows, which the steps should have left alone.
+    _ = shire.bos.perform(:keep(:fence), shire.shelf)
+    expect_draft(bo.post("/applications/2/conditions/fence/keep?revision=1", ""), shire.bos)
   })
 }

@@ -1,5 +1,6 @@
 // A plain model of the library and of an application. It's written from the rules in README.md and
 // NOTES.md, and shares only the types of a draft with the server's code.
+import json { Json }
 import ./assessment { Status }
 import ./conditions { Flag }
 import ./draft { BrokenReferences, Decision, Draft, LeftOut, Move, Numbered }
@@ -273,6 +274,11 @@ pub fn File.approval_refusal(self, shelf: Shelf) -> Text? {
   if is_lacking { "clause_missing" } else { none }
 }
 
+pub fn File.close(edit self, status: Status) {
+  @begin_revision()
+  @status = status
+}
+
 // ## What's shown
 
 fn File.in_order(self) -> List<Text> {
@@ -338,4 +344,35 @@ pub fn File.draft(self) -> Draft {
     decisions_needed,
     broken_references,
   }
+}
+
+pub data ReportLine is Json {
+  application_id: Int,
+  reference: Text,
+  assessor_id: Int,
+  clause: Text,
+  version_used: Int,
+  latest_version: Int,
+  is_withdrawn: Bool,
+  is_edited: Bool,
+}
+
+// Returns this application's lines in the report of outdated clauses.
+pub fn File.outdated(self, id: Int, assessor_id: Int, shelf: Shelf) -> List<ReportLine> {
+  if @status != :open { return [] }
+  @shown().sorted().filter_map(key => {
+    entry = @entries[key]
+    (used, latest) = (try entry.version, try shelf.latest.get(key))
+    if used == latest.number { return none }
+    ReportLine {
+      application_id: id,
+      reference: "DA-{id}",
+      assessor_id,
+      clause: key,
+      version_used: used,
+      latest_version: latest.number,
+      is_withdrawn: latest.is_withdrawn,
+      is_edited: entry.is_reworded,
+    }
+  })
 }
