@@ -1,7 +1,8 @@
 import json
 import server/access_test { Customer }
-import server/scenarios
-import ./scenes { add_assessor, lodge_as, manager, publish_clause, with_library }
+import server/scenarios { anonymous }
+import server/two_worlds
+import ./scenes { add_assessor, amend_as, lodge_as, manager, publish_clause, with_library }
 
 with scenarios
 with Keys, keys.KeyChecks = scenes.test_keys()
@@ -57,4 +58,36 @@ test "each route keeps assessors apart" {
     :shared("GET /features"),
     :shared("GET /clauses/*"),
   ])
+}
+
+// Ids and references do show that an application exists, so the secret is what's done to one.
+test "no reply to an assessor depends on what another has done" {
+  set_time_limit(5m)
+  two_worlds.run(with_library, worlds => {
+    (ann, bo) = (add_assessor("ann"), add_assessor("bo"))
+    _ = lodge_as(ann, "DA-1", ["pool"])
+    _ = lodge_as(ann, "DA-2", ["pool"])
+    _ = lodge_as(bo, "DA-3", ["pool"])
+    _ = publish_clause("fence", 20, "Fence it well.", ["pool", "spa"])
+
+    words = `{"title":"Gate","wording":"Use glass."}`
+    _ = worlds.secretly(owner: ann, outsiders: [bo, anonymous()], () => {
+      expect ann.patch("/applications/1/conditions/fence?revision=1", words).status() == 200
+      expect amend_as(ann, 2, ["driveway"]).status() == 200
+      ann.post("/applications/2/approval?revision=1", "")
+    })
+
+    // Each of these revisions is the latest in one of the worlds.
+    for (id, revision) in [(1, 1), (1, 3), (2, 1), (2, 2)] {
+      (path, query) = ("/applications/{id}", "?revision={revision}")
+      _ = bo.post("{path}/amendments{query}", `{"features":[]}`)
+      _ = bo.post("{path}/conditions{query}", words)
+      _ = bo.post("{path}/conditions/crossover/keep{query}", "")
+      _ = bo.post("{path}/approval{query}", "")
+      _ = bo.post("{path}/withdrawal{query}", "")
+    }
+
+    _ = lodge_as(bo, "DA-2", [])
+    worlds.also_get(["/applications?status=approved", "/outdated-clauses?limit=1"])
+  })
 }
