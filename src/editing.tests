@@ -62,6 +62,28 @@ test "of several changes to one revision at once, one is saved and the others ar
   })
 }
 
+test "assessors who work at the same time are all served, and each keeps their own words" {
+  with_library(() => {
+    assessors = ["ann", "bo", "cy"].map(name => add_assessor(name))
+    for index, assessor in assessors { _ = lodge_as(assessor, "DA-{index}", ["pool"]) }
+
+    replies = tasks.map_index(4, index => {
+      assessor = assessors.get(index) else return publish_clause("fence", 20, "New.", ["pool"])
+      path = "/applications/{index + 1}"
+      words = json.object().put("wording", "Try {index}.").finish()
+      _ = assessor.patch("{path}/conditions/fence?revision=1", words)
+      _ = assessor.post("{path}/amendments?revision=2", `{"features":["pool","driveway"]}`)
+      assessor.post("{path}/approval?revision=3", "")
+    })
+
+    expect replies.map(reply => reply.status()) == [201, 201, 201, 200]
+    for index, reply in replies[..3] {
+      expect keys_of(reply) == ["crossover", "fence", "filling"]
+      expect reply.text_at("draft.conditions.1.text") == "Try {index}."
+    }
+  })
+}
+
 test "a retry doesn't add a condition twice, even if the database's reply is lost" {
   set_time_limit(120s)
   with_library(() => {
