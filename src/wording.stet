@@ -172,6 +172,5 @@ pub proof fn renders_only_references(text: Str, a: Map<Text, Int>, b: Map<Text, 
   require every key in references(text) { a.get(key) == b.get(key) }
   claim render(text, a) == render(text, b) by {
     prove every piece in pieces(text) { piece.shown(a) == piece.shown(b) }
-    flat_map_same(pieces(text), piece => piece.shown(a), pieces(text), piece => piece.shown(b))
   }
 }

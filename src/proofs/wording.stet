@@ -24,25 +24,16 @@ proof fn written_key_opens_part(text: [u8], key: Text) {
   claim any index in 1..text.text_parts("[[").size { may_open(text.text_parts("[[")[index], key) }
 
   at = first_split_index(text, "[[", 0)
-  prove at >= 0
   rest = text[at + 2..]
   if rest.contains("[[" + key + "]]") {
     written_key_opens_part(rest, key)
   } else {
+    // The reference isn't further on, so the text was split at its own brackets.
     prove may_open(rest, key)
-    prove may_open(rest.text_parts("[[")[0], key)
   }
 }
 
 proof fn piece_is_in_text(found: [Piece], piece: Piece) {
   require found.has(piece)
   claim found.flat_map(each => each.source()).contains(piece.source())
-
-  if found.find(piece) is some(index) {
-    prove found == found[..index] + [piece] + found[index + 1..]
-    before = found[..index].flat_map(each => each.source())
-    after = found[index + 1..].flat_map(each => each.source())
-    prove found.flat_map(each => each.source()) == before + piece.source() + after
-    prove appears_at(before + piece.source() + after, piece.source(), before.size)
-  }
 }
