@@ -59,6 +59,15 @@ spec fn Piece.shown(self, numbers: Map<Text, Int>) -> [u8] {
   }
 }
 
+spec fn Piece.is_as_labelled(self) -> Bool {
+  match self {
+    :words(text) => not text.contains("]]")
+    :reference(key) => is_key(key)
+    :fixed_number(digits) => digits.to_u64() is not none
+    :malformed(_) => true
+  }
+}
+
 fn pieces(text: Str) -> List<Piece> {
   // Nothing that was written is lost, repeated or moved.
   claim result.flat_map(piece => piece.source()) == text
@@ -68,19 +77,15 @@ fn pieces(text: Str) -> List<Piece> {
     if cites(text, key) { has_found(result, key) }
   }
 
-  claim every piece in result {
-    if piece is :reference(key) { is_key(key) }
-  }
+  // Nor is a second reference to the same key, since plain words have no closing brackets.
+  claim every piece in result { piece.is_as_labelled() }
 
   var found = List<Piece>()
   parts = text.split_text("[[")
   proof parts_spell_text(text)
   for index, part in parts {
     invariant found.flat_map(piece => piece.source()) == rejoined(parts[..index])
-    invariant every piece in found {
-      if piece is :reference(key) { is_key(key) }
-    }
-
+    invariant every piece in found { piece.is_as_labelled() }
     invariant every key: Text {
       every earlier in 1..index {
         if is_key(key) and may_open(parts[earlier], key) { has_found(found, key) }
