@@ -31,5 +31,7 @@
   key, and one that isn't in the draft shows as `[missing: key]`.
 - A feature that managers haven't listed is refused. An application's reference is unique.
 - Whoever lodges an application is its assessor. Anyone else's change gets 404, even a manager's.
+- An assessor learns nothing of what's done to another's application. They can tell that it exists,
+  since ids are given in order and its reference is taken.
 - The quotas are 1,000 clauses, 200 features for a proposal or a clause, 200 conditions of the
   assessor's own for an application (counting removed ones), and 8,000 bytes for a wording.

@@ -87,23 +87,66 @@ A change can be retried safely under an `Idempotency-Key` header.
 
 ## What's proved, and what's tested
 
-These are proved of the code that changes an application and makes its draft (src/conditions.stet,
-src/assessment.stet and src/draft.stet):
-- An assessor's title and wording change only when they reword or adopt that very condition.
-- After an amendment, each clause that a feature calls for is in the draft, unless the assessor had
-  removed it. One that has lost its last cause is retired, or flagged if it was reworded. Nothing
-  enters without a cause.
+### Proved
+
+**Changes.** Every route that changes an application's features, conditions or status calls `apply`,
+in src/assessment.stet. These hold of it, for any application and any library:
+- An assessor's title and wording change only when they reword or adopt that very condition. No
+  condition is ever deleted.
+- An open application can always be amended. Then each clause that a feature calls for is in the
+  draft, unless the assessor had removed it, and a removed one that gains a cause is flagged. One
+  that has lost its last cause is retired, or flagged if it was reworded. Nothing enters without a
+  cause, or in an old standard wording.
 - An amendment never takes out a condition that the assessor reworded or wrote, and never puts back
-  one that they removed.
-- An open application's approval is issued exactly when each reference that was found names a
-  condition in the draft, no flag is waiting, and no needed clause is missing. A closed application
-  never changes.
-- A draft lists each of its conditions once, with its wording, numbered from 1 with no gaps.
+  one that they removed. It moves nothing, and changes the wording of nothing that's in the draft.
+- Revising, removing, keeping or adopting a condition does what was asked, and changes nothing in
+  any other. It's refused only if the application is closed, the clause to adopt is withdrawn, the
+  condition isn't there, or the one to revise is out of the draft. Adding one takes a new key, and
+  works until an open application has 200.
+- An open application's approval is issued exactly when each reference names a condition in the
+  draft, no flag is waiting, and no needed clause is missing. So wherever `[[key]]` is written in an
+  approved condition, that key's condition is in the approval too.
+- Only an approval or a withdrawal closes an application, and neither changes its conditions. A
+  closed application never changes, and a refused change changes nothing.
 
-These are only tested: finding the references in a wording and putting numbers in their place, a
-draft's other lists, saving and loading, simultaneous requests and retries, who may see and do what,
-and the report of outdated clauses. One test compares the whole server with a plain model, and
-test/largest.py takes the largest allowed application through the built program.
+**Drafts** (src/draft.stet and src/wording.stet):
+- A draft lists each of its conditions once, with its title and wording, in order of position and
+  then key, numbered from 1 with no gaps.
+- The text that the applicant reads is the wording, with each reference replaced by the number that
+  this draft gives that condition, or marked as missing. Those are the same references that the
+  approval is checked for.
+- A condition is in `left_out` exactly when it's out of the draft, in `decisions_needed` exactly
+  when it's flagged, and in `broken_references` exactly when it's in the draft and refers to one
+  that isn't.
 
-At run time, the database also refuses an approval that refers to a removed or retired condition,
-the reopening of a closed application, and any change to a saved draft.
+### Where the proofs stop
+- They're about an application in memory, and calls that return. It's only tested that a route loads
+  the right rows, passes on the right change and the latest library, and saves and sends the result.
+- Finding every `[[key]]` is proved for a wording whose double brackets are well formed. That's
+  checked at run time, on each wording that's sent.
+- They leave out `moves`, the details and order of the entries in those three lists, a condition's
+  exact `causes`, that an amendment raises no needless flag, and which reason a refusal gives. Those
+  are only tested.
+
+### Checked at run time
+The database checks these at each commit, whatever wrote the rows (src/database.stet). It refuses:
+- An approval that refers to a key that isn't in its draft, or that has a flag waiting.
+- Any change to a closed application, and any to its conditions, even in the commit that closes it.
+- Deleting a condition, changing or deleting a saved draft, and a new draft that doesn't have its
+  application's latest revision number and status.
+- A change to an assessor's title or wording, unless the latest revision is their rewording or
+  adoption of that condition, and shows the new words.
+- Retiring a condition that the assessor reworded or wrote.
+- Removing a condition or putting a removed one back, unless the latest revision is the assessor's
+  request for that.
+
+It doesn't check that an approval has every needed clause, or that the rest of a saved draft agrees
+with the conditions' rows.
+
+### Only tested
+- Saving and loading, publishing clauses, and the report of outdated clauses. One test compares the
+  whole server with a plain model, on generated histories of amendments, edits and changing clauses.
+- Who may see and do what, on every route. Another test checks that no reply to an assessor depends
+  on another's rewording, amendment or approval. Neither looks at how long a reply takes.
+- Simultaneous requests and retries, and the refusal of a typed "condition 3".
+- Large inputs. test/largest.py takes the largest allowed application through the built program.
