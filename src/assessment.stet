@@ -2,7 +2,7 @@
 import json { Json }
 import sql { Row }
 import ./conditions { Clause, Condition }
-import ./wording { Wording, cites, references }
+import ./wording { cites, is_well_formed, references }
 
 // Every standard clause, by its key. A clause is withdrawn and never deleted, so its key stays.
 pub type Library = Map<Text, Clause>
@@ -112,7 +112,7 @@ pub fn Assessment.apply(edit self, change: Change) {
   // Whatever the rule above says, an applicant is never sent to a condition that isn't there.
   claim if old @status == :open and @status == :approved {
     every _, source in @conditions {
-      if source.standing is :triggered | :kept and Wording.of(source.wording) is not none {
+      if source.standing is :triggered | :kept and is_well_formed(source.wording) {
         every key: Text {
           not cites(source.wording, key)
             or @conditions.get(key)?.standing is some(:triggered | :kept)

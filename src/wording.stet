@@ -129,7 +129,7 @@ fn inside_brackets(text: Str) -> Piece {
   :malformed("[[{text}]]")
 }
 
-fn is_well_formed(text: Str) -> Bool { pieces(text).all(piece => piece is not :malformed(_)) }
+pub fn is_well_formed(text: Str) -> Bool { pieces(text).all(piece => piece is not :malformed(_)) }
 
 // What it means to refer to a condition, without any of the code that reads a wording.
 pub spec fn cites(text: Str, key: Text) -> Bool { is_key(key) and text.contains("[[" + key + "]]") }
@@ -141,7 +141,7 @@ pub fn references(text: Str) -> List<Text> {
     piece_is_in_text(pieces(text), :reference(key))
   }
 
-  claim if Wording.of(text) is not none {
+  claim if is_well_formed(text) {
     every key: Text { not cites(text, key) or result.has(key) }
   }
 
