@@ -1,3 +1,4 @@
+import json
 import keys
 import tasks
 import server/scenarios
@@ -23,6 +24,19 @@ test "an approval waits for a broken reference to be mended, and then never chan
     expect amend_as(ann, 4, []).text_at("code") == "closed"
     expect ann.post("/applications/1/withdrawal?revision=4", "").text_at("code") == "closed"
     expect manager().get("/applications/1/approval").body == issued.body
+  })
+}
+
+test "rewording a condition from the draft's text doesn't hide its broken reference" {
+  with_library(() => {
+    ann = add_assessor("ann")
+    _ = lodge_as(ann, "DA-1", ["pool"])
+    broken = ann.delete("/applications/1/conditions/fence?revision=1")
+
+    wording = broken.text_at("draft.conditions.0.text") + " Use tank water."
+    body = json.object().put("wording", wording).finish()
+    expect ann.patch("/applications/1/conditions/filling?revision=2", body).status() == 400
+    expect ann.post("/applications/1/approval?revision=2", "").text_at("code") == "broken_reference"
   })
 }
 
