@@ -179,3 +179,12 @@ pub proof fn renders_only_references(text: Str, a: Map<Text, Int>, b: Map<Text, 
     prove every piece in pieces(text) { piece.shown(a) == piece.shown(b) }
   }
 }
+
+// Copying a draft's text can't turn a broken reference into plain words, whatever is put around it.
+pub proof fn missing_reference_is_refused(text: Str, numbers: Map<Text, Int>, copied: Text) {
+  require any key in references(text) { not numbers.has(key) }
+  require copied.contains(render(text, numbers))
+  claim Wording.of(copied) is none and Title.of(copied) is none by {
+    missing_reference_is_marked(text, numbers)
+  }
+}

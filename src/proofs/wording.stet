@@ -37,3 +37,18 @@ proof fn piece_is_in_text(found: [Piece], piece: Piece) {
   require found.has(piece)
   claim found.flat_map(each => each.source()).contains(piece.source())
 }
+
+proof fn missing_reference_is_marked(text: Str, numbers: Map<Text, Int>) {
+  require any key in references(text) { not numbers.has(key) }
+  claim render(text, numbers).contains("[missing: ") by { mark_is_shown(pieces(text), numbers) }
+}
+
+proof fn mark_is_shown(found: [Piece], numbers: Map<Text, Int>) {
+  require any piece in found { piece is :reference(key) and not numbers.has(key) }
+  decreases found.size
+  claim found.flat_map(piece => piece.shown(numbers)).contains("[missing: ")
+
+  if not (found[0] is :reference(key) and not numbers.has(key)) {
+    mark_is_shown(found[1..], numbers)
+  }
+}
