@@ -7,7 +7,7 @@ import server/http { SignedIn, Staff }
 import server/owned
 import server/verbs { Verbs }
 import ./access { Feature }
-import ./wording { Key, Title }
+import ./wording { Key, is_prose }
 
 pub fn add_routes(edit router: http.Router<Text>) {
   router.read("GET /features", list)
@@ -18,7 +18,9 @@ fn list(_: SignedIn<Text>, paging: owned.Wanted<100>) -> Page<Feature> {
   db.page<Feature>(access.features(), "key", paging.page())
 }
 
-data Named is Json { name: Title }
+// A name is never in a draft, so a title's rules about references don't apply to it.
+type Name = Text where it.size <= 200 and is_prose(it), "must be 1 to 200 bytes of printable text"
+data Named is Json { name: Name }
 
 fn put(manager: Staff<Text>, edit tx: Tx, key: Key, named: Named) {
   tx.execute("""

@@ -9,11 +9,14 @@ pub type Key = Text
 
 pub type Title = Text
   where it.size <= 200 and is_prose(it) and not it.contains("[["),
-    "must be 1 to 200 bytes of printable text, with no references"
+    "must be 1 to 200 bytes of printable text, with no references",
+    not has_missing_mark(it), "can't refer to a missing condition"
 
 pub type Wording = Text
   where it.size <= 8000 and is_prose(it), "must be 1 to 8000 bytes of printable text",
     is_well_formed(it), "may only have double brackets as in [[pool-fence]] or [[=4]]",
+    not has_missing_mark(it),
+    "must refer to a condition as [[its-key]], and not as [missing: its-key]",
     not has_typed_number(it),
     "must refer to a condition as [[its-key]], or write a number that never changes as [[=4]]"
 
@@ -26,6 +29,9 @@ pub fn is_key(text: Str) -> Bool {
 pub fn is_prose(text: Str) -> Bool {
   not text.is_blank() and text.bytes.all(byte => byte >= ' ' or byte is '\n' | '\r' | '\t')
 }
+
+// A draft's text has this for a broken reference. Copied from there, it would pass for plain words.
+fn has_missing_mark(text: Str) -> Bool { text.contains("[missing: ") }
 
 // "condition 3" would go stale when the draft is renumbered. That's easily written by copying a
 // draft's text.
