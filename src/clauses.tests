@@ -41,3 +41,10 @@ test "an assessor reads the library, and can't change it" {
       == 403
   })
 }
+
+test "a clause whose key reads like a typed number can be referred to" {
+  with_library(() => {
+    expect publish_clause("condition12", 1, "Latch it.", []).status() == 200
+    expect publish_clause("gate", 2, "See [[condition12]].", []).status() == 200
+  })
+}
