@@ -69,3 +69,19 @@ test "in an accepted wording, every bracketed key is found and numbered" (tokens
 
   expect render(text, numbers) == expected and not expected.contains("[[")
 }
+
+// These are the parts of a key that one of a wording's rules could mistake for something else.
+table KeyPart | text: Str {
+  condition   | "condition"
+  missing     | "missing"
+  plural      | "s"
+  label       | "no"
+  hyphen      | "-"
+  digit       | "3"
+}
+
+test "any key can be referred to" (first: KeyPart, second: KeyPart, rest: List<KeyPart>) {
+  key = ([first, second] + rest.first_items(2)).map(part => part.text).join("")
+  if Key.of(key) is none { return }
+  expect Wording.of("See condition [[{key}]].") is not none
+}
