@@ -36,13 +36,28 @@ fn has_missing_mark(text: Str) -> Bool { text.contains("[missing: ") }
 // "condition 3" would go stale when the draft is renumbered. That's easily written by copying a
 // draft's text.
 fn has_typed_number(text: Str) -> Bool {
-  lower = text.lower_ascii().replace("\u{a0}", " ")
-  lower.split_text("condition").list()[1..].any(after => {
+  outline(text).split_text("condition").list()[1..].any(after => {
     rest = after.trim_prefix("s").trim_start()
     ["", "#", "no", "no.", "nos", "nos.", "number", "numbers"].any(label => {
       rest.trim_prefix(label).trim_start().get(0) is some('0'..='9')
     })
   })
+}
+
+const bracketed: Str = "[[]]"
+
+// Returns the text in lower case, with nothing inside its double brackets.
+fn outline(text: Str) -> Text {
+  var outlined = ""
+  for piece in pieces(text) {
+    if piece is :words(words) {
+      outlined.add(words.lower_ascii().replace("\u{a0}", " "))
+    } else {
+      outlined.add(bracketed)
+    }
+  }
+
+  outlined
 }
 
 type Piece = words(Text) | reference(Text) | fixed_number(Text) | malformed(Text)
