@@ -47,6 +47,25 @@ test "a removed clause with a new cause stays out, and asks for a decision" {
   })
 }
 
+test "a number that would go stale is refused, in a title, a list, brackets or after a thin space" {
+  with_library(() => {
+    ann = add_assessor("ann")
+    _ = lodge_as(ann, "DA-1", ["driveway", "spa"])
+    statuses = [
+      ("Gate for condition 2", "Latch it."),
+      ("Gate", "Meet conditions [[crossover]] and 2."),
+      ("Gate", "Meet condition (2)."),
+      ("Gate", "Meet condition\u{202f}2."),
+    ].map(((title, wording)) => {
+      body = json.object().put("title", title).put("wording", wording).finish()
+      revision = ann.get("/applications/1").int_at("revision")
+      ann.post("/applications/1/conditions?revision={revision}", body).status()
+    })
+
+    expect statuses == [400, 400, 400, 400]
+  })
+}
+
 test "of several changes to one revision at once, one is saved and the others are told" {
   with_library(() => {
     ann = add_assessor("ann")
