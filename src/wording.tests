@@ -34,8 +34,17 @@ test "a condition's number can't be typed in" {
 }
 
 test "other numbers can" {
-  text =
-    each("Keep it in good condition. 2 gates.", "Air conditioning 2 m away.", "condition [[=3]]")
+  text = each(
+    "Keep it in good condition. 2 gates.",
+    "Air conditioning 2 m away.",
+    "condition [[=3]]",
+    "Keep it in good condition (2 coats).",
+    "On these conditions: 1. Fence it.",
+    "Meet condition [[fence]], 14 days before filling.",
+    "Raise the fence of condition [[fence]] to 1.2 m.",
+    "Meet conditions [[fence]] and [[gate]] within 14 days.",
+    "Meet condition [[fence]](2).",
+  )
   expect Wording.of(text) is not none
 }
 
@@ -84,4 +93,63 @@ test "any key can be referred to" (first: KeyPart, second: KeyPart, rest: List<K
   key = ([first, second] + rest.first_items(2)).map(part => part.text).join("")
   if Key.of(key) is none { return }
   expect Wording.of("See condition [[{key}]].") is not none
+}
+
+// ## The ways that people cite conditions
+
+table Gap   | text: Str {
+  space     | " "
+  line      | " \r\n"
+  no_break  | "\u{a0}"
+  narrow    | "\u{202f}"
+  invisible | "\u{200b} \u{200e}"
+}
+
+table Noun | text: Str            | is_plural: Bool {
+  one      | "Condition"          | false
+  broken   | "condi\u{ad}tion"    | false
+  numbered | "condition No."      | false
+  several  | "CONDITIONS"         | true
+  either   | "condition(s)"       | true
+  listed   | "conditions numbers" | true
+}
+
+// After a single "condition", only some of these can lead to a second one.
+table Joiner | text: Str | needs_plural: Bool {
+  both       | " and"    | false
+  either     | " or"     | false
+  any_of     | " and/or" | false
+  ampersand  | " &"      | false
+  comma      | ","       | true
+  last       | ", and"   | true
+  up_to      | " to"     | true
+  dash       | " –"      | true
+}
+
+table Cited  | text: Str     | is_typed: Bool {
+  key        | "[[fence]]"   | false
+  fixed      | "[[=3]]"      | false
+  key_inside | "([[fence]])" | false
+  typed      | "3"           | true
+  hashed     | "#3"          | true
+  signed     | "№ 3"         | true
+  inside     | "(12)"        | true
+}
+
+test "a citation is refused exactly when one of its numbers is typed" (
+  noun: Noun,
+  gap: Gap,
+  first: Cited,
+  others: List<(Joiner, Cited)>,
+) {
+  var text = "Meet {noun.text} {first.text}", is_typed = first.is_typed
+  for (joiner, cited) in others.first_items(3) {
+    if joiner.needs_plural and not noun.is_plural { continue }
+    text.add("{joiner.text} {cited.text}")
+    is_typed = is_typed or cited.is_typed
+  }
+
+  text = text.replace(" ", gap.text)
+  expect (Wording.of(text) is none) == is_typed
+  expect Title.of(text) is none
 }
