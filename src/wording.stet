@@ -3,6 +3,8 @@
 // becomes a number when a draft is made, so renumbering never has to change what someone wrote.
 part proofs/wording
 
+import unicode
+
 pub type Key = Text
   where is_key(it),
     "must be up to 40 lower-case letters, digits and hyphens, and begin with a letter"
@@ -10,7 +12,7 @@ pub type Key = Text
 pub type Title = Text
   where it.size <= 200 and is_prose(it) and not it.contains("[["),
     "must be 1 to 200 bytes of printable text, with no references",
-    not has_missing_mark(it), "can't refer to a missing condition"
+    not has_missing_mark(it) and not has_typed_number(it), "can't refer to a condition"
 
 pub type Wording = Text
   where it.size <= 8000 and is_prose(it), "must be 1 to 8000 bytes of printable text",
@@ -33,32 +35,71 @@ pub fn is_prose(text: Str) -> Bool {
 // A draft's text has this for a broken reference. Copied from there, it would pass for plain words.
 fn has_missing_mark(text: Str) -> Bool { text.contains("[missing: ") }
 
+// ## Typed numbers
+
 // "condition 3" would go stale when the draft is renumbered. That's easily written by copying a
 // draft's text.
 fn has_typed_number(text: Str) -> Bool {
   outline(text).split_text("condition").list()[1..].any(after => {
-    rest = after.trim_prefix("s").trim_start()
-    ["", "#", "no", "no.", "nos", "nos.", "number", "numbers"].any(label => {
-      rest.trim_prefix(label).trim_start().get(0) is some('0'..='9')
-    })
+    if after_any(after, ["s", "(s)"]) is some(rest) {
+      return lists_typed_number(rest, list_joiners)
+    }
+
+    lists_typed_number(after.trim_start(), pair_joiners)
   })
 }
 
-const bracketed: Str = "[[]]"
+// The first match is taken, so "nos" has to come before "no", and "and/or" before "and".
+const labels: List<Text> = ["#", "№", "numbers", "number", "nos.", "nos", "no.", "no"]
+const pair_joiners: List<Text> = ["and/or", "and", "or", "&"]
 
-// Returns the text in lower case, with nothing inside its double brackets.
+// These only follow "conditions", since "condition [[fence]], 14 days before" cites just one.
+const list_joiners: List<Text> =
+  pair_joiners + [", and", ", or", ",", "to", "through", "-", "–", "/"]
+
+// Reads along a list such as "[[]], [[]] and 3", in an outline.
+fn lists_typed_number(list: Str, joiners: [Text]) -> Bool {
+  var rest = list
+  loop {
+    while after_any(rest, labels) is some(after) { rest = after }
+    if begins_with_number(rest) { return true }
+    rest = after_any(rest, ["[[]]", "([[]])"]) else return false
+    rest = after_any(rest, joiners) else return false
+  }
+}
+
+// "(3)" counts, but not "(3 coats)".
+fn begins_with_number(text: Str) -> Bool {
+  inside = text.strip_prefix("(") else return text.get(0) is some('0'..='9')
+  inside.cut(')').0.to_u64() is not none
+}
+
+// Returns what follows the first of these that the text begins with, after any spaces.
+fn after_any(text: Str, prefixes: [Text]) -> Str? {
+  from text
+
+  prefix = try prefixes.first_where(each => text.starts_with(each))
+  text.trim_prefix(prefix).trim_start()
+}
+
+// Returns the text in lower case, with plain single spaces, no invisible characters, and nothing
+// inside its double brackets.
 fn outline(text: Str) -> Text {
   var outlined = ""
   for piece in pieces(text) {
-    if piece is :words(words) {
-      outlined.add(words.lower_ascii().replace("\u{a0}", " "))
+    if piece is :words(words) | :malformed(words) {
+      for char in words.chars {
+        if not unicode.is_default_ignorable(char) { outlined.push_char(char.lower_ascii()) }
+      }
     } else {
-      outlined.add(bracketed)
+      outlined.add("[[]]")
     }
   }
 
-  outlined
+  unicode.words(outlined).join(" ")
 }
+
+// ## References
 
 type Piece = words(Text) | reference(Text) | fixed_number(Text) | malformed(Text)
 

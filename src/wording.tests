@@ -50,7 +50,7 @@ test "other numbers can" {
 
 expect Wording.of(" \n") is none and Wording.of("a\u{0}") is none
 expect Wording.of("a".repeat(8000)) is not none and Wording.of("a".repeat(8001)) is none
-expect Title.of("Like [[fence]]") is none
+expect Title.of("Like [[fence]]") is none and Title.of("Gate [see [condition 3]]") is none
 
 table Token | text: Str {
   open      | "[["
