@@ -53,3 +53,17 @@ test "a withdrawn clause is reported until the next amendment retires it" {
     expect keys_of(amend_as(ann, 1, ["spa"])).is_empty() and reported(manager()).is_empty()
   })
 }
+
+test "bringing a clause up to date doesn't save it from being retired" {
+  with_library(() => {
+    ann = add_assessor("ann")
+    _ = lodge_as(ann, "DA-1", ["pool"])
+    _ = publish_clause("filling", 30, "Fill the spa by hand.", ["spa"])
+    expect reported(ann) == ["DA-1 filling"]
+
+    adopted = ann.post("/applications/1/conditions/filling/adopt?revision=1", "")
+    expect keys_of(amend_as(ann, 2, [])) == []
+    expect adopted.json_at("draft.decisions_needed")
+      == `[{"key":"filling","reason":"lost_cause","causes":[]}]`
+  })
+}
