@@ -94,6 +94,14 @@ pub fn Assessment.apply(edit self, change: Change) {
       and (fails or (@conditions.get(key) is some(now) and is_edited_as_asked(was, now, change)))
   }
 
+  // Amendments never retire a `kept` condition. So one that the assessor last saw in the draft with
+  // a cause can't become that, since they haven't been asked whether they want it without one.
+  claim every key, was in old @conditions {
+    if was.standing == :triggered and not was.causes.is_empty() {
+      @conditions.get(key)?.standing != :kept
+    }
+  }
+
   // A condition of the assessor's own takes a new key, and nothing else changes.
   claim if succeeds and change is :add(title, wording, position) {
     @features == old @features and @has_added_own(old self, title, wording, position)
