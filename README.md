@@ -47,7 +47,10 @@ another permit, write `condition [[=3]]`.
 | Was removed | It stays out, flagged `new_cause` if that feature came after the removal | It stays out |
 | Is the assessor's own | | It stays |
 
-The assessor decides a flag by keeping or removing the condition. They mend a broken reference by
+If adopting a new version takes away a condition's last cause, it's flagged `lost_cause` too, and
+the next amendment retires it unless the assessor keeps it.
+
+The assessor decides a flag by keeping, adopting or removing the condition. They mend a broken reference by
 rewording or removing the condition that has it, or by keeping or adopting the one that it names.
 
 **Revisions.** Each change to an application takes `?revision=N`, the revision that the assessor was

@@ -97,9 +97,7 @@ pub fn Assessment.apply(edit self, change: Change) {
   // Amendments never retire a `kept` condition. So one that the assessor last saw in the draft with
   // a cause can't become that, since they haven't been asked whether they want it without one.
   claim every key, was in old @conditions {
-    if was.standing == :triggered and not was.causes.is_empty() {
-      @conditions.get(key)?.standing != :kept
-    }
+    if is_shown_with_cause(was) { @conditions.get(key)?.standing != :kept }
   }
 
   // A condition of the assessor's own takes a new key, and nothing else changes.
@@ -313,12 +311,17 @@ spec fn can_edit(condition: Condition?, change: Change) -> Bool {
   }
 }
 
+spec fn is_shown_with_cause(condition: Condition) -> Bool {
+  condition.standing == :triggered and not condition.causes.is_empty()
+}
+
 spec fn is_edited_as_asked(before: Condition?, now: Condition, change: Change) -> Bool {
   is_settled = now.flag() is none
   if change is :adopt(_, clause) {
+    loses_cause = now.causes.is_empty() and before is some(was) and is_shown_with_cause(was)
     return is_standard(now, clause)
       and now.standing.is_in_draft
-      and is_settled
+      and is_settled != loses_cause
       and now.position == (before?.position else clause.position)
   }
 
@@ -422,8 +425,14 @@ fn Assessment.adopt(edit self, key: Str, clause: Clause) {
   if clause.is_withdrawn { fail Refusal.clause_withdrawn }
 
   var adopted = Condition.standard(clause, clause.causes(@features))
-  adopted.keep()
-  if @conditions.get(key) is some(was) { adopted.position = was.position }
+  var had_cause = false
+  if @conditions.get(key) is some(was) {
+    adopted.position = was.position
+    had_cause = was.standing == :triggered and not was.causes.is_empty()
+  }
+
+  // If it's this version that takes its last cause away, the assessor has yet to decide about that.
+  if not had_cause { adopted.keep() }
   @conditions[key] = adopted
 }
 

@@ -184,8 +184,9 @@ pub fn File.perform(edit self, action: Action, shelf: Shelf) -> Text? {
     }
     :keep(name) => @entries[name.key].confirm()
     :adopt(name) => {
+      was_needed = @shown().has(name.key) and not @entries[name.key].causes.is_empty()
       @take_standard(name.key, shelf.latest[name.key])
-      @entries[name.key].confirm()
+      if not was_needed { @entries[name.key].confirm() }
     }
   }
 
