@@ -24,3 +24,10 @@ test "someone who has left can't sign in, and their account stays for the record
     expect manager().get("/accounts").text_at("items.1.name") == "ann"
   })
 }
+
+test "revoking the admin's token isn't reported as done, since it's a setting" {
+  with_server(() => {
+    expect manager().delete("/accounts/1/token").status() == 409
+    expect manager().post("/accounts/1/token", "").text_at("code") == "token_is_a_setting"
+  })
+}
