@@ -25,6 +25,20 @@ test "someone who has left can't sign in, and their account stays for the record
   })
 }
 
+test "a token stops working exactly when a manager is told that it's revoked or replaced" {
+  with_server(() => {
+    holders = [manager(), scenes.add_account("max", "manager"), add_assessor("ann")]
+    (index, caller) = (each(0..3), holders[each(0..2)])
+    path = "/accounts/{index + 1}/token"
+    reply = if each(true, false) { caller.delete(path) } else { caller.post(path, "") }
+
+    for other, holder in holders {
+      is_ended = other == index and reply.status() < 300
+      expect holder.get("/features").status() == if is_ended { 401 } else { 200 }
+    }
+  })
+}
+
 test "revoking the admin's token isn't reported as done, since it's a setting" {
   with_server(() => {
     expect manager().delete("/accounts/1/token").status() == 409

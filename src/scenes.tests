@@ -23,8 +23,10 @@ fn with_token(name: Str, token: Str) -> TestClient {
 
 pub fn manager() -> TestClient { with_token("admin", admin_token) }
 
-pub fn add_assessor(name: Str) -> TestClient {
-  body = json.object().put("name", name).put("role", "assessor").finish()
+pub fn add_assessor(name: Str) -> TestClient { add_account(name, "assessor") }
+
+pub fn add_account(name: Str, role: Str) -> TestClient {
+  body = json.object().put("name", name).put("role", role).finish()
   id = manager().post("/accounts", body).int_at("id")
   with_token(name, manager().post("/accounts/{id}/token", "").text_at("token"))
 }
