@@ -86,7 +86,7 @@ A change can be retried safely under an `Idempotency-Key` header.
 | `PUT /clauses/:key` | `title`, `wording`, `position`, `triggers`, `is_withdrawn`? | Publishes a version |
 | `PUT /applications/:id/assessor` | `assessor_id` | Hands over an open one. It takes no revision |
 | `GET /accounts`, `POST /accounts` | `name`, `role` | A role is `assessor` or `manager` |
-| `POST` or `DELETE /accounts/:id/token` | | Replaces or revokes a token |
+| `POST` or `DELETE /accounts/:id/token` | | Replaces or revokes a token. Account 1's is ADMIN_TOKEN, so it gets 409 |
 
 ## What's proved, and what's tested
 

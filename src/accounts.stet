@@ -1,4 +1,5 @@
 // Managers add accounts, and hand out their tokens.
+import error
 import json { Json }
 import sql { Row }
 import server/auth
@@ -38,11 +39,19 @@ fn add_account(manager: Staff<Text>, edit tx: Tx, new: NewAccount) -> Created<Ad
 
 // The account's last token stops working. `must_change` fails with 404 if no row matches.
 fn replace_token(manager: Staff<Text>, edit tx: Tx, id: Int) -> http.Response {
+  check_token_is_stored(id)
   token = auth.new_token()
   tx.must_change("update {access.accounts(manager)} set token_hash = {token.hash} where id = {id}")
   http.json_with_token(201, "token", token)
 }
 
 fn revoke_token(manager: Staff<Text>, edit tx: Tx, id: Int) {
+  check_token_is_stored(id)
   tx.must_change("update {access.accounts(manager)} set token_hash = null where id = {id}")
+}
+
+fn check_token_is_stored(id: Int) {
+  if id == access.admin_id {
+    fail error.conflict("Change the setting ADMIN_TOKEN instead.", code: "token_is_a_setting")
+  }
 }

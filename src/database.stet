@@ -203,5 +203,14 @@ pub Migrations is db.Schema {
               else latest.action in ('keep ' || new.key, 'adopt ' || new.key) end)
         """,
     ),
+    // The admin's token is a setting. No route could revoke a second one that was stored here.
+    db.step(
+      "admin_has_no_stored_token",
+      """
+        update account set token_hash = null where id = 1;
+        alter table account add constraint admin_has_no_stored_token
+          check (id <> 1 or token_hash is null)
+        """,
+    ),
   ]
 }

@@ -34,6 +34,14 @@ fn add_row(key: Str) -> Statement {
     """
 }
 
+test "the admin can't be given a second token" {
+  with_library(() => {
+    _ = add_assessor("ann")
+    expect outcome(["update account set token_hash = 'a' where id = 1"]) == "a value is invalid"
+    expect outcome(["update account set token_hash = 'a' where id = 2"]) == "saved"
+  })
+}
+
 test "an approval can't refer to a condition that's removed, retired or was never there" {
   with_library(() => {
     ann = add_assessor("ann")
