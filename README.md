@@ -98,8 +98,11 @@ in src/assessment.stet. These hold of it, for any application and any library:
   condition is ever deleted.
 - An open application can always be amended. Then each clause that a feature calls for is in the
   draft, unless the assessor had removed it, and a removed one that gains a cause is flagged. One
-  that has lost its last cause is retired, or flagged if it was reworded. Nothing enters without a
-  cause, or in an old standard wording.
+  that has lost its last cause is retired, or flagged if it was reworded, unless the assessor chose
+  to keep it with none. Nothing enters without a cause, or in an old standard wording.
+- An amendment drops a flag only if its reason has gone, and raises none without one. After it, a
+  condition's `causes` are exactly the features that call for its clause, as they are after adopting.
+- A condition that's in the draft with a cause never passes for one that was kept with none.
 - An amendment never takes out a condition that the assessor reworded or wrote, and never puts back
   one that they removed. It moves nothing, and changes the wording of nothing that's in the draft.
 - Revising, removing, keeping or adopting a condition does what was asked, and changes nothing in
@@ -127,9 +130,8 @@ in src/assessment.stet. These hold of it, for any application and any library:
   the right rows, passes on the right change and the latest library, and saves and sends the result.
 - Finding every `[[key]]` is proved for a wording whose double brackets are well formed. That's
   checked at run time, on each wording that's sent.
-- They leave out `moves`, the details and order of the entries in those three lists, a condition's
-  exact `causes`, that an amendment raises no needless flag, and which reason a refusal gives. Those
-  are only tested.
+- They leave out `moves`, the details and order of the entries in those three lists, and which
+  reason a refusal gives. Those are only tested.
 
 ### Checked at run time
 The database checks these at each commit, whatever wrote the rows (src/database.stet). It refuses:

@@ -76,6 +76,7 @@ pub fn Assessment.apply(edit self, change: Change) {
       and @has_retired_unneeded(old self, library)
       and @has_added_only_needed(old self, library)
       and @has_flagged_new_causes(old self, library)
+      and @has_right_flags(old self, library)
       and @has_kept_work(old self)
       and @is_complete(library)
   }
@@ -92,6 +93,10 @@ pub fn Assessment.apply(edit self, change: Change) {
     was = (old @conditions).get(key)
     succeeds == can_edit(was, change)
       and (fails or (@conditions.get(key) is some(now) and is_edited_as_asked(was, now, change)))
+  }
+
+  claim if succeeds and change is :adopt(key, clause) {
+    @conditions.get(key) is some(now) and has_exact_causes(now, clause, @features)
   }
 
   // Amendments never retire a `kept` condition. So one that the assessor last saw in the draft with
@@ -212,6 +217,44 @@ spec fn has_new_cause(condition: Condition, clause: Clause, features: [Text]) ->
   }
 }
 
+// A flag that's waiting isn't dropped, and none is raised without a reason.
+spec fn Assessment.has_right_flags(self, before: Assessment, library: Library) -> Bool {
+  every key, now in @conditions {
+    was = before.conditions.get(key)
+    if library.get(key) is some(clause) {
+      has_right_flag(was, now, clause, @features)
+    } else {
+      was == now
+    }
+  }
+}
+
+spec fn has_right_flag(
+  before: Condition?,
+  now: Condition,
+  clause: Clause,
+  features: [Text],
+) -> Bool {
+  if not has_exact_causes(now, clause, features) { return false }
+  was = before else return now.flag() is none
+  if was.standing == :removed {
+    // It's flagged for each cause, except those that it has had ever since it was removed.
+    return now.standing == :removed and every cause in now.causes {
+      now.waived_causes.has(cause) == (was.waived_causes.has(cause) and was.causes.has(cause))
+    }
+  }
+
+  is_undecided = was.standing == :triggered and was.is_edited and not is_needed(clause, features)
+  if is_undecided { now.flag() == :lost_cause } else { now.flag() is none }
+}
+
+spec fn has_exact_causes(condition: Condition, clause: Clause, features: [Text]) -> Bool {
+  every feature: Text {
+    condition.causes.has(feature)
+      == (not clause.is_withdrawn and clause.triggers.has(feature) and features.has(feature))
+  }
+}
+
 // The assessor loses none of their work.
 spec fn Assessment.has_kept_work(self, before: Assessment) -> Bool {
   every key, was in before.conditions { @conditions.get(key) is some(now) and keeps_work(was, now) }
@@ -223,6 +266,7 @@ fn Assessment.amend(edit self, features: [Text], library: Library) {
   claim @has_retired_unneeded(old self, library)
   claim @has_added_only_needed(old self, library)
   claim @has_flagged_new_causes(old self, library)
+  claim @has_right_flags(old self, library)
   claim @has_kept_work(old self)
   claim @is_complete(library)
 
@@ -256,6 +300,7 @@ spec fn is_regenerated(
 ) -> Bool {
   is_called_for = is_needed(clause, features)
   now = after else return before is none and not is_called_for
+  if not has_right_flag(before, now, clause, features) { return false }
   was = before else return is_called_for and now.standing == :triggered and is_standard(now, clause)
   if not keeps_work(was, now) or has_new_cause(now, clause, features) { return false }
   if was.standing == :removed and has_new_cause(was, clause, features) {
