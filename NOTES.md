@@ -2,10 +2,22 @@
 
 ## Open questions
 - Should an outdated clause stop an approval? The spec only has it shown to managers, so it doesn't.
+  That goes for a withdrawn clause too. One that's been retired can't be adopted, but it can be kept.
 - Should an amendment bring unedited conditions up to a clause's latest wording? The spec has it
   only add, retire and flag, so a condition keeps its version until the assessor adopts the new one.
 - Is a removal an edit to preserve? It's taken as one: a removed clause stays out. But if an
   amendment gives it a new cause, it's flagged for a decision, so that it isn't missed.
+- Is it enough to refuse the usual ways of typing a condition's number? "Clause 3", "condition three"
+  and "See 3" are accepted, and can go stale, so that an approval points at the wrong condition. The
+  sure way is to have every number written as `[[=3]]`, or to ask the assessor about each.
+- Should a clause's new `position` reach open applications? It makes them outdated, but adopting the
+  new version leaves the condition where it was.
+- Are "DA-1", "da-1" and "DA-1 " one reference? They're taken as three. None can be corrected, or
+  used again after a withdrawal.
+- May an assessor know that another's application exists? They can tell, since ids are given in
+  order and its reference is taken. Random ids would hide the first, but not the second.
+- Should revisions have a quota? They have none, and each saves the whole draft, even if nothing
+  changed. At the limits, that's about 4 MB of disk for one request.
 
 ## What must always hold
 1. An assessor's wording is never overwritten automatically.
@@ -18,8 +30,11 @@
 6. An approval never changes once it's issued.
 
 ## Other rules
-- A draft is ordered by `position`, and then by key. An assessor's own condition goes last unless it
-  has one. Moving a condition isn't a rewording, so it doesn't stop it from being retired.
+- A draft is ordered by `position`, and then by key. An assessor's own condition that's sent with
+  none is put 10 after the last, and a clause that's added later may come after it. Moving a
+  condition isn't a rewording, so it doesn't stop it from being retired.
+- A position that's sent is from 0 to 1,000,000,000. One that's chosen for the assessor can be past
+  that, and then it has to be left out of a `PATCH`.
 - Any change to a clause makes a new version, even to its position. Sending it unchanged doesn't.
 - An amendment goes by the latest triggers. A withdrawn clause has none, and can't be adopted.
 - If the library has come to call for a clause since the last amendment, the approval is refused
@@ -29,9 +44,11 @@
 - A condition that's out of the draft can't be revised until it's kept.
 - A clause can only refer to clauses that have been published. An assessor's wording can name any
   key, and one that isn't in the draft shows as `[missing: key]`.
+- A number counts as typed if it follows the word "condition", as in "condition no. 3" or "condition
+  (3)", or is in a list after it, as in "conditions [[fence]] and 3". That also refuses "in good
+  condition 24 hours a day", which needs `[[=24]]`. Words that are already saved aren't checked again.
 - A feature that managers haven't listed is refused. An application's reference is unique.
 - Whoever lodges an application is its assessor. Anyone else's change gets 404, even a manager's.
-- An assessor learns nothing of what's done to another's application. They can tell that it exists,
-  since ids are given in order and its reference is taken.
+- An assessor learns nothing of what's done to another's application.
 - The quotas are 1,000 clauses, 200 features for a proposal or a clause, 200 conditions of the
   assessor's own for an application (counting removed ones), and 8,000 bytes for a wording.

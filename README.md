@@ -32,9 +32,13 @@ condition 2 first."
 ## How it works
 
 **References.** A wording names another condition by its key, as in `[[fence]]`, or `[[own-1]]` for
-one that the assessor added. A draft has that `wording`, and a `text` with the current numbers. A
-typed "condition 3" is refused, since it would go stale. For a number that never changes, as in
-another permit, write `condition [[=3]]`.
+one that the assessor added. A draft has that `wording`, and a `text` with the current numbers. Edit
+the `wording`, and not the `text`. A typed "condition 3" is refused in a wording or a title, since it
+would go stale, and so is a `[missing: key]` that was copied from the `text`. For a number that never
+changes, as in another permit, a wording can have `condition [[=3]]`.
+
+Only `[[key]]` is renumbered and checked at the approval. "Clause 3" or "condition three" is taken
+for plain words.
 
 **Amendments.** An amendment lists all of the proposal's features as they now are.
 
@@ -121,6 +125,7 @@ in src/assessment.stet. These hold of it, for any application and any library:
 - The text that the applicant reads is the wording, with each reference replaced by the number that
   this draft gives that condition, or marked as missing. Those are the same references that the
   approval is checked for.
+- A text with a missing reference is refused if it's sent back as a wording or a title.
 - A condition is in `left_out` exactly when it's out of the draft, in `decisions_needed` exactly
   when it's flagged, and in `broken_references` exactly when it's in the draft and refers to one
   that isn't.
@@ -135,7 +140,7 @@ in src/assessment.stet. These hold of it, for any application and any library:
 
 ### Checked at run time
 The database checks these at each commit, whatever wrote the rows (src/database.stet). It refuses:
-- An approval that refers to a key that isn't in its draft, or that has a flag waiting.
+- An approval whose conditions' rows refer to a key that isn't in the draft, or have a flag waiting.
 - Any change to a closed application, and any to its conditions, even in the commit that closes it.
 - Deleting a condition, changing or deleting a saved draft, and a new draft that doesn't have its
   application's latest revision number and status.
@@ -144,6 +149,7 @@ The database checks these at each commit, whatever wrote the rows (src/database.
 - Retiring a condition that the assessor reworded or wrote.
 - Removing a condition or putting a removed one back, unless the latest revision is the assessor's
   request for that.
+- A stored token for account 1.
 
 It doesn't check that an approval has every needed clause, or that the rest of a saved draft agrees
 with the conditions' rows.
@@ -153,5 +159,5 @@ with the conditions' rows.
   whole server with a plain model, on generated histories of amendments, edits and changing clauses.
 - Who may see and do what, on every route. Another test checks that no reply to an assessor depends
   on another's rewording, amendment or approval. Neither looks at how long a reply takes.
-- Simultaneous requests and retries, and the refusal of a typed "condition 3".
+- Revoking tokens, simultaneous requests and retries, and the refusal of a typed "condition 3".
 - Large inputs. test/largest.py takes the largest allowed application through the built program.
