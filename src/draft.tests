@@ -108,3 +108,16 @@ test "drafts and refusals agree with a plain model" (first: Proposal, steps: Lis
     expect refusal_of(edit tried, :approve(library_of(shelf))) == file.approval_refusal(shelf)
   }
 }
+
+test "the model and the code both refuse an assessor's 201st condition" {
+  var shelf = Shelf {}, current = after([amendment(["spa"])])
+  var file = File(Proposal { has_driveway: false, has_pool: false, has_spa: true }, shelf)
+  add = Action.add(:see(:fence), none)
+  for _ in 0..200 {
+    expect file.perform(add, shelf) is none
+    current.apply(:add("Own", "See [[fence]].", none))
+  }
+
+  expect_action(edit current, edit file, add, shelf)
+  expect current.conditions.size == 201
+}

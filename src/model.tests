@@ -197,7 +197,8 @@ fn File.refusal(self, action: Action, shelf: Shelf) -> Text? {
   if action is :adopt(name) and not shelf.latest.has(name.key) { return "not_found" }
   if @status != :open { return "closed" }
   match action {
-    :amend(_) | :add(_, _) => none
+    :amend(_) => none
+    :add(_, _) => if @entries.has("own-200") { "too_many_conditions" } else { none }
     :adopt(name) => if shelf.latest[name.key].is_withdrawn { "clause_withdrawn" } else { none }
     :remove(name) | :keep(name) => if @entries.has(name.key) { none } else { "not_found" }
     :reword(name, _) | :retitle(name, _) | :move(name, _) => {
