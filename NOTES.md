@@ -1,23 +1,7 @@
 # Notes
 
 ## Open questions
-- Should an outdated clause stop an approval? The spec only has it shown to managers, so it doesn't.
-  That goes for a withdrawn clause too. One that's been retired can't be adopted, but it can be kept.
-- Should an amendment bring unedited conditions up to a clause's latest wording? The spec has it
-  only add, retire and flag, so a condition keeps its version until the assessor adopts the new one.
-- Is a removal an edit to preserve? It's taken as one: a removed clause stays out. But if an
-  amendment gives it a new cause, it's flagged for a decision, so that it isn't missed.
-- Is it enough to refuse the usual ways of typing a condition's number? "Clause 3", "condition three"
-  and "See 3" are accepted, and can go stale, so that an approval points at the wrong condition. The
-  sure way is to have every number written as `[[=3]]`, or to ask the assessor about each.
-- Should a clause's new `position` reach open applications? It makes them outdated, but adopting the
-  new version leaves the condition where it was.
-- Are "DA-1", "da-1" and "DA-1 " one reference? They're taken as three. None can be corrected, or
-  used again after a withdrawal.
-- May an assessor know that another's application exists? They can tell, since ids are given in
-  order and its reference is taken. Random ids would hide the first, but not the second.
-- Should revisions have a quota? They have none, and each saves the whole draft, even if nothing
-  changed. At the limits, that's about 4 MB of disk for one request.
+There are none.
 
 ## What must always hold
 1. An assessor's wording is never overwritten automatically.
@@ -36,6 +20,13 @@
 - A position that's sent is from 0 to 1,000,000,000. One that's chosen for the assessor can be past
   that, and then it has to be left out of a `PATCH`.
 - Any change to a clause makes a new version, even to its position. Sending it unchanged doesn't.
+- A clause's new position doesn't move a condition that an application already has, even if the
+  assessor adopts the new version.
+- A clause that's outdated but not withdrawn doesn't stop an approval, even if its triggers have
+  narrowed.
+- An amendment doesn't update the wording of a condition that's in the draft. It keeps its version
+  until the assessor adopts the new one.
+- A removal is preserved: the clause stays out, and is flagged if an amendment gives it a new cause.
 - An amendment goes by the latest triggers. A withdrawn clause has none, and can't be adopted.
 - If the library has come to call for a clause since the last amendment, the approval is refused
   until the features are sent again. That includes a new cause for a clause that was removed.
@@ -46,9 +37,13 @@
   key, and one that isn't in the draft shows as `[missing: key]`.
 - A number counts as typed if it follows the word "condition", as in "condition no. 3" or "condition
   (3)", or is in a list after it, as in "conditions [[fence]] and 3". That also refuses "in good
-  condition 24 hours a day", which needs `[[=24]]`. Words that are already saved aren't checked again.
-- A feature that managers haven't listed is refused. An application's reference is unique.
+  condition 24 hours a day", which needs `[[=24]]`. That's the whole check, with the limit that
+  README.md gives. Words that are already saved aren't checked again.
+- A feature that managers haven't listed is refused.
+- An application's reference is unique. It can't be corrected, or used again after a withdrawal.
 - Whoever lodges an application is its assessor. Anyone else's change gets 404, even a manager's.
-- An assessor learns nothing of what's done to another's application.
+- An assessor may be able to tell that another's application exists, but learns nothing of what's
+  done to it.
 - The quotas are 1,000 clauses, 200 features for a proposal or a clause, 200 conditions of the
   assessor's own for an application (counting removed ones), and 8,000 bytes for a wording.
+- Revisions have no quota. Each saves the whole draft, even if nothing changed.
