@@ -1,0 +1,139 @@
+// What becomes of an open application when a manager withdraws one of its clauses.
+import json
+import keys
+import server/scenarios { Reply, TestClient }
+import ./scenes { add_assessor, amend_as, keys_of, lodge_as, manager, publish_clause, with_server }
+
+with scenarios
+with Keys, keys.KeyChecks = scenes.test_keys()
+
+table Sample | position: Int | is_for_pools: Bool {
+  plans      | 5             | false
+  fence      | 10            | true
+  bond       | 20            | true
+}
+
+fn publish(clause: Sample, is_withdrawn: Bool = false, wording: Str = "Comply.") {
+  triggers: List<Text> = if clause.is_for_pools { ["pool"] } else { [] }
+  body = json.object()
+    .put("title", "Standard")
+    .put("wording", wording)
+    .put("position", clause.position)
+    .put("triggers", triggers)
+    .put("is_withdrawn", is_withdrawn)
+
+  expect manager().put("/clauses/{clause.name}", body.finish()).status() == 200
+}
+
+fn withdraw(clause: Sample) { publish(clause, is_withdrawn: true) }
+
+// Ann has lodged an application with a pool, so its draft is the fence and then the bond.
+fn with_pool(scene: fn(TestClient)) {
+  with_server(() => {
+    _ = manager().put("/features/pool", `{"name":"Swimming pool"}`)
+    for clause in Sample.all { publish(clause) }
+    ann = add_assessor("ann")
+    expect keys_of(lodge_as(ann, "DA-1", ["pool"])) == ["fence", "bond"]
+    scene(ann)
+  })
+}
+
+fn revision(ann: TestClient) -> Int { ann.get("/applications/1").int_at("revision") }
+
+fn change(ann: TestClient, method: Str, path: Str, body: Str = "") -> Reply {
+  ann.call(method, "/applications/1/{path}?revision={revision(ann)}", body)
+}
+
+fn keep(ann: TestClient, key: Str) -> Reply { change(ann, "POST", "conditions/{key}/keep") }
+fn resend_features(ann: TestClient) -> Reply { amend_as(ann, revision(ann), ["pool"]) }
+fn approve(ann: TestClient) -> Reply { change(ann, "POST", "approval") }
+
+fn expect_refusal(reply: Reply, code: Str) {
+  expect reply.status() == 409 and reply.text_at("code") == code
+}
+
+fn expect_issued(reply: Reply, conditions: [Text]) {
+  expect reply.status() == 201 and keys_of(reply) == conditions
+}
+
+test "a withdrawn clause stops the approval until an amendment retires it" {
+  with_pool(ann => {
+    withdraw(:bond)
+    expect_refusal(approve(ann), "clause_withdrawn")
+    expect ann.get("/applications/1").text_at("status") == "open" and revision(ann) == 1
+
+    expect resend_features(ann).text_at("draft.left_out.0.reason") == "retired"
+    expect_issued(approve(ann), ["fence"])
+  })
+}
+
+test "a withdrawn clause that's kept has no cause, and outlasts an amendment" {
+  with_pool(ann => {
+    withdraw(:bond)
+    kept = keep(ann, "bond")
+    expect keys_of(kept) == ["fence", "bond"] and kept.json_at("draft.conditions.1.causes") == "[]"
+    expect kept.json_at("draft.decisions_needed") == "[]"
+
+    expect keys_of(resend_features(ann)) == ["fence", "bond"]
+    expect_issued(approve(ann), ["fence", "bond"])
+  })
+}
+
+test "a withdrawn clause that was reworded stops the approval too, and keeps its words" {
+  with_pool(ann => {
+    _ = change(ann, "PATCH", "conditions/bond", `{"wording":"Pay $500."}`)
+    withdraw(:bond)
+    expect_refusal(approve(ann), "clause_withdrawn")
+
+    expect resend_features(ann).text_at("draft.decisions_needed.0.reason") == "lost_cause"
+    expect_refusal(approve(ann), "decision_needed")
+
+    _ = keep(ann, "bond")
+    issued = approve(ann)
+    expect_issued(issued, ["fence", "bond"])
+    expect issued.text_at("draft.conditions.1.text") == "Pay $500."
+  })
+}
+
+test "adopting and keeping a clause before it's withdrawn doesn't let it into the approval" {
+  with_pool(ann => {
+    _ = change(ann, "POST", "conditions/plans/adopt")
+    _ = keep(ann, "plans")
+    withdraw(:plans)
+    withdraw(:bond)
+    expect_refusal(approve(ann), "clause_withdrawn")
+
+    expect keys_of(resend_features(ann)) == ["plans", "fence"]
+    expect_refusal(approve(ann), "clause_withdrawn")
+
+    _ = change(ann, "DELETE", "conditions/plans")
+    expect_issued(approve(ann), ["fence"])
+  })
+}
+
+test "a clause that's withdrawn a second time has to be kept again" {
+  with_pool(ann => {
+    withdraw(:bond)
+    _ = keep(ann, "bond")
+    publish(:bond)
+    withdraw(:bond)
+    expect_refusal(approve(ann), "clause_withdrawn")
+
+    _ = keep(ann, "bond")
+    expect_issued(approve(ann), ["fence", "bond"])
+  })
+}
+
+test "a missing clause is refused before a withdrawn one, and an outdated one isn't refused" {
+  with_pool(ann => {
+    withdraw(:bond)
+    _ = publish_clause("filter", 30, "Fit a filter.", ["pool"])
+    expect_refusal(approve(ann), "clause_missing")
+
+    publish(:fence, wording: "Fence it well.")
+    _ = resend_features(ann)
+    issued = approve(ann)
+    expect_issued(issued, ["fence", "filter"])
+    expect issued.int_at("draft.conditions.0.clause_version") == 1
+  })
+}
