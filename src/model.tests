@@ -138,6 +138,7 @@ data Entry {
   is_reworded: Bool = false,
   is_confirmed: Bool = false,  // The assessor wants it although it has no cause.
   removed_despite: List<Text>? = none,
+  kept_under: Version? = none,  // What the library had when the assessor last kept it.
 }
 
 fn Entry.decision(self) -> Flag? {
@@ -182,7 +183,12 @@ pub fn File.perform(edit self, action: Action, shelf: Shelf) -> Text? {
       entry.is_shown = false
       entry.removed_despite = entry.causes
     }
-    :keep(name) => @entries[name.key].confirm()
+    :keep(name) => {
+      edit entry = @entries[name.key]
+      entry.kept_under = shelf.latest.get(name.key)
+      if entry.kept_under?.is_withdrawn == true { entry.causes = [] }
+      entry.confirm()
+    }
     :adopt(name) => {
       was_needed = @shown().has(name.key) and not @entries[name.key].causes.is_empty()
       @take_standard(name.key, shelf.latest[name.key])
@@ -273,7 +279,13 @@ pub fn File.approval_refusal(self, shelf: Shelf) -> Text? {
     entry.decision() == :new_cause or (entry.is_shown and not @shown().has(key))
   })
 
-  if is_lacking { "clause_missing" } else { none }
+  if is_lacking { return "clause_missing" }
+
+  has_withdrawn = shelf.latest.any((key, latest) => {
+    latest.is_withdrawn and @shown().has(key) and @entries[key].kept_under != latest
+  })
+
+  if has_withdrawn { "clause_withdrawn" } else { none }
 }
 
 pub fn File.close(edit self, status: Status) {

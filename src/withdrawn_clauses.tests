@@ -137,3 +137,56 @@ test "a missing clause is refused before a withdrawn one, and an outdated one is
     expect issued.int_at("draft.conditions.0.clause_version") == 1
   })
 }
+
+// ## Any history of one clause
+
+type Event =
+  | publish(is_withdrawn: Bool, is_reworded: Bool)
+  | amend(has_pool: Bool)
+  | reword
+  | remove
+  | keep
+  | adopt
+
+type Events = List<Event> where it.size <= 16
+
+// This goes only by the order of the requests, and knows nothing of standings, causes or versions.
+test "a withdrawn clause is approved only if it's kept afterwards" (events: Events) {
+  set_time_limit(5m)
+  with_pool(ann => {
+    var published = (false, false), is_kept_since = false, has_own_words = false
+    for event in events {
+      match event {
+        :publish(is_withdrawn, is_reworded) => {
+          publish(:bond, is_withdrawn, if is_reworded { "Pay more." } else { "Comply." })
+          if published != (is_withdrawn, is_reworded) { is_kept_since = false }
+          published = (is_withdrawn, is_reworded)
+        }
+        :amend(has_pool) => _ = amend_as(ann, revision(ann), if has_pool { ["pool"] } else { [] })
+        :reword => {
+          reply = change(ann, "PATCH", "conditions/bond", `{"wording":"Pay $500."}`)
+          if reply.status() == 200 { has_own_words = true }
+        }
+        :remove => {
+          _ = change(ann, "DELETE", "conditions/bond")
+          has_own_words = false
+        }
+        :keep => is_kept_since = keep(ann, "bond").status() == 200
+        :adopt => {
+          if change(ann, "POST", "conditions/bond/adopt").status() == 200 { has_own_words = false }
+        }
+      }
+
+      draft = ann.get("/applications/1/draft")
+      if has_own_words {
+        expect draft.json_at("draft.conditions").contains("Pay $500.")
+      }
+
+      if published.0 and keys_of(draft).has("bond") and not is_kept_since {
+        expect approve(ann).status() == 409
+      }
+    }
+
+    if published.0 and is_kept_since { expect approve(ann).status() == 201 }
+  })
+}
