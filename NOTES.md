@@ -1,7 +1,8 @@
 # Notes
 
 ## Open questions
-There are none.
+- Should a keep of a withdrawn clause outlast a handover? It does, like every other decision of the
+  earlier assessor's, so the new one can issue the approval without keeping it again.
 
 ## What must always hold
 1. An assessor's wording is never overwritten automatically.
@@ -12,6 +13,9 @@ There are none.
 5. A draft is numbered from 1 with no gaps, and a reference shows the number of the condition that
    it means.
 6. An approval never changes once it's issued.
+7. No approval has a withdrawn clause in it unless its assessor chose to keep it after the
+   withdrawal.
+8. Withdrawing a clause never overwrites or takes out an assessor's own words.
 
 ## Other rules
 - A draft is ordered by `position`, and then by key. An assessor's own condition that's sent with
@@ -28,6 +32,10 @@ There are none.
   until the assessor adopts the new one.
 - A removal is preserved: the clause stays out, and is flagged if an amendment gives it a new cause.
 - An amendment goes by the latest triggers. A withdrawn clause has none, and can't be adopted.
+- Any new version of a withdrawn clause has to be kept again, even one that only changes its words.
+  A keep that was saved before the program recorded their versions doesn't count.
+- An approval's refusals come in this order: `broken_reference`, `decision_needed`, `clause_missing`
+  and `clause_withdrawn`.
 - If the library has come to call for a clause since the last amendment, the approval is refused
   until the features are sent again. That includes a new cause for a clause that was removed.
 - A reworded condition is outdated until the assessor adopts the new version. They can then reword

@@ -57,6 +57,11 @@ the next amendment retires it unless the assessor keeps it.
 The assessor decides a flag by keeping, adopting or removing the condition. They mend a broken reference by
 rewording or removing the condition that has it, or by keeping or adopting the one that it names.
 
+**Withdrawn clauses.** While the draft has a clause that a manager has withdrawn, reworded or not, the
+approval gets 409 `clause_withdrawn`. The way is clear once the condition is removed, or retired by
+an amendment, or if the assessor has kept it since the clause's latest version was published. That
+keeps it with no cause, so amendments leave it in. `keep` can bring one back, but `adopt` refuses it.
+
 **Revisions.** Each change to an application takes `?revision=N`, the revision that the assessor was
 looking at, and gets 409 if that isn't the latest. The reply is the new revision, whose `draft` has
 the numbered `conditions`, those `left_out`, the `moves` in numbering since the draft before, the

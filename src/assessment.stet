@@ -34,7 +34,7 @@ pub type Change =
   | add(title: Text, wording: Text, position: Int?)
   | revise(key: Text, parts: Edit)
   | remove(key: Text)
-  | keep(key: Text)
+  | keep(key: Text, clause: Clause?)  // A condition of the assessor's own has no clause.
   | adopt(key: Text, clause: Clause)
   | approve(library: Library)
   | withdraw
@@ -48,6 +48,7 @@ pub type Refusal =
   | broken_reference
   | decision_needed
   | clause_missing
+  | withdrawn_in_draft
 
 // Whether the assessor asks for this condition's words to be replaced.
 spec fn rewords(change: Change, key: Text) -> Bool {
@@ -56,6 +57,10 @@ spec fn rewords(change: Change, key: Text) -> Bool {
     :adopt(named, _) => named == key
     else => false
   }
+}
+
+spec fn keeps_withdrawn(change: Change, key: Text) -> Bool {
+  change is :keep(named, some(clause)) and named == key and clause.is_withdrawn
 }
 
 // Every change comes through here, so these claims also cover a kind that's added later.
@@ -101,8 +106,20 @@ pub fn Assessment.apply(edit self, change: Change) {
 
   // Amendments never retire a `kept` condition. So one that the assessor last saw in the draft with
   // a cause can't become that, since they haven't been asked whether they want it without one.
+  // Keeping a withdrawn clause does say that they want it.
   claim every key, was in old @conditions {
-    if is_shown_with_cause(was) { @conditions.get(key)?.standing != :kept }
+    if is_shown_with_cause(was) and not keeps_withdrawn(change, key) {
+      @conditions.get(key)?.standing != :kept
+    }
+  }
+
+  // Only the assessor's request to keep that very condition is recorded as one.
+  claim every key, now in @conditions {
+    now.kept_at_version is none
+      or now.kept_at_version == (old @conditions).get(key)?.kept_at_version
+      or (change is :keep(named, clause)
+        and named == key
+        and now.kept_at_version == clause?.version)
   }
 
   // A condition of the assessor's own takes a new key, and nothing else changes.
@@ -116,8 +133,7 @@ pub fn Assessment.apply(edit self, change: Change) {
 
   // An approval that's asked for is issued, unless one of these stands in its way.
   claim if old @status == :open and change is :approve(library) {
-    (@status == :approved) == (@has_sound_references() and @is_decided() and @is_complete(library))
-      and succeeds == (@status == :approved)
+    (@status == :approved) == @is_ready(library) and succeeds == (@status == :approved)
   }
 
   // Whatever the rule above says, an applicant is never sent to a condition that isn't there.
@@ -128,6 +144,15 @@ pub fn Assessment.apply(edit self, change: Change) {
           not cites(source.wording, key)
             or @conditions.get(key)?.standing is some(:triggered | :kept)
         }
+      }
+    }
+  }
+
+  // Nor is a clause imposed once the shire has withdrawn it, unless the assessor then chose to.
+  claim if old @status == :open and @status == :approved {
+    change is :approve(library) and every key, condition in @conditions {
+      if condition.standing is :triggered | :kept and library.get(key) is some(clause) {
+        not clause.is_withdrawn or condition.kept_at_version == clause.version
       }
     }
   }
@@ -147,7 +172,7 @@ pub fn Assessment.apply(edit self, change: Change) {
     :add(title, wording, position) => @add(title, wording, position)
     :revise(key, parts) => @revise(key, parts)
     :remove(key) => @condition(key).remove()
-    :keep(key) => @condition(key).keep()
+    :keep(key, clause) => @keep(key, clause)
     :adopt(key, clause) => @adopt(key, clause)
     :approve(library) => @approve(library)
     :withdraw => @status = :withdrawn
@@ -333,7 +358,8 @@ spec fn keeps_wording(was: Condition, now: Condition) -> Bool {
 spec fn keeps_work(was: Condition, now: Condition) -> Bool {
   is_theirs = was.standing == :kept or (was.is_edited and was.standing.is_in_draft)
   keeps_wording(was, now)
-    and (was.standing == :retired or has_same_words(was, now))
+    and (was.standing == :retired
+      or (has_same_words(was, now) and now.kept_at_version == was.kept_at_version))
     and now.position == was.position
     and (not is_theirs or now.standing.is_in_draft)
     and (was.standing != :removed or now.standing == :removed)
@@ -343,7 +369,7 @@ spec fn keeps_work(was: Condition, now: Condition) -> Bool {
 
 spec fn edited_key(change: Change) -> Text? {
   match change {
-    :revise(key, _) | :remove(key) | :keep(key) | :adopt(key, _) => key
+    :revise(key, _) | :remove(key) | :keep(key, _) | :adopt(key, _) => key
     :amend(_, _) | :add(_, _, _) | :approve(_) | :withdraw => none
   }
 }
@@ -371,15 +397,24 @@ spec fn is_edited_as_asked(before: Condition?, now: Condition, change: Change) -
   }
 
   was = before else return false
-  is_same_otherwise =
-    has_same_words(was, now) and now.position == was.position and now.causes == was.causes
+  is_same_otherwise = has_same_words(was, now) and now.position == was.position
 
   match change {
     :revise(_, parts) => is_revised(was, now, parts)
-    :remove(_) => now.standing == :removed and is_settled and is_same_otherwise
-    :keep(_) => now.standing.is_in_draft and is_settled and is_same_otherwise
+    :remove(_) =>
+      now.standing == :removed and is_settled and is_same_otherwise and now.causes == was.causes
+    :keep(_, clause) => is_kept(was, now, clause) and is_settled and is_same_otherwise
     else => false
   }
+}
+
+spec fn is_kept(was: Condition, now: Condition, clause: Clause?) -> Bool {
+  now.kept_at_version == clause?.version
+    and if clause?.is_withdrawn == true {
+      now.standing == :kept and now.causes.is_empty()
+    } else {
+      now.standing.is_in_draft and now.causes == was.causes
+    }
 }
 
 // New words are marked as the assessor's, which is what protects them from then on.
@@ -465,6 +500,15 @@ fn Assessment.revise(edit self, key: Str, parts: Edit) {
   }
 }
 
+fn Assessment.keep(edit self, key: Str, clause: Clause?) {
+  edit condition = @condition(key)
+
+  // A withdrawn clause has no causes, though the draft shows its old ones until an amendment.
+  if clause?.is_withdrawn == true { condition.causes = [] }
+  condition.kept_at_version = clause?.version
+  condition.keep()
+}
+
 // Puts the clause's latest version in the draft, in place of any wording that it has there.
 fn Assessment.adopt(edit self, key: Str, clause: Clause) {
   if clause.is_withdrawn { fail Refusal.clause_withdrawn }
@@ -482,6 +526,13 @@ fn Assessment.adopt(edit self, key: Str, clause: Clause) {
 }
 
 // ## Approval
+
+spec fn Assessment.is_ready(self, library: Library) -> Bool {
+  @has_sound_references()
+    and @is_decided()
+    and @is_complete(library)
+    and @has_kept_withdrawn(library)
+}
 
 spec fn Assessment.has_sound_references(self) -> Bool {
   every _, condition in @conditions {
@@ -506,6 +557,15 @@ spec fn Assessment.is_complete(self, library: Library) -> Bool {
   }
 }
 
+// Each withdrawn clause in the draft has been kept since its latest version was published.
+spec fn Assessment.has_kept_withdrawn(self, library: Library) -> Bool {
+  every key, clause in library {
+    if clause.is_withdrawn and @is_in_draft(key) {
+      @conditions.get(key)?.kept_at_version == clause.version
+    }
+  }
+}
+
 // Returns the keys that this condition refers to, and that aren't in the draft.
 pub fn Assessment.broken_references(self, condition: Condition) -> List<Text> {
   claim result.is_empty() == every target in references(condition.wording) { @is_in_draft(target) }
@@ -523,8 +583,15 @@ fn Assessment.lacks(self, key: Str, clause: Clause) -> Bool {
   not @is_in_draft(key) and not causes.is_empty()
 }
 
+fn Assessment.has_unkept_withdrawal(self, key: Str, clause: Clause) -> Bool {
+  condition = @conditions.get(key) else return false
+  clause.is_withdrawn
+    and condition.standing.is_in_draft
+    and condition.kept_at_version != clause.version
+}
+
 fn Assessment.approve(edit self, library: Library) {
-  claim succeeds == (@has_sound_references() and @is_decided() and @is_complete(library))
+  claim succeeds == @is_ready(library)
   claim identical(self, Assessment {
     ..old self,
     status: if succeeds { :approved } else { old @status },
@@ -540,5 +607,9 @@ fn Assessment.approve(edit self, library: Library) {
   }
 
   if library.any((key, clause) => @lacks(key, clause)) { fail Refusal.clause_missing }
+  if library.any((key, clause) => @has_unkept_withdrawal(key, clause)) {
+    fail Refusal.withdrawn_in_draft
+  }
+
   @status = :approved
 }

@@ -1,4 +1,4 @@
-import ./samples { after, amendment, rewording }
+import ./samples { after, amendment, keeping, rewording }
 
 fn Assessment.keys_in_draft(self) -> List<Text> {
   @conditions.keys().filter(key => @is_in_draft(key)).sorted()
@@ -40,7 +40,7 @@ test "a removed clause stays out, and comes back with the assessor's wording" {
   expect assessment.keys_in_draft() == ["crossover"]
   expect assessment.apply(rewording("fence", "Use steel.")) fails :not_in_draft
 
-  assessment.apply(:keep("fence"))
+  assessment.apply(keeping("fence"))
   expect assessment.is_in_draft("fence") and assessment.condition("fence").wording == "Use glass."
 }
 
@@ -70,7 +70,7 @@ test "a reference to a removed condition stops the approval until it's mended" {
   var assessment = after([amendment(["pool"]), :remove("fence")])
   expect assessment.apply(approval) fails :broken_reference
 
-  assessment.apply(each(Change.keep("fence"), :remove("filling"), rewording("filling", "Fill it.")))
+  assessment.apply(each(keeping("fence"), :remove("filling"), rewording("filling", "Fill it.")))
   assessment.apply(approval)
   expect assessment.status == :approved
 }
@@ -84,7 +84,7 @@ test "a flag stops the approval until it's decided" {
   var assessment = after([amendment(["spa"]), rewording("fence", "Use glass."), amendment([])])
   expect assessment.apply(approval) fails :decision_needed
 
-  assessment.apply(each(Change.keep("fence"), :remove("fence")))
+  assessment.apply(each(keeping("fence"), :remove("fence")))
   assessment.apply(approval)
 }
 
@@ -103,7 +103,7 @@ test "nor can a removed clause that has since been given another of the features
   assessment.apply(:amend(["driveway", "spa"], library))
   expect assessment.apply(:approve(library)) fails :decision_needed
 
-  assessment.apply(each(Change.keep("crossover"), :remove("crossover")))
+  assessment.apply(each(keeping("crossover"), :remove("crossover")))
   assessment.apply(:approve(library))
 }
 

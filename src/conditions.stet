@@ -48,6 +48,7 @@ pub data Condition {
   standing: Standing,
   causes: List<Text> = [],
   waived_causes: List<Text> = [],  // The causes that the assessor knew of when they removed it.
+  kept_at_version: Int? = none,    // Its clause's latest version when the assessor last kept it.
 }
 
 pub Condition is Row

@@ -212,5 +212,6 @@ pub Migrations is db.Schema {
           check (id <> 1 or token_hash is null)
         """,
     ),
+    db.step("add_kept_at_version", "alter table condition add column kept_at_version bigint"),
   ]
 }

@@ -73,14 +73,18 @@ fn change_for(action: Action, library: Library) -> Change? {
     :retitle(name, heading) => :revise(name.key, Edit { title: heading.text })
     :move(name, place) => :revise(name.key, Edit { position: place.position })
     :remove(name) => :remove(name.key)
-    :keep(name) => :keep(name.key)
+    :keep(name) => :keep(name.key, library.get(name.key))
     :adopt(name) => :adopt(name.key, try library.get(name.key))
   }
 }
 
 fn refusal_of(edit current: Assessment, change: Change) -> Text? {
   current.apply(change) catch refusal {
-    return if refusal == :no_such_condition { "not_found" } else { refusal.name }
+    return match refusal {
+      :no_such_condition => "not_found"
+      :withdrawn_in_draft => "clause_withdrawn"
+      else => refusal.name
+    }
   }
 
   none

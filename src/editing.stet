@@ -43,7 +43,8 @@ fn remove(assessor: SignedIn<Text>, edit tx: Tx, id: Int, key: Key, seen: Seen) 
 }
 
 fn keep(assessor: SignedIn<Text>, edit tx: Tx, id: Int, key: Key, seen: Seen) -> Saved {
-  revisions.make(edit tx, assessor, id, seen, :keep(key))
+  clause = clauses.find(edit tx, key)
+  revisions.make(edit tx, assessor, id, seen, :keep(key, clause))
 }
 
 fn adopt(assessor: SignedIn<Text>, edit tx: Tx, id: Int, key: Key, seen: Seen) -> Saved {

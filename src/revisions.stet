@@ -80,7 +80,8 @@ fn save_conditions(
     (application_id, key) do update set
       title = excluded.title, wording = excluded.wording, position = excluded.position,
       clause_version = excluded.clause_version, is_edited = excluded.is_edited,
-      standing = excluded.standing, causes = excluded.causes, waived_causes = excluded.waived_causes
+      standing = excluded.standing, causes = excluded.causes, waived_causes = excluded.waived_causes,
+      kept_at_version = excluded.kept_at_version
     """)
 }
 
@@ -91,7 +92,7 @@ fn describe(change: Change) -> Text {
     :add(_, _, _) => "add a condition"
     :revise(key, _) => "revise {key}"
     :remove(key) => "remove {key}"
-    :keep(key) => "keep {key}"
+    :keep(key, _) => "keep {key}"
     :adopt(key, _) => "adopt {key}"
     :approve(_) => "approve"
     :withdraw => "withdraw"
@@ -114,6 +115,10 @@ fn error_for(refusal: Refusal) -> error.Error {
     :clause_missing => error.conflict(
       "The features now call for a clause that the draft lacks. Send them again as an amendment.",
       code: "clause_missing",
+    )
+    :withdrawn_in_draft => error.conflict(
+      "The draft has a clause that's been withdrawn. Remove it, or keep it.",
+      code: "clause_withdrawn",
     )
   }
 }

@@ -1,6 +1,7 @@
 // What becomes of an open application when a manager withdraws one of its clauses.
 import json
 import keys
+import sql
 import server/scenarios { Reply, TestClient }
 import ./scenes { add_assessor, amend_as, keys_of, lodge_as, manager, publish_clause, with_server }
 
@@ -135,6 +136,25 @@ test "a missing clause is refused before a withdrawn one, and an outdated one is
     issued = approve(ann)
     expect_issued(issued, ["fence", "filter"])
     expect issued.int_at("draft.conditions.0.clause_version") == 1
+  })
+}
+
+const kept_long_ago: Sql = """
+  insert into clause values
+    ('bond', 1, 'Bond', 'Pay.', 20, array['pool'], false, false),
+    ('bond', 2, 'Bond', 'Pay.', 20, array['pool'], true, true);
+  insert into application (reference, site, assessor_id, revision) values ('DA-1', 'A site', 1, 1);
+  insert into condition
+  values (1, 'bond', 'Bond', 'Pay.', 20, 1, false, 'kept', array[]::text[], array[]::text[]);
+  insert into revision (application_id, revision, action, author_id, draft)
+  values (1, 1, 'keep bond', 1, jsonb_build_object('status', 'open'))
+  """
+
+test "a keep from before their versions were recorded doesn't count" {
+  scenes.with_old_rows(23, [kept_long_ago], () => {
+    expect_refusal(approve(manager()), "clause_withdrawn")
+    _ = keep(manager(), "bond")
+    expect_issued(approve(manager()), ["bond"])
   })
 }
 
