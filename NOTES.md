@@ -35,7 +35,7 @@
 - Any new version of a withdrawn clause has to be kept again, even one that only changes its words.
   A keep that was saved before the program recorded their versions doesn't count.
 - An approval's refusals come in this order: `broken_reference`, `decision_needed`, `clause_missing`
-  and `clause_withdrawn`.
+  and `clause_withdrawn`. The last two messages end with their clauses' keys, in order of key.
 - If the library has come to call for a clause since the last amendment, the approval is refused
   until the features are sent again. That includes a new cause for a clause that was removed.
 - A reworded condition is outdated until the assessor adopts the new version. They can then reword

@@ -47,8 +47,8 @@ pub type Refusal =
   | clause_withdrawn
   | broken_reference
   | decision_needed
-  | clause_missing
-  | withdrawn_in_draft
+  | clause_missing(keys: List<Text>)
+  | withdrawn_in_draft(keys: List<Text>)
 
 // Whether the assessor asks for this condition's words to be replaced.
 spec fn rewords(change: Change, key: Text) -> Bool {
@@ -606,10 +606,11 @@ fn Assessment.approve(edit self, library: Library) {
     fail Refusal.decision_needed
   }
 
-  if library.any((key, clause) => @lacks(key, clause)) { fail Refusal.clause_missing }
-  if library.any((key, clause) => @has_unkept_withdrawal(key, clause)) {
-    fail Refusal.withdrawn_in_draft
-  }
+  missing = library.keys().filter(key => @lacks(key, library[key]))
+  if not missing.is_empty() { fail Refusal.clause_missing(missing.sorted()) }
+
+  withdrawn = library.keys().filter(key => @has_unkept_withdrawal(key, library[key]))
+  if not withdrawn.is_empty() { fail Refusal.withdrawn_in_draft(withdrawn.sorted()) }
 
   @status = :approved
 }

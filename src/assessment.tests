@@ -89,7 +89,7 @@ test "a flag stops the approval until it's decided" {
 }
 
 test "a clause that was published since the last amendment can't be missed" {
-  expect after([:amend(["spa"], Map()), approval]) fails :clause_missing
+  expect after([:amend(["spa"], Map()), approval]) fails :clause_missing(["fence"])
 }
 
 test "nor can a removed clause that has since been given another of the features as a trigger" {
@@ -98,7 +98,7 @@ test "nor can a removed clause that has since been given another of the features
   crossover.triggers.push("spa")
 
   var assessment = after([amendment(["driveway", "spa"]), :remove("crossover")])
-  expect assessment.apply(:approve(library)) fails :clause_missing
+  expect assessment.apply(:approve(library)) fails :clause_missing(["crossover"])
 
   assessment.apply(:amend(["driveway", "spa"], library))
   expect assessment.apply(:approve(library)) fails :decision_needed

@@ -82,8 +82,9 @@ fn refusal_of(edit current: Assessment, change: Change) -> Text? {
   current.apply(change) catch refusal {
     return match refusal {
       :no_such_condition => "not_found"
-      :withdrawn_in_draft => "clause_withdrawn"
-      else => refusal.name
+      :clause_missing(_) => "clause_missing"
+      :withdrawn_in_draft(_) => "clause_withdrawn"
+      else => "{refusal}"
     }
   }
 

@@ -15,6 +15,7 @@ import ./approvals
 import ./clauses
 import ./database
 import ./editing
+import ./errors
 import ./features
 import ./history
 import ./outdated
@@ -64,7 +65,7 @@ pub fn main() {
         port,
         http_config,
         request => access.sign_in(request, admin_token),
-        http.json_errors,
+        errors.reply,
         add_routes,
       )
     }

@@ -3,7 +3,7 @@ import json
 import keys
 import server/scenarios { Reply, TestClient }
 import ./model { Action, ClauseChange, File, Proposal, Shelf, Step }
-import ./scenes { add_assessor, amend_as, lodge_as, manager, with_library }
+import ./scenes { add_assessor, amend_as, lodge_as, manager, named_in, with_library }
 
 with scenarios
 with Keys, keys.KeyChecks = scenes.test_keys()
@@ -79,6 +79,8 @@ fn Shire.approve(edit self) {
   reply = @ann.post("/applications/1/approval?revision={@anns.revision}", "")
   refusal = @anns.approval_refusal(@shelf)
   expect_answer(reply, 201, refusal)
+  if refusal == "clause_missing" { expect named_in(reply) == @anns.lacking(@shelf) }
+  if refusal == "clause_withdrawn" { expect named_in(reply) == @anns.unkept(@shelf) }
   if refusal is none { @anns.close(:approved) }
 }
 

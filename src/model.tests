@@ -271,21 +271,26 @@ pub fn File.approval_refusal(self, shelf: Shelf) -> Text? {
   if @status != :open { return "closed" }
   if @shown().any(key => @missing(key) is not none) { return "broken_reference" }
   if @entries.any((_, entry) => entry.decision() is not none) { return "decision_needed" }
+  if not @lacking(shelf).is_empty() { return "clause_missing" }
+  if @unkept(shelf).is_empty() { none } else { "clause_withdrawn" }
+}
 
-  // Sending the features again mustn't bring a clause in, or ask about one that was removed.
+// The clauses that sending the features again would bring in, or ask about since they were removed.
+pub fn File.lacking(self, shelf: Shelf) -> List<Text> {
   var again = copy self
   again.amend(@features, shelf)
-  is_lacking = again.entries.any((key, entry) => {
+  again.entries.keys().sorted().filter(key => {
+    entry = again.entries[key]
     entry.decision() == :new_cause or (entry.is_shown and not @shown().has(key))
   })
+}
 
-  if is_lacking { return "clause_missing" }
-
-  has_withdrawn = shelf.latest.any((key, latest) => {
-    latest.is_withdrawn and @shown().has(key) and @entries[key].kept_under != latest
+// The withdrawn clauses in the draft that haven't been kept as they now are.
+pub fn File.unkept(self, shelf: Shelf) -> List<Text> {
+  @shown().sorted().filter(key => {
+    latest = shelf.latest.get(key) else return false
+    latest.is_withdrawn and @entries[key].kept_under != latest
   })
-
-  if has_withdrawn { "clause_withdrawn" } else { none }
 }
 
 pub fn File.close(edit self, status: Status) {

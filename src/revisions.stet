@@ -9,6 +9,7 @@ import ./access
 import ./assessment { Assessment, Change, Refusal, Status }
 import ./conditions { Condition }
 import ./draft { Draft }
+import ./errors
 
 pub data RevisionId { application_id: Int, revision: Int }
 pub RevisionId is Json { is_saved = true }
@@ -112,12 +113,14 @@ fn error_for(refusal: Refusal) -> error.Error {
       error.conflict("A condition refers to one that isn't in the draft.", code: "broken_reference")
     :decision_needed =>
       error.conflict("A condition is waiting for a decision.", code: "decision_needed")
-    :clause_missing => error.conflict(
-      "The features now call for a clause that the draft lacks. Send them again as an amendment.",
+    :clause_missing(keys) => errors.conflict_naming(
+      "Send the features again as an amendment. They now call for clauses that the draft lacks:",
+      keys,
       code: "clause_missing",
     )
-    :withdrawn_in_draft => error.conflict(
-      "The draft has a clause that's been withdrawn. Remove it, or keep it.",
+    :withdrawn_in_draft(keys) => errors.conflict_naming(
+      "Remove or keep each clause in the draft that has been withdrawn:",
+      keys,
       code: "clause_withdrawn",
     )
   }

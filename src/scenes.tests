@@ -75,3 +75,9 @@ pub fn keys_of(reply: Reply) -> List<Text> {
     index => reply.text_at("draft.conditions.{index}.key"),
   )
 }
+
+// Returns the keys that a refusal's message ends with.
+pub fn named_in(reply: Reply) -> List<Text> {
+  message = reply.text_at("error")
+  (message.cut_text(": ").1 else return []).split_text(", ").map(key => copy key)
+}

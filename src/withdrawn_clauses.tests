@@ -2,8 +2,12 @@
 import json
 import keys
 import sql
+import server/db
 import server/scenarios { Reply, TestClient }
-import ./scenes { add_assessor, amend_as, keys_of, lodge_as, manager, publish_clause, with_server }
+import server/test_db
+import ./scenes {
+  add_assessor, amend_as, keys_of, lodge_as, manager, named_in, publish_clause, with_server,
+}
 
 with scenarios
 with Keys, keys.KeyChecks = scenes.test_keys()
@@ -49,8 +53,8 @@ fn keep(ann: TestClient, key: Str) -> Reply { change(ann, "POST", "conditions/{k
 fn resend_features(ann: TestClient) -> Reply { amend_as(ann, revision(ann), ["pool"]) }
 fn approve(ann: TestClient) -> Reply { change(ann, "POST", "approval") }
 
-fn expect_refusal(reply: Reply, code: Str) {
-  expect reply.status() == 409 and reply.text_at("code") == code
+fn expect_refusal(reply: Reply, code: Str, clauses: [Text] = []) {
+  expect reply.status() == 409 and reply.text_at("code") == code and named_in(reply) == clauses
 }
 
 fn expect_issued(reply: Reply, conditions: [Text]) {
@@ -60,7 +64,7 @@ fn expect_issued(reply: Reply, conditions: [Text]) {
 test "a withdrawn clause stops the approval until an amendment retires it" {
   with_pool(ann => {
     withdraw(:bond)
-    expect_refusal(approve(ann), "clause_withdrawn")
+    expect_refusal(approve(ann), "clause_withdrawn", ["bond"])
     expect ann.get("/applications/1").text_at("status") == "open" and revision(ann) == 1
 
     expect resend_features(ann).text_at("draft.left_out.0.reason") == "retired"
@@ -84,7 +88,7 @@ test "a withdrawn clause that was reworded stops the approval too, and keeps its
   with_pool(ann => {
     _ = change(ann, "PATCH", "conditions/bond", `{"wording":"Pay $500."}`)
     withdraw(:bond)
-    expect_refusal(approve(ann), "clause_withdrawn")
+    expect_refusal(approve(ann), "clause_withdrawn", ["bond"])
 
     expect resend_features(ann).text_at("draft.decisions_needed.0.reason") == "lost_cause"
     expect_refusal(approve(ann), "decision_needed")
@@ -102,10 +106,10 @@ test "adopting and keeping a clause before it's withdrawn doesn't let it into th
     _ = keep(ann, "plans")
     withdraw(:plans)
     withdraw(:bond)
-    expect_refusal(approve(ann), "clause_withdrawn")
+    expect_refusal(approve(ann), "clause_withdrawn", ["bond", "plans"])
 
     expect keys_of(resend_features(ann)) == ["plans", "fence"]
-    expect_refusal(approve(ann), "clause_withdrawn")
+    expect_refusal(approve(ann), "clause_withdrawn", ["plans"])
 
     _ = change(ann, "DELETE", "conditions/plans")
     expect_issued(approve(ann), ["fence"])
@@ -118,7 +122,7 @@ test "a clause that's withdrawn a second time has to be kept again" {
     _ = keep(ann, "bond")
     publish(:bond)
     withdraw(:bond)
-    expect_refusal(approve(ann), "clause_withdrawn")
+    expect_refusal(approve(ann), "clause_withdrawn", ["bond"])
 
     _ = keep(ann, "bond")
     expect_issued(approve(ann), ["fence", "bond"])
@@ -129,7 +133,7 @@ test "a missing clause is refused before a withdrawn one, and an outdated one is
   with_pool(ann => {
     withdraw(:bond)
     _ = publish_clause("filter", 30, "Fit a filter.", ["pool"])
-    expect_refusal(approve(ann), "clause_missing")
+    expect_refusal(approve(ann), "clause_missing", ["filter"])
 
     publish(:fence, wording: "Fence it well.")
     _ = resend_features(ann)
@@ -152,9 +156,28 @@ const kept_long_ago: Sql = """
 
 test "a keep from before their versions were recorded doesn't count" {
   scenes.with_old_rows(23, [kept_long_ago], () => {
-    expect_refusal(approve(manager()), "clause_withdrawn")
+    expect_refusal(approve(manager()), "clause_withdrawn", ["bond"])
     _ = keep(manager(), "bond")
     expect_issued(approve(manager()), ["bond"])
+  })
+}
+
+test "a refusal can name a whole library of the longest keys" {
+  with_server(() => {
+    _ = manager().put("/features/pool", `{"name":"Swimming pool"}`)
+    ann = add_assessor("ann")
+    _ = lodge_as(ann, "DA-1", ["pool"])
+    longest = List.filled_by(1000, index => "c{index.zero_pad(39)}")
+    with db.Pool = db.new_pool(), db.Db = test_db.of_scene() {
+      _ = db.execute("""
+        insert into clause select unnest({longest}::text[]), 1, 'A', 'B', 1, array['pool'], false
+        """)
+      expect_refusal(approve(ann), "clause_missing", longest)
+
+      _ = resend_features(ann)
+      _ = db.execute("update clause set is_withdrawn = true")
+      expect_refusal(approve(ann), "clause_withdrawn", longest)
+    }
   })
 }
 

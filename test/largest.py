@@ -42,9 +42,9 @@ def longest_words(targets):
     return {"title": "t" * 200, "wording": "".join(f"[[{key}]]" for key in targets).ljust(8000, '"')}
 
 
-def publish(index, position, status=200):
+def publish(index, position, status=200, is_withdrawn=False):
     clause = longest_words(CLAUSES[:index]) | {"position": position, "triggers": FEATURES}
-    call("PUT", f"/clauses/c{index}", clause, status)
+    call("PUT", f"/clauses/c{index}", clause | {"is_withdrawn": is_withdrawn}, status)
 
 
 def change(method, path, body=None, status=200):
@@ -56,14 +56,21 @@ def change(method, path, body=None, status=200):
     return reply
 
 
+def expect_refusal(code, clauses):
+    refusal = change("POST", "approval", status=409)
+    assert refusal["code"] == code and refusal["error"].split(": ")[1].split(", ") == clauses
+
+
 def run():
     for key in FEATURES:
         call("PUT", f"/features/{key}", {"name": "n" * 200}, 204)
+    application = {"reference": "r" * 500, "site": "s" * 500, "features": FEATURES}
+    call("POST", "/applications", application, 201)
     for index in range(len(CLAUSES)):
         publish(index, index)
     publish(len(CLAUSES), 0, 409)
+    expect_refusal("clause_missing", sorted(CLAUSES))
 
-    call("POST", "/applications", {"reference": "r" * 500, "site": "s" * 500, "features": []}, 201)
     own = longest_words(CLAUSES[:1]) | {"position": 1_000_000_000}
     for _ in range(OWN_CONDITIONS):
         change("POST", "conditions", own, 201)
@@ -84,6 +91,10 @@ def run():
     publish(0, 1)
     assert len(call("GET", "/outdated-clauses")["items"]) == 1
     call("GET", "/clauses?limit=100")
+
+    publish(0, 1, is_withdrawn=True)
+    expect_refusal("clause_withdrawn", ["c0"])
+    change("POST", "conditions/c0/keep")
     issued = change("POST", "approval", status=201)
     assert call("GET", "/applications/1/approval") == issued
 
