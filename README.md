@@ -146,6 +146,7 @@ in src/assessment.stet. These hold of it, for any application and any library:
 ### Checked at run time
 The database checks these at each commit, whatever wrote the rows (src/database.stet). It refuses:
 - An approval whose conditions' rows refer to a key that isn't in the draft, or have a flag waiting.
+- An approval with a withdrawn clause whose row doesn't record a keep of the latest version.
 - Any change to a closed application, and any to its conditions, even in the commit that closes it.
 - Deleting a condition, changing or deleting a saved draft, and a new draft that doesn't have its
   application's latest revision number and status.

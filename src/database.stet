@@ -213,5 +213,16 @@ pub Migrations is db.Schema {
         """,
     ),
     db.step("add_kept_at_version", "alter table condition add column kept_at_version bigint"),
+    db_rules.on_update(
+      "approval_has_no_withdrawn_clause",
+      "application",
+      """
+        new.status <> 'approved' or not exists (
+          select 1 from condition, clause
+          where condition.application_id = new.id and condition.standing in ('triggered', 'kept')
+            and clause.key = condition.key and clause.is_latest and clause.is_withdrawn
+            and condition.kept_at_version is distinct from clause.version)
+        """,
+    ),
   ]
 }

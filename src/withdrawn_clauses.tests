@@ -2,6 +2,7 @@
 import json
 import keys
 import sql
+import tasks
 import server/db
 import server/scenarios { Reply, TestClient }
 import server/test_db
@@ -140,6 +141,18 @@ test "a missing clause is refused before a withdrawn one, and an outdated one is
     issued = approve(ann)
     expect_issued(issued, ["fence", "filter"])
     expect issued.int_at("draft.conditions.0.clause_version") == 1
+  })
+}
+
+test "a keep at the same time as the withdrawal only counts if it saw the withdrawal" {
+  with_pool(ann => {
+    keeper = each(0, 1)
+    _ = tasks.map_index(2, index => {
+      if index == keeper { expect keep(ann, "bond").status() == 200 } else { withdraw(:bond) }
+    })
+
+    saw_withdrawal = ann.get("/applications/1/draft").json_at("draft.conditions.1.causes") == "[]"
+    expect approve(ann).status() == if saw_withdrawal { 201 } else { 409 }
   })
 }
 
