@@ -73,3 +73,18 @@ test "a manager hands an application to another assessor" {
     expect bo.get("/applications/1/revisions/1").int_at("author_id") == 2
   })
 }
+
+test "a reference can't be lodged again in another case, or with spaces at its ends" {
+  with_library(() => {
+    (ann, bo) = (add_assessor("ann"), add_assessor("bo"))
+    _ = lodge_as(ann, "DA-1", ["pool"])
+    for again in [lodge_as(ann, "da-1", []), lodge_as(bo, " DA-1 ", [])] {
+      expect again.status() == 409 and again.text_at("code") == "reference_taken"
+    }
+
+    expect lodge_as(ann, "DA- 1", []).status() == 201
+    id = lodge_as(ann, "Da-2 ", []).int_at("application_id")
+    expect ann.get("/applications/{id}").text_at("reference") == "Da-2 "
+    expect lodge_as(ann, "DA-2", []).text_at("code") == "reference_taken"
+  })
+}
