@@ -1,4 +1,5 @@
 import keys
+import tasks
 import server/scenarios { kill, start }
 import ./scenes { add_assessor, amend_as, keys_of, lodge_as, manager, with_library }
 
@@ -86,5 +87,52 @@ test "a reference can't be lodged again in another case, or with spaces at its e
     id = lodge_as(ann, "Da-2 ", []).int_at("application_id")
     expect ann.get("/applications/{id}").text_at("reference") == "Da-2 "
     expect lodge_as(ann, "DA-2", []).text_at("code") == "reference_taken"
+  })
+}
+
+// These are all different references. Only A to Z have a case, and only a space is trimmed.
+const distinct_references: List<Text> = [
+  "az-1",
+  "az- 1",
+  "a z-1",
+  "az_1",
+  "az-1\t",
+  "az-é",
+  "az-É",
+  "az[",
+  "az\{",
+  "az%",
+]
+
+fn spellings_of(reference: Str) -> List<Text> {
+  [copy reference, reference.upper_ascii(), reference.replace("z", "Z")].flat_map(cased => {
+    ["{cased}", " {cased}", "{cased}  ", "  {cased} "]
+  })
+}
+
+test "a reference is lodged once, in whichever spelling comes first" {
+  set_time_limit(120s)
+  scenes.with_server(() => {
+    assessors = [add_assessor("ann"), add_assessor("bo")]
+    for index, reference in distinct_references {
+      spellings = spellings_of(reference)
+      id = lodge_as(assessors[0], spellings[index], []).int_at("application_id")
+      expect manager().get("/applications/{id}").text_at("reference") == spellings[index]
+
+      for turn, spelling in spellings {
+        again = lodge_as(assessors[turn % 2], spelling, [])
+        expect again.status() == 409 and again.text_at("code") == "reference_taken"
+      }
+    }
+  })
+}
+
+test "of several spellings of a reference that are lodged at once, one is saved" {
+  with_library(() => {
+    assessors = ["ann", "bo", "cy"].map(name => add_assessor(name))
+    spellings = ["DA-1", "da-1", "DA-1 "]
+    replies = tasks.map_index(3, index => lodge_as(assessors[index], spellings[index], ["pool"]))
+    expect replies.map(reply => reply.status()).sorted() == [201, 409, 409]
+    expect manager().get("/applications").int_at("items.size") == 1
   })
 }
