@@ -49,6 +49,9 @@
   README.md gives. Words that are already saved aren't checked again.
 - A feature that managers haven't listed is refused.
 - An application's reference is unique. It can't be corrected, or used again after a withdrawal.
+- References that differ only in the case of A to Z, or in spaces at either end, are the same. A tab
+  or a no-break space isn't a space here. Each is shown as it was sent, and duplicates from before
+  this rule still work.
 - Whoever lodges an application is its assessor. Anyone else's change gets 404, even a manager's.
 - An assessor may be able to tell that another's application exists, but learns nothing of what's
   done to it.

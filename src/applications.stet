@@ -47,12 +47,13 @@ fn show(user: MaybeStaff<Text>, id: Int) -> Application {
 type Label = Text where it.size <= 500 and is_prose(it), "must be 1 to 500 bytes of printable text"
 data NewApplication is Json { reference: Label, site: Label, features: FeatureKeys }
 
-// The first draft is made by amending a proposal that has no features.
+// The first draft is made by amending a proposal that has no features. The insert conflicts if the
+// reference is already lodged in any spelling.
 fn lodge(assessor: SignedIn<Text>, edit tx: Tx, new: NewApplication) -> Saved {
   id = tx.execute_one<Int>("""
     insert into {access.own_applications(assessor)} (reference, site, assessor_id)
     values ({new.reference}, {new.site}, {assessor.id}::bigint)
-    on conflict (reference) do nothing returning id
+    on conflict do nothing returning id
     """)
     else fail error.conflict("That reference is already lodged.", code: "reference_taken")
 

@@ -1,6 +1,7 @@
 import keys
 import tasks
 import server/scenarios { kill, start }
+import server/test_db
 import ./scenes { add_assessor, amend_as, keys_of, lodge_as, manager, with_library }
 
 with scenarios
@@ -134,5 +135,35 @@ test "of several spellings of a reference that are lodged at once, one is saved"
     replies = tasks.map_index(3, index => lodge_as(assessors[index], spellings[index], ["pool"]))
     expect replies.map(reply => reply.status()).sorted() == [201, 409, 409]
     expect manager().get("/applications").int_at("items.size") == 1
+  })
+}
+
+const old_duplicates: Sql = """
+  insert into application (reference, site, assessor_id, status) values
+    ('DA-1', 'A site', 1, 'withdrawn'), ('da-1', 'A site', 1, 'approved'),
+    ('DA-1 ', 'A site', 1, 'open'), (' Da-1', 'A site', 1, 'open'), ('DA-2', 'A site', 1, 'open')
+  """
+
+test "duplicates that were already saved still work, and can't be added to" {
+  scenes.with_old_rows(23, [old_duplicates], () => {
+    for index, reference in ["DA-1", "da-1", "DA-1 ", " Da-1", "DA-2"] {
+      expect manager().get("/applications/{index + 1}").text_at("reference") == reference
+      for spelling in spellings_of(reference) {
+        expect lodge_as(manager(), spelling, []).text_at("code") == "reference_taken"
+      }
+    }
+
+    ann = add_assessor("ann")
+    for id in 3..=5 {
+      path = "/applications/{id}"
+      expect manager().put("{path}/assessor", `{"assessor_id":2}`).status() == 204
+      expect ann.post("{path}/amendments?revision=0", `{"features":[]}`).status() == 200
+      expect ann.post("{path}/approval?revision=1", "").status() == 201
+    }
+
+    // The migration turned the database's rules back on.
+    with db.Pool = db.new_pool(), db.Db = test_db.of_scene() {
+      expect db.execute("update application set status = 'open' where id = 2") fails
+    }
   })
 }

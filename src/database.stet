@@ -224,5 +224,22 @@ pub Migrations is db.Schema {
             and condition.kept_at_version is distinct from clause.version)
         """,
     ),
+    // In the "C" collation, only A to Z have a case. Duplicates that are already saved are marked
+    // and left out of the index, where the first of them stands for them all. Some are closed, so
+    // the rules are off while they're marked. Nothing else can write the table until this commits.
+    db.step(
+      "reference_has_one_spelling",
+      """
+        alter table application add column is_old_duplicate boolean not null default false;
+        alter table application disable trigger user;
+        update application set is_old_duplicate = true where id in (
+          select id from application
+          except
+          select min(id) from application group by lower(btrim(reference) collate "C"));
+        alter table application enable trigger user;
+        create unique index application_by_reference
+          on application (lower(btrim(reference) collate "C")) where not is_old_duplicate
+        """,
+    ),
   ]
 }
