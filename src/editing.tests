@@ -1,7 +1,7 @@
 import json
 import keys
 import tasks
-import server/scenarios
+import server/scenarios { Reply, TestClient }
 import ./scenes { add_assessor, amend_as, keys_of, lodge_as, publish_clause, with_library }
 
 with scenarios
@@ -115,5 +115,29 @@ test "a retry doesn't add a condition twice, even if the database's reply is los
     )
     expect retrying.post("/applications/1/conditions?revision=1", gate).status() == 201
     expect keys_of(ann.get("/applications/1/draft")) == ["fence", "own-1"]
+  })
+}
+
+fn add_at(assessor: TestClient, revision: Int, position: Int?) -> Reply {
+  var body = json.object().put("title", "Trees").put("wording", "Keep them.")
+  if position is some(chosen) { body = body.put("position", chosen) }
+  assessor.post("/applications/1/conditions?revision={revision}", body.finish())
+}
+
+fn move_to(assessor: TestClient, key: Str, revision: Int, position: Int) -> Reply {
+  body = json.object().put("wording", "Prune them.").put("position", position)
+  assessor.patch("/applications/1/conditions/{key}?revision={revision}", body.finish())
+}
+
+test "a position that was chosen past the limit can be sent back, and no other can" {
+  with_library(() => {
+    ann = add_assessor("ann")
+    _ = lodge_as(ann, "DA-1", [])
+    _ = add_at(ann, 1, 1_000_000_000)
+    expect add_at(ann, 2, none).int_at("draft.conditions.1.position") == 1_000_000_010
+
+    expect move_to(ann, "own-2", 3, 1_000_000_010).status() == 200
+    expect move_to(ann, "own-2", 4, 1_000_000_011).status() == 400
+    expect move_to(ann, "own-1", 4, 1_000_000_010).status() == 400
   })
 }
