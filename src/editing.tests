@@ -141,3 +141,44 @@ test "a position that was chosen past the limit can be sent back, and no other c
     expect move_to(ann, "own-1", 4, 1_000_000_010).status() == 400
   })
 }
+
+test "each condition can be sent back as it's shown, but not moved past the limit" {
+  set_time_limit(120s)
+  with_library(() => {
+    (ann, bo, limit) = (add_assessor("ann"), add_assessor("bo"), 1_000_000_000)
+    for reference in ["DA-1", "DA-2"] { _ = lodge_as(ann, reference, ["pool"]) }
+    _ = add_at(ann, 1, limit - each(0, 9, 10))
+    _ = add_at(ann, 2, none)
+    shown = add_at(ann, 3, none)
+    positions = List.filled_by(5, index => shown.int_at("draft.conditions.{index}.position"))
+
+    for index, key in keys_of(shown) {
+      (revision, own) = (4 + index, positions[index])
+      for other in positions + [-1, limit + 1, own + limit + 1] {
+        if other == own or 0 <= other <= limit { continue }
+        refused = move_to(ann, key, revision, other)
+        expect refused.status() == 400 and refused.text_at("field") == "position"
+      }
+
+      body = json.object()
+        .put("title", shown.text_at("draft.conditions.{index}.title"))
+        .put("wording", shown.text_at("draft.conditions.{index}.wording"))
+        .put("position", own)
+        .finish()
+
+      path = "conditions/{key}?revision={revision}"
+      expect ann.patch("/applications/1/{path}", body).json_at("draft.conditions")
+        == shown.json_at("draft.conditions")
+
+      // It's no use in another application, and another assessor can't tell that they guessed it.
+      if own > limit {
+        expect ann.patch("/applications/2/{path}", body).status() == 400
+        expect move_to(bo, key, revision + 1, own).body == move_to(bo, key, revision + 1, -1).body
+      }
+    }
+
+    expect add_at(ann, 9, positions[4]).status() == 400
+    expect move_to(ann, "own-3", 9, limit).status() == 200
+    expect move_to(ann, "own-3", 10, positions[4]).status() == 400
+  })
+}
