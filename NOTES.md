@@ -22,7 +22,7 @@
   none is put 10 after the last, and a clause that's added later may come after it. Moving a
   condition isn't a rewording, so it doesn't stop it from being retired.
 - A position that's sent is from 0 to 1,000,000,000. One that's chosen for the assessor can be past
-  that, and then it has to be left out of a `PATCH`.
+  that, so a `PATCH` also accepts the position that the condition already has.
 - Any change to a clause makes a new version, even to its position. Sending it unchanged doesn't.
 - A clause's new position doesn't move a condition that an application already has, even if the
   assessor adopts the new version.

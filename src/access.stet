@@ -118,6 +118,10 @@ pub fn visible_conditions(user: MaybeStaff<Text>) -> sql.Rows<Conditions> {
   Conditions.under(seen_by(user).as_parents()).readable()
 }
 
+pub fn own_conditions(assessor: SignedIn<Text>) -> sql.Rows<Conditions> {
+  Conditions.under(own_applications(assessor).as_parents()).readable()
+}
+
 pub fn conditions_to_edit(assessor: SignedIn<Text>) -> sql.Writable<Conditions, sql.Children> {
   Conditions.under(own_applications(assessor).as_parents()).writable()
 }

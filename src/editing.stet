@@ -4,6 +4,7 @@ import json { Json }
 import server/db { Tx }
 import server/http { SignedIn }
 import server/verbs { Verbs }
+import ./access
 import ./assessment { Edit }
 import ./clauses { Position }
 import ./history
@@ -24,7 +25,7 @@ fn add(assessor: SignedIn<Text>, edit tx: Tx, id: Int, seen: Seen, new: NewCondi
   revisions.make(edit tx, assessor, id, seen, :add(new.title, new.wording, new.position))
 }
 
-data Revised is Json { title: Title? = none, wording: Wording? = none, position: Position? = none }
+data Revised is Json { title: Title? = none, wording: Wording? = none, position: Int? = none }
 
 fn revise(
   assessor: SignedIn<Text>,
@@ -34,8 +35,20 @@ fn revise(
   seen: Seen,
   sent: Revised,
 ) -> Saved {
+  if sent.position is some(position) { check_position(assessor, edit tx, id, key, position) }
   parts = Edit { title: sent.title, wording: sent.wording, position: sent.position }
   revisions.make(edit tx, assessor, id, seen, :revise(key, parts))
+}
+
+// A position that was chosen for the assessor can be past the limit, and they may send that back.
+fn check_position(assessor: SignedIn<Text>, edit tx: Tx, id: Int, key: Key, position: Int) {
+  if Position.of(position) is not none { return }
+  unmoved = tx.one<Int>("""
+    select position from {access.own_conditions(assessor)}
+    where application_id = {id} and key = {key} and position = {position}
+    """)
+
+  _ = error.check_field("position", unmoved, "must be 0 to 1000000000")
 }
 
 fn remove(assessor: SignedIn<Text>, edit tx: Tx, id: Int, key: Key, seen: Seen) -> Saved {
