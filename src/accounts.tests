@@ -45,3 +45,15 @@ test "revoking the admin's token isn't reported as done, since it's a setting" {
     expect manager().post("/accounts/1/token", "").text_at("code") == "token_is_a_setting"
   })
 }
+
+test "an account's name can't be empty or blank, and may have spaces" {
+  with_server(() => {
+    for name in ["", "   ", "\t\n", "\u{a0}", "\u{200b}", " Ann Lee "] {
+      body = json.object().put("name", name).put("role", "assessor").finish()
+      expect manager().post("/accounts", body).status()
+        == if name.contains("Ann") { 201 } else { 400 }
+    }
+
+    expect manager().get("/accounts").text_at("items.1.name") == " Ann Lee "
+  })
+}
