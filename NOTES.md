@@ -52,6 +52,7 @@
 - References that differ only in the case of A to Z, or in spaces at either end, are the same. A tab
   or a no-break space isn't a space here. Each is shown as it was sent, and duplicates from before
   this rule still work.
+- An account's name can't be blank.
 - Whoever lodges an application is its assessor. Anyone else's change gets 404, even a manager's.
 - An assessor may be able to tell that another's application exists, but learns nothing of what's
   done to it.

@@ -25,7 +25,7 @@ fn list(manager: Staff<Text>, paging: owned.Wanted<100>) -> Page<Account> {
   db.page<Account>(access.accounts(manager), "id", paging.page())
 }
 
-type Name = Text where 1 <= it.char_count() <= 100
+type Name = Text where 1 <= it.char_count() <= 100, not it.is_blank(), "can't be blank"
 
 data NewAccount is Json { name: Name, role: Role }
 data Added is Json, Row { id: Int }
