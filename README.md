@@ -146,7 +146,6 @@ in src/assessment.stet. These hold of it, for any application and any library:
 ### Checked at run time
 The database checks these at each commit, whatever wrote the rows (src/database.stet). It refuses:
 - An approval whose conditions' rows refer to a key that isn't in the draft, or have a flag waiting.
-- An approval with a withdrawn clause whose row doesn't record a keep of the latest version.
 - Any change to a closed application, and any to its conditions, even in the commit that closes it.
 - Deleting a condition, changing or deleting a saved draft, and a new draft that doesn't have its
   application's latest revision number and status.
@@ -157,8 +156,9 @@ The database checks these at each commit, whatever wrote the rows (src/database.
   request for that.
 - A stored token for account 1.
 
-It doesn't check that an approval has every needed clause, or that the rest of a saved draft agrees
-with the conditions' rows.
+It doesn't check that the rest of a saved draft agrees with the conditions' rows. Nor does it check an
+approval for missing or withdrawn clauses, since a rule that reads the library would have the changes
+to all applications commit one at a time.
 
 ### Only tested
 - Saving and loading, publishing clauses, and the report of outdated clauses. One test compares the

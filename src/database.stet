@@ -213,17 +213,6 @@ pub Migrations is db.Schema {
         """,
     ),
     db.step("add_kept_at_version", "alter table condition add column kept_at_version bigint"),
-    db_rules.on_update(
-      "approval_has_no_withdrawn_clause",
-      "application",
-      """
-        new.status <> 'approved' or not exists (
-          select 1 from condition, clause
-          where condition.application_id = new.id and condition.standing in ('triggered', 'kept')
-            and clause.key = condition.key and clause.is_latest and clause.is_withdrawn
-            and condition.kept_at_version is distinct from clause.version)
-        """,
-    ),
     // In the "C" collation, only A to Z have a case. Duplicates that are already saved are marked
     // and left out of the index, where the first of them stands for them all. Some are closed, so
     // the rules are off while they're marked. Nothing else can write the table until this commits.

@@ -91,29 +91,6 @@ test "an approval can't skip a decision" {
   })
 }
 
-fn withdraw_fence(wording: Str) {
-  body = json.object().put("title", "Fence").put("wording", wording).put("position", 20)
-  withdrawn = body.put("triggers", ["spa"]).put("is_withdrawn", true).finish()
-  expect scenes.manager().put("/clauses/fence", withdrawn).status() == 200
-}
-
-test "an approval can't have a withdrawn clause, unless it was kept in its latest version" {
-  with_library(() => {
-    ann = add_assessor("ann")
-    _ = lodge_as(ann, "DA-1", ["spa"])
-    for revision in 1..=2 {
-      withdraw_fence("Version {revision + 1}.")
-      expect outcome([approve()]) == refusal_by("approval_has_no_withdrawn_clause")
-      _ = ann.post("/applications/1/conditions/fence/keep?revision={revision}", "")
-    }
-
-    expect outcome([approve()]) == "saved"
-
-    // An approval that's been issued doesn't stop a manager from withdrawing its clauses.
-    withdraw_fence("Version 4.")
-  })
-}
-
 test "a closed application's conditions can't change" {
   with_library(() => {
     ann = add_assessor("ann")
