@@ -57,10 +57,11 @@ the next amendment retires it unless the assessor keeps it.
 The assessor decides a flag by keeping, adopting or removing the condition. They mend a broken reference by
 rewording or removing the condition that has it, or by keeping or adopting the one that it names.
 
-**Withdrawn clauses.** While the draft has a clause that a manager has withdrawn, reworded or not, the
-approval gets 409 `clause_withdrawn`. The way is clear once the condition is removed, or retired by
-an amendment, or if the assessor has kept it since the clause's latest version was published. That
-keeps it with no cause, so amendments leave it in. `keep` can bring one back, but `adopt` refuses it.
+**Withdrawn clauses.** While the draft has a clause that a manager has withdrawn, reworded or not,
+the approval gets 409 `clause_withdrawn`, which names each one. The way is clear once the condition
+is removed, or retired by an amendment, or if the assessor has kept it since the clause's latest
+version was published. That keeps it with no cause, so amendments leave it in. `keep` can bring one
+back, but `adopt` refuses it.
 
 **Revisions.** Each change to an application takes `?revision=N`, the revision that the assessor was
 looking at, and gets 409 if that isn't the latest. The reply is the new revision, whose `draft` has
@@ -111,7 +112,8 @@ in src/assessment.stet. These hold of it, for any application and any library:
   to keep it with none. Nothing enters without a cause, or in an old standard wording.
 - An amendment drops a flag only if its reason has gone, and raises none without one. After it, a
   condition's `causes` are exactly the features that call for its clause, as they are after adopting.
-- A condition that's in the draft with a cause never passes for one that was kept with none.
+- A condition that's in the draft with a cause never passes for one that was kept with none, unless
+  the assessor keeps it when its clause is withdrawn. That always leaves it with no cause.
 - An amendment never takes out a condition that the assessor reworded or wrote, and never puts back
   one that they removed. It moves nothing, and changes the wording of nothing that's in the draft.
 - Revising, removing, keeping or adopting a condition does what was asked, and changes nothing in
@@ -119,8 +121,12 @@ in src/assessment.stet. These hold of it, for any application and any library:
   condition isn't there, or the one to revise is out of the draft. Adding one takes a new key, and
   works until an open application has 200.
 - An open application's approval is issued exactly when each reference names a condition in the
-  draft, no flag is waiting, and no needed clause is missing. So wherever `[[key]]` is written in an
-  approved condition, that key's condition is in the approval too.
+  draft, no flag is waiting, no needed clause is missing, and each withdrawn clause in the draft was
+  kept at its latest version. So wherever `[[key]]` is written in an approved condition, that key's
+  condition is in the approval too.
+- No approval has a withdrawn clause without a record that it was kept at that version. Only keeping
+  that very condition makes such a record. While the clause stays withdrawn, an amendment neither
+  drops the record nor takes the condition out.
 - Only an approval or a withdrawal closes an application, and neither changes its conditions. A
   closed application never changes, and a refused change changes nothing.
 
@@ -138,10 +144,12 @@ in src/assessment.stet. These hold of it, for any application and any library:
 ### Where the proofs stop
 - They're about an application in memory, and calls that return. It's only tested that a route loads
   the right rows, passes on the right change and the latest library, and saves and sends the result.
+- A keep is known to come after a withdrawal by the clause's version. It's only tested that each
+  change to a clause makes a new one.
 - Finding every `[[key]]` is proved for a wording whose double brackets are well formed. That's
   checked at run time, on each wording that's sent.
 - They leave out `moves`, the details and order of the entries in those three lists, and which
-  reason a refusal gives. Those are only tested.
+  reason a refusal gives and which clauses it names. Those are only tested.
 
 ### Checked at run time
 The database checks these at each commit, whatever wrote the rows (src/database.stet). It refuses:
@@ -155,10 +163,11 @@ The database checks these at each commit, whatever wrote the rows (src/database.
 - Removing a condition or putting a removed one back, unless the latest revision is the assessor's
   request for that.
 - A stored token for account 1.
+- A new application whose reference differs from another's only in case, or in spaces at its ends.
 
-It doesn't check that the rest of a saved draft agrees with the conditions' rows. Nor does it check an
-approval for missing or withdrawn clauses, since a rule that reads the library would have the changes
-to all applications commit one at a time.
+It doesn't check that the rest of a saved draft agrees with the conditions' rows. Nor does it check
+an approval for missing or withdrawn clauses, since a rule that reads the library would have the
+changes to all applications commit one at a time.
 
 ### Only tested
 - Saving and loading, publishing clauses, and the report of outdated clauses. One test compares the
@@ -166,4 +175,5 @@ to all applications commit one at a time.
 - Who may see and do what, on every route. Another test checks that no reply to an assessor depends
   on another's rewording, amendment or approval. Neither looks at how long a reply takes.
 - Revoking tokens, simultaneous requests and retries, and the refusal of a typed "condition 3".
+- The limit on a position, the refusal of a blank name, and upgrading older data.
 - Large inputs. test/largest.py takes the largest allowed application through the built program.
