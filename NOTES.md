@@ -1,8 +1,9 @@
 # Notes
 
 ## Open questions
-- Should a keep of a withdrawn clause outlast a handover? It does, like every other decision of the
-  earlier assessor's, so the new one can issue the approval without keeping it again.
+- Should the assessor of a withdrawn modification go on reading the development's later approvals?
+  They do, since they're still "the assessor of any application in the development", and a closed
+  application can't be handed over.
 
 ## What must always hold
 1. An assessor's wording is never overwritten automatically.
@@ -16,6 +17,11 @@
 7. No approval has a withdrawn clause in it unless its assessor chose to keep it after the
    withdrawal.
 8. Withdrawing a clause never overwrites or takes out an assessor's own words.
+9. A development that has been approved has exactly one approval in force, and at most one open
+   modification, even when requests race.
+10. A modification's `changes` names every condition that would read differently to the applicant
+    than in the approval that it modifies, and no condition that's unchanged.
+11. Modifying an approval changes nothing in it, and loses none of the assessor's words or removals.
 
 ## Other rules
 - A draft is ordered by `position`, and then by key. An assessor's own condition that's sent with
@@ -34,6 +40,8 @@
 - An amendment goes by the latest triggers. A withdrawn clause has none, and can't be adopted.
 - Any new version of a withdrawn clause has to be kept again, even one that only changes its words.
   A keep that was saved before the program recorded their versions doesn't count.
+- A keep of a withdrawn clause outlasts a handover, but a modification doesn't inherit it. The clause
+  stays in the modification's draft, and has to be kept again.
 - An approval's refusals come in this order: `broken_reference`, `decision_needed`, `clause_missing`
   and `clause_withdrawn`. The last two messages end with their clauses' keys, in order of key.
 - If the library has come to call for a clause since the last amendment, the approval is refused
@@ -54,8 +62,15 @@
   this rule still work.
 - An account's name can't be blank.
 - Whoever lodges an application is its assessor. Anyone else's change gets 404, even a manager's.
+- An approval is modified by its own assessor or a manager. Anyone else gets 404, even the assessor
+  of another application in the development.
+- A modification's refusals come in this order: 404, `unknown_feature`, `not_approved`, `superseded`,
+  `modification_open` and `reference_taken`.
 - An assessor may be able to tell that another's application exists, but learns nothing of what's
-  done to it.
+  done to it, unless they have one in the same development. Then they can read its approval, and can
+  tell whether a modification is open.
+- That access ends if their only application in the development is handed to someone else.
 - The quotas are 1,000 clauses, 200 features for a proposal or a clause, 200 conditions of the
-  assessor's own for an application (counting removed ones), and 8,000 bytes for a wording.
-- Revisions have no quota. Each saves the whole draft, even if nothing changed.
+  assessor's own for an application (counting removed and inherited ones), and 8,000 bytes for a
+  wording.
+- Revisions and modifications have no quota. Each saves the whole draft, even if nothing changed.
