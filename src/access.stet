@@ -7,6 +7,7 @@ import sql { Row }
 import server/auth
 import server/http { MaybeStaff, SignedIn, Staff }
 import server/tables
+import ./assessment { Status }
 import ./conditions { Clause }
 
 // ## Callers
@@ -104,6 +105,26 @@ fn seen_by(user: MaybeStaff<Text>) -> sql.Writable<Applications, sql.Everyone> {
 
 pub fn visible_applications(user: MaybeStaff<Text>) -> sql.Rows<Applications> {
   seen_by(user).read_only()
+}
+
+// An application and its modifications are one development, and can have different assessors.
+fn in_own_developments(assessor: SignedIn<Text>) -> sql.Writable<Applications, sql.Everyone> {
+  Applications.rows().where("""
+    exists (
+      select 1 from {own_applications(assessor)} own
+      where coalesce(own.original_id, own.id) = coalesce(application.original_id, application.id))
+    """)
+}
+
+fn in_visible_developments(user: MaybeStaff<Text>) -> sql.Writable<Applications, sql.Everyone> {
+  if user.staff is none { in_own_developments(user.caller) } else { Applications.rows() }
+}
+
+// All that a statement can read of another assessor's application in the same development.
+pub data Member is Row { id: Int, modifies: Int?, status: Status }
+
+pub fn development_members(user: MaybeStaff<Text>) -> sql.Rows<Member> {
+  "select id, modifies, status from {in_visible_developments(user)}"
 }
 
 pub type Conditions {}

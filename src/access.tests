@@ -2,14 +2,16 @@ import json
 import server/access_test { Customer }
 import server/scenarios { anonymous }
 import server/two_worlds
-import ./scenes { add_assessor, amend_as, lodge_as, manager, publish_clause, with_library }
+import ./scenes {
+  add_assessor, amend_as, lodge_as, manager, modify_as, publish_clause, with_library,
+}
 
 with scenarios
 with Keys, keys.KeyChecks = scenes.test_keys()
 
 fn set_up_assessor(name: Str) -> Customer {
   assessor = add_assessor(name)
-  paths = List.filled_by(10, index => {
+  paths = List.filled_by(11, index => {
     "/applications/{lodge_as(assessor, "{name}-{index}", ["pool", "driveway"]).int_at("application_id")}"
   })
 
@@ -29,6 +31,12 @@ fn set_up_assessor(name: Str) -> Customer {
   _ = assessor.post("{paths[6]}/withdrawal?revision=1", "")
   _ = assessor.post("{paths[7]}/approval?revision=1", "")
   _ = assessor.get("{paths[7]}/approval")
+
+  // This approval is left with no modification, so that one can be tried on it.
+  _ = assessor.post("{paths[8]}/approval?revision=1", "")
+
+  modification = json.object().put("reference", "{name}-7/A").put("features", ["spa"]).finish()
+  _ = assessor.post("{paths[7]}/modifications", modification)
 
   // This clause is for one assessor alone, so that its new version can't change the other's report.
   clause = "clause{paths[0].replace("/", "-")}"
@@ -85,6 +93,7 @@ test "no reply to an assessor depends on what another has done" {
       _ = bo.post("{path}/conditions/crossover/keep{query}", "")
       _ = bo.post("{path}/approval{query}", "")
       _ = bo.post("{path}/withdrawal{query}", "")
+      _ = modify_as(bo, id, "DA-4", ["pool"])
     }
 
     _ = lodge_as(bo, "DA-2", [])

@@ -30,6 +30,7 @@ data Application is Json, Row {
   status: Status,
   features: List<Text>,
   revision: Int,
+  modifies: Int?,
 }
 
 data Filter is http.Query { status: Status? = none }
@@ -44,7 +45,9 @@ fn show(user: MaybeStaff<Text>, id: Int) -> Application {
   error.found(db.find<Application>(access.visible_applications(user), id))
 }
 
-type Label = Text where it.size <= 500 and is_prose(it), "must be 1 to 500 bytes of printable text"
+pub type Label = Text
+  where it.size <= 500 and is_prose(it), "must be 1 to 500 bytes of printable text"
+
 data NewApplication is Json { reference: Label, site: Label, features: FeatureKeys }
 
 // The first draft is made by amending a proposal that has no features. The insert conflicts if the
@@ -55,9 +58,13 @@ fn lodge(assessor: SignedIn<Text>, edit tx: Tx, new: NewApplication) -> Saved {
     values ({new.reference}, {new.site}, {assessor.id}::bigint)
     on conflict do nothing returning id
     """)
-    else fail error.conflict("That reference is already lodged.", code: "reference_taken")
+    else fail reference_taken()
 
   amend(assessor, edit tx, id, Seen { revision: 0 }, Amendment { features: new.features })
+}
+
+pub fn reference_taken() -> error.Error {
+  error.conflict("That reference is already lodged.", code: "reference_taken")
 }
 
 // All of the proposal's features, as it now stands.

@@ -614,3 +614,16 @@ fn Assessment.approve(edit self, library: Library) {
 
   @status = :approved
 }
+
+// ## Modifications
+
+// What a modification of this approval starts with. A keep of a withdrawn clause was only for this
+// approval, so the record of it is left behind.
+pub fn Assessment.for_modification(self) -> Assessment {
+  var inherited = Assessment {}
+  for key, condition in @conditions {
+    inherited.conditions[key] = Condition { ..condition, kept_at_version: none }
+  }
+
+  inherited
+}

@@ -110,3 +110,11 @@ test "nor can a removed clause that has since been given another of the features
 test "a closed application doesn't change" {
   expect after([each(approval, :withdraw), amendment(["spa"])]) fails :closed
 }
+
+test "inherited conditions of the assessor's own count towards the 200" {
+  add = Change.add("Trees", "Keep the red gum.", none)
+  var modification = after(List.filled(199, add) + [:remove("own-1"), approval]).for_modification()
+  modification.apply(add)
+  expect modification.is_in_draft("own-200") and not modification.is_in_draft("own-1")
+  expect modification.apply(add) fails :too_many_conditions
+}

@@ -230,5 +230,20 @@ pub Migrations is db.Schema {
           on application (lower(btrim(reference) collate "C")) where not is_old_duplicate
         """,
     ),
+    // A development goes by the id of its first application, which the others have as
+    // `original_id`. An approval has at most one modification that isn't withdrawn, so the
+    // approvals form a line.
+    db.step(
+      "add_modifications",
+      """
+        alter table application
+          add column modifies bigint references application,
+          add column original_id bigint references application,
+          add constraint modification_has_original check ((modifies is null) = (original_id is null));
+        create index application_by_development on application (coalesce(original_id, id));
+        create unique index approval_has_one_successor
+          on application (modifies) where modifies is not null and status <> 'withdrawn'
+        """,
+    ),
   ]
 }

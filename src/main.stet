@@ -18,6 +18,7 @@ import ./editing
 import ./errors
 import ./features
 import ./history
+import ./modifications
 import ./outdated
 
 fn add_routes(edit router: http.Router<Text>) {
@@ -32,6 +33,7 @@ fn add_routes(edit router: http.Router<Text>) {
     applications.add_routes(edit group)
     editing.add_routes(edit group)
     approvals.add_routes(edit group)
+    modifications.add_routes(edit group)
     history.add_routes(edit group)
   })
 }

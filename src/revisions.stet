@@ -4,8 +4,8 @@ import error
 import json { Json }
 import sql { Row }
 import server/db { Tx }
-import server/http { SignedIn }
-import ./access
+import server/http { MaybeStaff, SignedIn }
+import ./access { Conditions }
 import ./assessment { Assessment, Change, Refusal, Status }
 import ./conditions { Condition }
 import ./draft { Draft }
@@ -30,7 +30,7 @@ pub fn make(edit tx: Tx, assessor: SignedIn<Text>, id: Int, seen: Seen, change: 
     fail error.conflict("That isn't the application's latest revision.", code: "stale_revision")
   }
 
-  before = load(edit tx, assessor, header)
+  before = load(edit tx, access.own_conditions(assessor), header)
   var after = copy before
   after.apply(change) catch refusal { fail error_for(refusal) }
 
@@ -51,11 +51,15 @@ pub fn make(edit tx: Tx, assessor: SignedIn<Text>, id: Int, seen: Seen, change: 
   http.Noted { note: (), reply: RevisionId { application_id: id, revision } }
 }
 
-fn load(edit tx: Tx, assessor: SignedIn<Text>, header: Header) -> Assessment {
-  rows = tx.all<ConditionRow>(
-    "select * from {access.conditions_to_edit(assessor)} where application_id = {header.id}"
-  )
+// Copies an approved application's conditions to its new modification, before that has a revision.
+pub fn inherit(edit tx: Tx, user: MaybeStaff<Text>, id: Int, approved_id: Int) {
+  header = error.found(tx.find<Header>(access.visible_applications(user), approved_id))
+  approved = load(edit tx, access.visible_conditions(user), header)
+  save_conditions(edit tx, user.caller, id, Assessment {}, approved.for_modification())
+}
 
+fn load(edit tx: Tx, conditions: sql.Rows<Conditions>, header: Header) -> Assessment {
+  rows = tx.all<ConditionRow>("select * from {conditions} where application_id = {header.id}")
   Assessment {
     status: header.status,
     features: header.features,

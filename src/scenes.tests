@@ -68,6 +68,36 @@ pub fn amend_as(assessor: TestClient, revision: Int, features: List<Text>) -> Re
   assessor.post("/applications/1/amendments?revision={revision}", body)
 }
 
+pub fn modify_as(assessor: TestClient, id: Int, reference: Str, features: List<Text>) -> Reply {
+  body = json.object().put("reference", reference).put("features", features)
+  assessor.post("/applications/{id}/modifications", body.finish())
+}
+
+// Sends a change to an application's latest revision.
+pub fn change(assessor: TestClient, id: Int, method: Str, path: Str, body: Str = "") -> Reply {
+  revision = manager().get("/applications/{id}").int_at("revision")
+  assessor.call(method, "/applications/{id}/{path}?revision={revision}", body)
+}
+
+// Ann has approved DA-1, after rewording the fence, removing the bond and adding her own condition.
+pub fn with_approval(scene: fn(TestClient)) {
+  with_server(() => {
+    for key in ["drive", "pool"] { _ = manager().put("/features/{key}", `{"name":"A feature"}`) }
+    _ = publish_clause("crossover", 10, "Seal the crossover.", ["drive"])
+    _ = publish_clause("fence", 20, "Fence the water.", ["pool"])
+    _ = publish_clause("filling", 30, "Meet condition [[fence]].", ["pool"])
+    _ = publish_clause("bond", 40, "Pay the bond.", ["pool"])
+
+    ann = add_assessor("ann")
+    _ = lodge_as(ann, "DA-1", ["pool"])
+    _ = change(ann, 1, "PATCH", "conditions/fence", `{"wording":"Use glass."}`)
+    _ = change(ann, 1, "DELETE", "conditions/bond")
+    _ = change(ann, 1, "POST", "conditions", `{"title":"Trees","wording":"Keep them."}`)
+    expect keys_of(change(ann, 1, "POST", "approval")) == ["fence", "filling", "own-1"]
+    scene(ann)
+  })
+}
+
 // Returns the keys of the conditions in a reply's draft, in order.
 pub fn keys_of(reply: Reply) -> List<Text> {
   List.filled_by(

@@ -1,0 +1,208 @@
+import json
+import keys
+import tasks
+import server/scenarios { Reply, TestClient }
+import server/test_db
+import ./scenes {
+  add_assessor, change, keys_of, lodge_as, manager, modify_as, named_in, with_approval,
+}
+
+with scenarios
+with Keys, keys.KeyChecks = scenes.test_keys()
+
+fn publish(
+  key: Str,
+  position: Int,
+  wording: Str,
+  triggers: List<Text>,
+  is_withdrawn: Bool = false,
+) {
+  body = json.object()
+    .put("title", "Standard")
+    .put("wording", wording)
+    .put("position", position)
+    .put("triggers", triggers)
+    .put("is_withdrawn", is_withdrawn)
+
+  expect manager().put("/clauses/{key}", body.finish()).status() == 200
+}
+
+fn approve(assessor: TestClient, id: Int) -> Reply { change(assessor, id, "POST", "approval") }
+
+fn expect_refusal(reply: Reply, code: Str) {
+  expect reply.status() == 409 and reply.text_at("code") == code
+}
+
+// ## The ticket's cases
+
+test "a modification starts from the approval, and leaves it as it was" {
+  with_approval(ann => {
+    issued = ann.get("/applications/1/approval")
+    lodged = modify_as(ann, 1, "DA-1/A", ["pool", "drive"])
+    expect lodged.status() == 201 and lodged.int_at("revision") == 1
+    expect keys_of(lodged) == ["crossover", "fence", "filling", "own-1"]
+    expect lodged.text_at("draft.conditions.1.text") == "Use glass."
+    expect lodged.text_at("draft.conditions.2.text") == "Meet condition 2."
+    expect lodged.text_at("draft.left_out.0.key") == "bond"
+    expect lodged.json_at("draft.decisions_needed") == "[]"
+    expect lodged.json_at("draft.moves.1") == `{"key":"fence","from":1,"to":2}`
+
+    expect approve(ann, 2).status() == 201
+    expect ann.get("/applications/1/approval").body == issued.body
+  })
+}
+
+test "a modification keeps the versions of its clauses, and the keys of its own conditions" {
+  with_approval(ann => {
+    publish("filling", 30, "Meet condition [[fence]] first.", ["pool"])
+    lodged = modify_as(ann, 1, "DA-1/A", ["pool"])
+    expect lodged.int_at("draft.conditions.1.clause_version") == 1
+    expect lodged.json_at("draft.moves") == "[]"
+
+    report = manager().get("/outdated-clauses")
+    expect report.int_at("items.size") == 1 and report.int_at("items.0.application_id") == 2
+    expect report.text_at("items.0.clause") == "filling"
+
+    _ = change(ann, 2, "POST", "conditions/filling/adopt")
+    added = change(ann, 2, "POST", "conditions", `{"title":"Gate","wording":"Lock it."}`)
+    expect keys_of(added) == ["fence", "filling", "own-1", "own-2"]
+  })
+}
+
+test "an inherited rewording that loses its cause waits for a decision" {
+  with_approval(ann => {
+    lodged = modify_as(ann, 1, "DA-1/A", ["drive"])
+    expect keys_of(lodged) == ["crossover", "fence", "own-1"]
+    expect lodged.json_at("draft.decisions_needed")
+      == `[{"key":"fence","reason":"lost_cause","causes":[]}]`
+    expect_refusal(approve(ann, 2), "decision_needed")
+
+    _ = change(ann, 2, "DELETE", "conditions/fence")
+    issued = approve(ann, 2)
+    expect issued.status() == 201
+  })
+}
+
+test "after a modification is withdrawn, the next starts from the approval again" {
+  with_approval(ann => {
+    _ = modify_as(ann, 1, "DA-1/A", ["pool"])
+    _ = change(ann, 2, "PATCH", "conditions/fence", `{"position":60}`)
+    moved = change(ann, 2, "PATCH", "conditions/own-1", `{"position":5}`)
+    expect moved.text_at("draft.conditions.1.text") == "Meet condition 3."
+
+    withdrawn = change(ann, 2, "POST", "withdrawal")
+    expect withdrawn.status() == 200
+    expect_refusal(modify_as(ann, 2, "DA-1/B", ["pool"]), "not_approved")
+
+    again = modify_as(ann, 1, "DA-1/B", ["pool"])
+    expect keys_of(again) == ["fence", "filling", "own-1"]
+    expect approve(ann, again.int_at("application_id")).status() == 201
+  })
+}
+
+test "an approval has one modification at a time, and is superseded when that's approved" {
+  with_approval(ann => {
+    expect_refusal(modify_as(ann, 1, "da-1", ["pool"]), "reference_taken")
+    expect modify_as(ann, 1, "DA-1/A", ["spa"]).status() == 400
+
+    replies = tasks.map_index(2, index => modify_as(ann, 1, "DA-1/{index}", ["pool", "drive"]))
+    by_status = replies.sorted_by(reply => reply.status())
+    expect by_status[0].status() == 201
+    expect_refusal(by_status[1], "modification_open")
+
+    id = by_status[0].int_at("application_id")
+    expect approve(ann, id).status() == 201
+    expect_refusal(modify_as(ann, 1, "DA-1/B", ["pool"]), "superseded")
+
+    next = modify_as(ann, id, "DA-1/B", ["pool"])
+    expect keys_of(next) == ["fence", "filling", "own-1"]
+  })
+}
+
+test "a withdrawn clause that was kept stays in the next draft, and has to be kept again" {
+  with_approval(ann => {
+    _ = modify_as(ann, 1, "DA-1/A", ["pool"])
+    publish("filling", 30, "Meet condition [[fence]].", ["pool"], is_withdrawn: true)
+    _ = change(ann, 2, "POST", "conditions/filling/keep")
+    expect approve(ann, 2).status() == 201
+
+    lodged = modify_as(ann, 2, "DA-1/B", ["pool"])
+    expect keys_of(lodged) == ["fence", "filling", "own-1"]
+    refused = approve(ann, 3)
+    expect_refusal(refused, "clause_withdrawn")
+    expect named_in(refused) == ["filling"]
+
+    _ = change(ann, 3, "POST", "conditions/filling/keep")
+    expect approve(ann, 3).status() == 201
+  })
+}
+
+test "an inherited removal that gains a cause stays out, and waits for a decision" {
+  with_approval(ann => {
+    publish("bond", 40, "Pay the bond.", ["pool", "drive"])
+    lodged = modify_as(ann, 1, "DA-1/A", ["pool", "drive"])
+    expect keys_of(lodged) == ["crossover", "fence", "filling", "own-1"]
+    expect lodged.json_at("draft.decisions_needed")
+      == `[{"key":"bond","reason":"new_cause","causes":["drive","pool"]}]`
+    expect_refusal(approve(ann, 2), "decision_needed")
+
+    kept = change(ann, 2, "POST", "conditions/bond/keep")
+    expect keys_of(kept) == ["crossover", "fence", "filling", "bond", "own-1"]
+  })
+}
+
+// ## Lodging
+
+test "a modification is at the same site, belongs to whoever lodged it, and shows what it modifies" {
+  with_approval(ann => {
+    expect modify_as(add_assessor("bob"), 1, "DA-1/A", ["pool"]).status() == 404
+    expect modify_as(manager(), 9, "DA-1/A", ["pool"]).status() == 404
+    expect modify_as(manager(), 1, "DA-1/A", ["pool"]).int_at("author_id") == 1
+
+    shown = manager().get("/applications/2")
+    expect shown.text_at("site") == "The site of DA-1" and shown.text_at("reference") == "DA-1/A"
+    expect shown.int_at("modifies") == 1 and shown.int_at("assessor_id") == 1
+    expect manager().get("/applications").int_at("items.1.modifies") == 1
+    expect not ann.get("/applications").contains("modifies")
+    expect not ann.get("/applications/1").contains("modifies")
+  })
+}
+
+test "a modification's refusals come in order, and save nothing" {
+  with_approval(ann => {
+    _ = lodge_as(ann, "DA-2", [])
+    _ = modify_as(ann, 1, "DA-1/A", ["pool"])
+    _ = approve(ann, 3)
+    _ = modify_as(manager(), 3, "DA-1/B", ["pool"])
+    bob = add_assessor("bob")
+    saved = test_db.rows("select * from application order by id")
+
+    for (id, code) in [(2, "not_approved"), (1, "superseded"), (3, "modification_open")] {
+      expect modify_as(bob, id, "DA-1", ["spa"]).status() == 404
+      expect modify_as(ann, id, "DA-1", ["spa"]).text_at("code") == "unknown_feature"
+      for reference in ["DA-1", "DA-3"] { expect_refusal(modify_as(ann, id, reference, []), code) }
+    }
+
+    expect test_db.rows("select * from application order by id") == saved
+  })
+}
+
+test "a modification that's sent again under its idempotency key is lodged once" {
+  with_approval(ann => {
+    retrying = ann.with_header("idempotency-key", "a key of Ann's")
+    first = modify_as(retrying, 1, "DA-1/A", ["pool"])
+    again = modify_as(retrying, 1, "DA-1/A", ["pool"])
+    expect again.status() == 201 and again.body == first.body
+  })
+}
+
+test "a keep of a withdrawn clause does outlast a handover" {
+  with_approval(ann => {
+    bob = add_assessor("bob")
+    _ = modify_as(ann, 1, "DA-1/A", ["pool"])
+    publish("filling", 30, "Meet condition [[fence]].", ["pool"], is_withdrawn: true)
+    _ = change(ann, 2, "POST", "conditions/filling/keep")
+    _ = manager().put("/applications/2/assessor", `{"assessor_id":3}`)
+    expect approve(bob, 2).status() == 201
+  })
+}
