@@ -164,6 +164,20 @@ pub fn own_revisions(assessor: SignedIn<Text>) -> sql.Rows<Revisions> {
   Revisions.under(own_applications(assessor).as_parents()).readable()
 }
 
+// The last revision of each approved application, which is its approval.
+fn approvals_of(applications: sql.Writable<Applications, sql.Everyone>) -> sql.Rows<Revisions> {
+  Revisions.under(applications.as_parents()).readable().where("""
+    exists (
+      select 1 from {Applications.rows()} approved
+      where approved.id = revision.application_id and approved.revision = revision.revision
+        and approved.status = 'approved')
+    """)
+}
+
+pub fn approvals_in_own_developments(assessor: SignedIn<Text>) -> sql.Rows<Revisions> {
+  approvals_of(in_own_developments(assessor))
+}
+
 pub fn revisions_to_edit(assessor: SignedIn<Text>) -> sql.Writable<Revisions, sql.Children> {
   Revisions.under(own_applications(assessor).as_parents()).mine(assessor.owner())
 }

@@ -13,6 +13,7 @@ pub data Draft {
   moves: List<Move>,
   decisions_needed: List<Decision>,
   broken_references: List<BrokenReferences>,
+  changes: List<Difference>? = none,  // Only a modification has these.
 }
 
 pub Draft is Json { is_saved = true }
@@ -35,11 +36,21 @@ pub data LeftOut { key: Text, title: Text, wording: Text, reason: Standing }
 // no `from`, and one that has just left has no `to`.
 pub data Move { key: Text, from: Int?, to: Int? }
 
+// A condition that differs from the approval that's being modified, which is where `from` is from.
+pub data Difference { key: Text, kind: Kind, from: Int?, to: Int? }
+pub type Kind = added | deleted | reworded | renumbered
+
 pub data Decision { key: Text, reason: Flag, causes: List<Text> }
 pub data BrokenReferences { key: Text, missing: List<Text> }
 
-// `previous` is the assessment as it was at the revision before.
-pub fn Draft.new(current: Assessment, previous: Assessment) -> Draft {
+// `previous` is the assessment as it was at the revision before. For a modification, `approval` is
+// the one that it modifies.
+pub fn Draft.new(current: Assessment, previous: Assessment, approval: Draft? = none) -> Draft {
+  // A modification inherits each of the approval's conditions, and never deletes one.
+  require if approval is some(issued) {
+    every line in issued.conditions { current.conditions.has(line.key) }
+  }
+
   claim result.status == current.status and result.features == current.features
   claim is_listing_of(result.conditions, current) and is_in_order(result.conditions)
 
@@ -65,14 +76,17 @@ pub fn Draft.new(current: Assessment, previous: Assessment) -> Draft {
   }
 
   keys = sorted_keys(current)
+  lines = numbered(current)
+  changes = approval.map(issued => differences(keys, issued.conditions, lines))
   Draft {
     status: current.status,
     features: current.features,
-    conditions: numbered(current),
+    conditions: lines,
     left_out: keys.filter_map(key => left_out(key, current.conditions[key])),
     moves: moves(keys, numbers_of(keys_in_draft(previous)), numbers_of(keys_in_draft(current))),
     decisions_needed: keys.filter_map(key => decision(key, current.conditions[key])),
     broken_references: keys.filter_map(key => broken(key, current)),
+    changes,
   }
 }
 
@@ -163,6 +177,21 @@ fn moves(keys: [Text], from: Map<Text, Int>, to: Map<Text, Int>) -> List<Move> {
   keys
     .map(key => Move { key, from: from.get(key), to: to.get(key) })
     .filter(move => move.from != move.to)
+}
+
+fn differences(keys: [Text], approved: [Numbered], drafted: [Numbered]) -> List<Difference> {
+  keys.filter_map(key => {
+    was = approved.first_where(line => line.key == key)
+    now = drafted.first_where(line => line.key == key)
+    Difference { key, kind: try kind_of_change(was, now), from: was?.number, to: now?.number }
+  })
+}
+
+fn kind_of_change(approved: read Numbered?, drafted: read Numbered?) -> Kind? {
+  was = approved else return if drafted is none { none } else { :added }
+  now = drafted else return :deleted
+  if now.title != was.title or now.wording != was.wording { return :reworded }
+  if now.number != was.number or now.text != was.text { :renumbered } else { none }
 }
 
 fn decision(key: Str, condition: Condition) -> Decision? {

@@ -3,6 +3,7 @@ import keys
 import tasks
 import server/scenarios { Reply, TestClient }
 import server/test_db
+import ./draft { Draft }
 import ./scenes {
   add_assessor, change, keys_of, lodge_as, manager, modify_as, named_in, with_approval,
 }
@@ -33,6 +34,17 @@ fn expect_refusal(reply: Reply, code: Str) {
   expect reply.status() == 409 and reply.text_at("code") == code
 }
 
+// Returns each of a draft's changes as its key, kind, `from` and `to`, with a dash for no number.
+fn changes_in(reply: Reply) -> List<Text> {
+  json.decode<Draft>(reply.json_at("draft")).changes.map(entries => {
+    entries.map(entry => "{entry.key} {entry.kind} {or_dash(entry.from)} {or_dash(entry.to)}")
+  }) else panic("a modification's draft has changes")
+}
+
+fn or_dash(number: Int?) -> Text {
+  if number is some(shown) { "{shown}" } else { "-" }
+}
+
 // ## The ticket's cases
 
 test "a modification starts from the approval, and leaves it as it was" {
@@ -46,8 +58,15 @@ test "a modification starts from the approval, and leaves it as it was" {
     expect lodged.text_at("draft.left_out.0.key") == "bond"
     expect lodged.json_at("draft.decisions_needed") == "[]"
     expect lodged.json_at("draft.moves.1") == `{"key":"fence","from":1,"to":2}`
+    expect changes_in(lodged) == [
+      "crossover added - 1",
+      "fence renumbered 1 2",
+      "filling renumbered 2 3",
+      "own-1 renumbered 3 4",
+    ]
 
     expect approve(ann, 2).status() == 201
+    expect changes_in(ann.get("/applications/2/approval")) == changes_in(lodged)
     expect ann.get("/applications/1/approval").body == issued.body
   })
 }
@@ -57,15 +76,21 @@ test "a modification keeps the versions of its clauses, and the keys of its own 
     publish("filling", 30, "Meet condition [[fence]] first.", ["pool"])
     lodged = modify_as(ann, 1, "DA-1/A", ["pool"])
     expect lodged.int_at("draft.conditions.1.clause_version") == 1
-    expect lodged.json_at("draft.moves") == "[]"
+    expect lodged.json_at("draft.moves") == "[]" and lodged.json_at("draft.changes") == "[]"
 
     report = manager().get("/outdated-clauses")
     expect report.int_at("items.size") == 1 and report.int_at("items.0.application_id") == 2
     expect report.text_at("items.0.clause") == "filling"
 
+    reworded = change(ann, 2, "PATCH", "conditions/fence", `{"wording":"Use steel."}`)
+    expect changes_in(reworded) == ["fence reworded 1 1"]
+    undone = change(ann, 2, "PATCH", "conditions/fence", `{"wording":"Use glass."}`)
+    expect changes_in(undone).is_empty()
+
     _ = change(ann, 2, "POST", "conditions/filling/adopt")
     added = change(ann, 2, "POST", "conditions", `{"title":"Gate","wording":"Lock it."}`)
     expect keys_of(added) == ["fence", "filling", "own-1", "own-2"]
+    expect changes_in(added) == ["filling reworded 2 2", "own-2 added - 4"]
   })
 }
 
@@ -75,11 +100,15 @@ test "an inherited rewording that loses its cause waits for a decision" {
     expect keys_of(lodged) == ["crossover", "fence", "own-1"]
     expect lodged.json_at("draft.decisions_needed")
       == `[{"key":"fence","reason":"lost_cause","causes":[]}]`
+    expect changes_in(lodged)
+      == ["crossover added - 1", "fence renumbered 1 2", "filling deleted 2 -"]
     expect_refusal(approve(ann, 2), "decision_needed")
 
     _ = change(ann, 2, "DELETE", "conditions/fence")
     issued = approve(ann, 2)
     expect issued.status() == 201
+    expect changes_in(issued)
+      == ["crossover added - 1", "fence deleted 1 -", "filling deleted 2 -", "own-1 renumbered 3 2"]
   })
 }
 
@@ -89,13 +118,15 @@ test "after a modification is withdrawn, the next starts from the approval again
     _ = change(ann, 2, "PATCH", "conditions/fence", `{"position":60}`)
     moved = change(ann, 2, "PATCH", "conditions/own-1", `{"position":5}`)
     expect moved.text_at("draft.conditions.1.text") == "Meet condition 3."
+    expect changes_in(moved)
+      == ["own-1 renumbered 3 1", "filling renumbered 2 2", "fence renumbered 1 3"]
 
     withdrawn = change(ann, 2, "POST", "withdrawal")
-    expect withdrawn.status() == 200
+    expect withdrawn.status() == 200 and changes_in(withdrawn) == changes_in(moved)
     expect_refusal(modify_as(ann, 2, "DA-1/B", ["pool"]), "not_approved")
 
     again = modify_as(ann, 1, "DA-1/B", ["pool"])
-    expect keys_of(again) == ["fence", "filling", "own-1"]
+    expect keys_of(again) == ["fence", "filling", "own-1"] and changes_in(again).is_empty()
     expect approve(ann, again.int_at("application_id")).status() == 201
   })
 }
@@ -116,6 +147,12 @@ test "an approval has one modification at a time, and is superseded when that's 
 
     next = modify_as(ann, id, "DA-1/B", ["pool"])
     expect keys_of(next) == ["fence", "filling", "own-1"]
+    expect changes_in(next) == [
+      "crossover deleted 1 -",
+      "fence renumbered 2 1",
+      "filling renumbered 3 2",
+      "own-1 renumbered 4 3",
+    ]
   })
 }
 
@@ -127,7 +164,7 @@ test "a withdrawn clause that was kept stays in the next draft, and has to be ke
     expect approve(ann, 2).status() == 201
 
     lodged = modify_as(ann, 2, "DA-1/B", ["pool"])
-    expect keys_of(lodged) == ["fence", "filling", "own-1"]
+    expect keys_of(lodged) == ["fence", "filling", "own-1"] and changes_in(lodged).is_empty()
     refused = approve(ann, 3)
     expect_refusal(refused, "clause_withdrawn")
     expect named_in(refused) == ["filling"]
@@ -144,10 +181,38 @@ test "an inherited removal that gains a cause stays out, and waits for a decisio
     expect keys_of(lodged) == ["crossover", "fence", "filling", "own-1"]
     expect lodged.json_at("draft.decisions_needed")
       == `[{"key":"bond","reason":"new_cause","causes":["drive","pool"]}]`
+    expect not lodged.json_at("draft.changes").contains("bond")
     expect_refusal(approve(ann, 2), "decision_needed")
 
     kept = change(ann, 2, "POST", "conditions/bond/keep")
     expect keys_of(kept) == ["crossover", "fence", "filling", "bond", "own-1"]
+    expect changes_in(kept).last_items(2) == ["bond added - 4", "own-1 renumbered 3 5"]
+  })
+}
+
+// ## Changes
+
+test "an entry of changes has the form of a move, and only a modification has any" {
+  with_approval(ann => {
+    expect modify_as(ann, 1, "DA-1/A", ["drive"]).json_at("draft.changes")
+      == `[{"key":"crossover","kind":"added","to":1},`
+        + `{"key":"fence","kind":"renumbered","from":1,"to":2},`
+        + `{"key":"filling","kind":"deleted","from":2}]`
+    expect not ann.get("/applications/1/approval").contains("changes")
+    expect not lodge_as(ann, "DA-2", ["pool"]).contains("changes")
+  })
+}
+
+test "a new title is a rewording, but a new position, version or cause isn't a change by itself" {
+  with_approval(ann => {
+    publish("filling", 35, "Meet condition [[fence]].", ["drive", "pool"])
+    _ = modify_as(ann, 1, "DA-1/A", ["drive", "pool"])
+    _ = change(ann, 2, "DELETE", "conditions/crossover")
+    _ = change(ann, 2, "PATCH", "conditions/fence", `{"position":21}`)
+    expect changes_in(change(ann, 2, "POST", "conditions/filling/adopt")).is_empty()
+
+    retitled = change(ann, 2, "PATCH", "conditions/own-1", `{"title":"Gums","position":0}`)
+    expect changes_in(retitled)[0] == "own-1 reworded 3 1"
   })
 }
 

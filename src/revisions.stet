@@ -5,6 +5,7 @@ import json { Json }
 import sql { Row }
 import server/db { Tx }
 import server/http { MaybeStaff, SignedIn }
+import server/row
 import ./access { Conditions }
 import ./assessment { Assessment, Change, Refusal, Status }
 import ./conditions { Condition }
@@ -20,7 +21,7 @@ pub type Saved = http.Noted<db.NoNote, RevisionId>
 // The revision that the assessor was looking at when they asked for a change.
 pub data Seen is http.Query { revision: Int }
 
-data Header is Row { id: Int, status: Status, features: List<Text>, revision: Int }
+data Header is Row { id: Int, status: Status, features: List<Text>, revision: Int, modifies: Int? }
 data ConditionRow is Row { key: Text, condition: Condition }
 
 pub fn make(edit tx: Tx, assessor: SignedIn<Text>, id: Int, seen: Seen, change: Change) -> Saved {
@@ -36,16 +37,17 @@ pub fn make(edit tx: Tx, assessor: SignedIn<Text>, id: Int, seen: Seen, change: 
 
   revision = header.revision + 1
   tx.save(applications, header, Header {
-    id,
+    ..copy header,
     status: after.status,
     features: after.features,
     revision,
   })
 
   save_conditions(edit tx, assessor, id, before, after)
+  draft = Draft(after, before, modified_approval(edit tx, assessor, header))
   tx.execute("""
     insert into {access.revisions_to_edit(assessor).under_parent(id)} (revision, action, draft)
-    values ({revision}, {describe(change)}, {json.AsText(Draft(after, before))})
+    values ({revision}, {describe(change)}, {json.AsText(draft)})
     """)
 
   http.Noted { note: (), reply: RevisionId { application_id: id, revision } }
@@ -65,6 +67,16 @@ fn load(edit tx: Tx, conditions: sql.Rows<Conditions>, header: Header) -> Assess
     features: header.features,
     conditions: Map.of(rows, row => (row.key, row.condition)),
   }
+}
+
+// This is read as it was saved, since that's what the applicant was given.
+fn modified_approval(edit tx: Tx, assessor: SignedIn<Text>, header: Header) -> Draft? {
+  id = try header.modifies
+  row.required(
+    tx.one<json.AsText<Draft>>(
+      "select draft from {access.approvals_in_own_developments(assessor)} where application_id = {id}"
+    )
+  ).value
 }
 
 fn save_conditions(
