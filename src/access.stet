@@ -121,10 +121,19 @@ fn in_visible_developments(user: MaybeStaff<Text>) -> sql.Writable<Applications,
 }
 
 // All that a statement can read of another assessor's application in the same development.
-pub data Member is Row { id: Int, modifies: Int?, status: Status }
+pub data Member is Row {
+  id: Int,
+  development_id: Int,
+  reference: Text,
+  modifies: Int?,
+  status: Status,
+}
 
 pub fn development_members(user: MaybeStaff<Text>) -> sql.Rows<Member> {
-  "select id, modifies, status from {in_visible_developments(user)}"
+  """
+    select id, coalesce(original_id, id) as development_id, reference, modifies, status
+    from {in_visible_developments(user)}
+    """
 }
 
 pub type Conditions {}
@@ -172,6 +181,10 @@ fn approvals_of(applications: sql.Writable<Applications, sql.Everyone>) -> sql.R
       where approved.id = revision.application_id and approved.revision = revision.revision
         and approved.status = 'approved')
     """)
+}
+
+pub fn visible_approvals(user: MaybeStaff<Text>) -> sql.Rows<Revisions> {
+  approvals_of(in_visible_developments(user))
 }
 
 pub fn approvals_in_own_developments(assessor: SignedIn<Text>) -> sql.Rows<Revisions> {

@@ -31,6 +31,7 @@ fn set_up_assessor(name: Str) -> Customer {
   _ = assessor.post("{paths[6]}/withdrawal?revision=1", "")
   _ = assessor.post("{paths[7]}/approval?revision=1", "")
   _ = assessor.get("{paths[7]}/approval")
+  _ = assessor.get("{paths[7]}/approvals")
 
   // This approval is left with no modification, so that one can be tried on it.
   _ = assessor.post("{paths[8]}/approval?revision=1", "")

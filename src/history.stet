@@ -28,12 +28,22 @@ pub data Summary is Json, Row {
 data Stored is Row { summary: Summary, draft: json.AsText<Draft> }
 pub data Revision is Json { summary: format.Flat<Summary>, draft: Draft }
 
+fn Stored.shown(take self) -> Revision {
+  Revision { summary: format.Flat(@summary), draft: @draft.value }
+}
+
 fn find(edit tx: Tx, rows: sql.Rows<Revisions>, id: RevisionId) -> Revision? {
   stored = try tx.one<Stored>(
     "select * from {rows} where application_id = {id.application_id} and revision = {id.revision}"
   )
 
-  Revision { summary: format.Flat(stored.summary), draft: stored.draft.value }
+  stored.shown()
+}
+
+pub fn find_approval(user: MaybeStaff<Text>, edit tx: Tx, id: Int) -> Revision? {
+  approvals = access.visible_approvals(user)
+  stored = try tx.one<Stored>("select * from {approvals} where application_id = {id}")
+  stored.shown()
 }
 
 // The reply to a change. A revision never changes, so a repeated request gets the same one.
@@ -45,13 +55,13 @@ pub fn reply_created(assessor: SignedIn<Text>, edit tx: Tx, id: RevisionId) -> C
   Created(try reply(assessor, edit tx, id))
 }
 
-fn latest_revision(user: MaybeStaff<Text>, edit tx: Tx, id: Int) -> Int {
+pub fn latest_revision(user: MaybeStaff<Text>, edit tx: Tx, id: Int) -> Int {
   error.found(
     tx.one<Int>("select revision from {access.visible_applications(user)} where id = {id}")
   )
 }
 
-pub fn show_latest(user: MaybeStaff<Text>, edit tx: Tx, id: Int) -> Revision {
+fn show_latest(user: MaybeStaff<Text>, edit tx: Tx, id: Int) -> Revision {
   revision = latest_revision(user, edit tx, id)
   show(user, edit tx, id, revision)
 }

@@ -1,7 +1,7 @@
 import json
 import keys
 import tasks
-import server/scenarios { Reply, TestClient }
+import server/scenarios { Reply, TestClient, wait }
 import server/test_db
 import ./draft { Draft }
 import ./scenes {
@@ -45,6 +45,14 @@ fn or_dash(number: Int?) -> Text {
   if number is some(shown) { "{shown}" } else { "-" }
 }
 
+// Returns each approval of the development as its reference, and whether it's in force.
+fn approvals_of(reader: TestClient, id: Int) -> List<(Text, Bool)> {
+  reply = reader.get("/applications/{id}/approvals")
+  List.filled_by(reply.int_at("items.size"), index => {
+    (reply.text_at("items.{index}.reference"), reply.json_at("items.{index}.is_in_force") == "true")
+  })
+}
+
 // ## The ticket's cases
 
 test "a modification starts from the approval, and leaves it as it was" {
@@ -65,8 +73,14 @@ test "a modification starts from the approval, and leaves it as it was" {
       "own-1 renumbered 3 4",
     ]
 
+    for id in [1, 2] { expect approvals_of(ann, id) == [("DA-1", true)] }
+
     expect approve(ann, 2).status() == 201
     expect changes_in(ann.get("/applications/2/approval")) == changes_in(lodged)
+    for id in [1, 2] {
+      expect approvals_of(ann, id) == [("DA-1", false), ("DA-1/A", true)]
+    }
+
     expect ann.get("/applications/1/approval").body == issued.body
   })
 }
@@ -123,6 +137,7 @@ test "after a modification is withdrawn, the next starts from the approval again
 
     withdrawn = change(ann, 2, "POST", "withdrawal")
     expect withdrawn.status() == 200 and changes_in(withdrawn) == changes_in(moved)
+    for id in [1, 2] { expect approvals_of(ann, id) == [("DA-1", true)] }
     expect_refusal(modify_as(ann, 2, "DA-1/B", ["pool"]), "not_approved")
 
     again = modify_as(ann, 1, "DA-1/B", ["pool"])
@@ -171,6 +186,7 @@ test "a withdrawn clause that was kept stays in the next draft, and has to be ke
 
     _ = change(ann, 3, "POST", "conditions/filling/keep")
     expect approve(ann, 3).status() == 201
+    expect approvals_of(ann, 1) == [("DA-1", false), ("DA-1/A", false), ("DA-1/B", true)]
   })
 }
 
@@ -187,6 +203,99 @@ test "an inherited removal that gains a cause stays out, and waits for a decisio
     kept = change(ann, 2, "POST", "conditions/bond/keep")
     expect keys_of(kept) == ["crossover", "fence", "filling", "bond", "own-1"]
     expect changes_in(kept).last_items(2) == ["bond added - 4", "own-1 renumbered 3 5"]
+  })
+}
+
+test "the assessors of a development share its approvals, and nothing else" {
+  with_approval(ann => {
+    bob = add_assessor("bob")
+    expect modify_as(bob, 1, "DA-1/A", ["pool"]).status() == 404
+    for path in ["approvals", "approval"] {
+      expect bob.get("/applications/1/{path}").status() == 404
+    }
+
+    expect modify_as(manager(), 1, "DA-1/A", ["pool"]).status() == 201
+    expect manager().put("/applications/2/assessor", `{"assessor_id":3}`).status() == 204
+    expect approvals_of(bob, 1) == [("DA-1", true)]
+    expect bob.get("/applications/1/approval").body == ann.get("/applications/1/approval").body
+    expect_hidden(bob, 1)
+    listed = bob.get("/applications")
+    expect listed.int_at("items.size") == 1 and listed.int_at("items.0.id") == 2
+    expect_hidden(ann, 2)
+    expect ann.get("/applications/2/approval").body == ann.get("/applications/9/approval").body
+    expect ann.get("/applications/2/approval").status() == 404
+
+    issued = approve(bob, 2)
+    expect issued.status() == 201 and ann.get("/applications/2/approval").body == issued.body
+    expect_hidden(ann, 2)
+  })
+}
+
+fn expect_hidden(assessor: TestClient, id: Int) {
+  for path in ["", "/draft", "/revisions", "/revisions/1"] {
+    expect assessor.get("/applications/{id}{path}").status() == 404
+  }
+
+  expect modify_as(assessor, id, "DA-1/B", ["pool"]).status() == 404
+  expect change(assessor, id, "POST", "withdrawal").status() == 404
+}
+
+// ## A development's approvals
+
+test "the list is empty until an approval is issued, and has no other development's" {
+  with_approval(ann => {
+    _ = lodge_as(ann, "DA-2", ["pool"])
+    expect approvals_of(ann, 2).is_empty() and approvals_of(manager(), 2).is_empty()
+    expect ann.get("/applications/2/approval").text_at("error") == "It hasn't been approved."
+    expect manager().get("/applications/9/approvals").status() == 404
+
+    _ = approve(ann, 2)
+    expect approvals_of(ann, 1) == [("DA-1", true)] and approvals_of(ann, 2) == [("DA-2", true)]
+  })
+}
+
+test "the list is paged oldest first, with the time of each approval" {
+  with_approval(ann => {
+    for id in [1, 2] {
+      _ = modify_as(ann, id, "DA-1/{id}", ["pool"])
+      wait(1m)
+      _ = approve(ann, id + 1)
+    }
+
+    var query = "?limit=1"
+    for id in 1..=3 {
+      page = manager().get("/applications/2/approvals{query}")
+      issued = json.object()
+        .put("application_id", id)
+        .put("reference", ann.get("/applications/{id}").text_at("reference"))
+        .put("approved_at", ann.get("/applications/{id}/approval").text_at("made_at"))
+        .put("is_in_force", id == 3)
+
+      expect page.json_at("items") == "[{issued.finish()}]"
+      if id < 3 { query = "?limit=1&after={page.text_at("next")}" }
+    }
+  })
+}
+
+test "a modification's assessor reads the approvals until it's handed on, even if it's withdrawn" {
+  with_approval(ann => {
+    (bob, cy) = (add_assessor("bob"), add_assessor("cy"))
+    _ = lodge_as(bob, "DA-2", [])
+    _ = modify_as(ann, 1, "DA-1/A", ["pool"])
+    for id in [3, 4] {
+      _ = manager().put("/applications/3/assessor", "\{\"assessor_id\":{id}}")
+    }
+
+    for path in ["1/approvals", "3/approvals", "1/approval"] {
+      expect bob.get("/applications/{path}").status() == 404
+    }
+
+    _ = change(cy, 3, "POST", "withdrawal")
+    _ = modify_as(ann, 1, "DA-1/B", ["pool"])
+    issued = approve(ann, 4)
+    expect approvals_of(cy, 3) == [("DA-1", false), ("DA-1/B", true)]
+    expect cy.get("/applications/4/approval").body == issued.body
+    expect ann.get("/applications/3/approval").status() == 404
   })
 }
 
