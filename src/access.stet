@@ -88,7 +88,11 @@ pub fn clause_versions_to_edit(manager: Staff<Text>) -> sql.Writable<Clauses, sq
 // An application belongs to its assessor. It's a shared table because a manager can hand it over.
 
 pub type Applications {}
-Applications is tables.Shared { name = "application" }
+
+Applications is tables.Shared {
+  name = "application"
+  fixed = ["modifies", "original_id"]
+}
 
 pub fn own_applications(assessor: SignedIn<Text>) -> sql.Writable<Applications, sql.Everyone> {
   Applications.rows().restrict_to("assessor_id = {assessor.id}::bigint")

@@ -245,5 +245,27 @@ pub Migrations is db.Schema {
           on application (modifies) where modifies is not null and status <> 'withdrawn'
         """,
     ),
+    db_rules.on_insert(
+      "modification_follows_approval",
+      "application",
+      """
+        new.modifies is null or exists (
+          select 1 from application modified
+          where modified.id = new.modifies and modified.status = 'approved'
+            and coalesce(modified.original_id, modified.id) = new.original_id)
+        """,
+    ),
+    // An older build that's still serving would leave them out, even of an approval.
+    db_rules.on_insert(
+      "modification_shows_changes",
+      "revision",
+      """
+        not exists (select 1 from application where id = new.application_id and modifies is not null)
+          or exists (
+            select 1 from revision saved
+            where saved.application_id = new.application_id and saved.revision = new.revision
+              and jsonb_typeof(saved.draft -> 'changes') = 'array')
+        """,
+    ),
   ]
 }

@@ -5,7 +5,7 @@ import sql { Statement }
 import server/db
 import server/scenarios { TestClient }
 import server/test_db
-import ./scenes { add_assessor, amend_as, lodge_as, with_library }
+import ./scenes { add_assessor, amend_as, change, lodge_as, modify_as, with_approval, with_library }
 
 with scenarios
 with Keys, keys.KeyChecks = scenes.test_keys()
@@ -207,5 +207,50 @@ test "only the assessor takes their condition out, or puts back one that they re
 
     expect outcome(["update condition set standing = 'triggered' where key = 'filling'"])
       == refusal_by("only_assessor_removes_or_restores")
+  })
+}
+
+fn add_modification(modifies: Int?, original_id: Int?) -> Statement {
+  """
+    insert into application (reference, site, assessor_id, modifies, original_id)
+    values ('DA-1/Z', 'A site', 2, {modifies}, {original_id})
+    """
+}
+
+test "only the approval in force can be given a modification, and one at a time" {
+  with_approval(ann => {
+    _ = lodge_as(ann, "DA-2", [])
+    _ = modify_as(ann, 1, "DA-1/A", ["pool"])
+    expect outcome([add_modification(1, 1)]) == "it already exists"
+    for (id, original_id) in [(2, 2), (3, 1)] {
+      expect outcome([add_modification(id, original_id)])
+        == refusal_by("modification_follows_approval")
+    }
+
+    _ = change(ann, 3, "POST", "approval")
+    expect outcome([add_modification(1, 1)]) == "it already exists"
+
+    // Nor can it be put in another development, or be in one without modifying anything.
+    expect outcome([add_modification(3, 2)]) == refusal_by("modification_follows_approval")
+    expect outcome([add_modification(none, 1)]) == "a value is invalid"
+    expect outcome([add_modification(3, 1)]) == "saved"
+  })
+}
+
+test "a modification's draft can't be saved without its changes" {
+  with_approval(ann => {
+    _ = modify_as(ann, 1, "DA-1/A", ["pool"])
+    for (dropped, expected) in [
+      ("changes", refusal_by("modification_shows_changes")),
+      ("", "saved"),
+    ] {
+      expect expected == outcome([
+        "update application set revision = 2 where id = 2",
+        """
+          insert into revision (application_id, revision, action, author_id, draft)
+          select 2, 2, action, author_id, draft - {dropped}::text from revision where application_id = 2
+          """,
+      ])
+    }
   })
 }

@@ -5,7 +5,7 @@ import server/scenarios { Reply, TestClient, wait }
 import server/test_db
 import ./draft { Draft }
 import ./scenes {
-  add_assessor, change, keys_of, lodge_as, manager, modify_as, named_in, with_approval,
+  add_account, add_assessor, change, keys_of, lodge_as, manager, modify_as, named_in, with_approval,
 }
 
 with scenarios
@@ -378,5 +378,54 @@ test "a keep of a withdrawn clause does outlast a handover" {
     _ = change(ann, 2, "POST", "conditions/filling/keep")
     _ = manager().put("/applications/2/assessor", `{"assessor_id":3}`)
     expect approve(bob, 2).status() == 201
+  })
+}
+
+// ## Races
+
+// This is what must hold of the development, in whichever order the requests were served.
+fn expect_one_line_of_approvals() {
+  approvals = approvals_of(manager(), 1)
+  expect approvals.count(((_, is_in_force)) => is_in_force) == 1
+  expect approvals.last()?.1 == true
+  expect manager().get("/applications?status=approved").int_at("items.size") == approvals.size
+  expect manager().get("/applications?status=open").int_at("items.size") <= 1
+}
+
+test "of several people who modify an approval at once, one does" {
+  with_approval(ann => {
+    lodgers = [ann, manager(), add_account("max", "manager"), ann]
+    is_same_reference = each(false, true)
+    replies = tasks.map_index(lodgers.size, index => {
+      modify_as(lodgers[index], 1, if is_same_reference { "DA-1/A" } else { "DA-1/{index}" }, [
+        "pool",
+      ])
+    })
+
+    refused = replies.filter(reply => reply.status() != 201)
+    expect refused.size == 3
+    for reply in refused { expect_refusal(reply, "modification_open") }
+    expect_one_line_of_approvals()
+  })
+}
+
+test "closing a modification while others are being lodged leaves one approval in force" {
+  with_approval(ann => {
+    _ = modify_as(ann, 1, "DA-1/A", ["pool"])
+    (closing, status, in_force) = each(("approval", 201, 2), ("withdrawal", 200, 1))
+    _ = tasks.map_index(3, index => {
+      if index == 0 {
+        expect ann.post("/applications/2/{closing}?revision=1", "").status() == status
+        return
+      }
+
+      // The others keep trying to modify the first approval, and the modification.
+      for turn in 0..8 {
+        expect modify_as(manager(), index, "DA-{index}/{turn}", ["drive"]).status() is 201 | 409
+      }
+    })
+
+    expect_one_line_of_approvals()
+    expect manager().get("/applications?status=open").int_at("items.0.modifies") == in_force
   })
 }
