@@ -91,22 +91,36 @@ fn refusal_of(edit current: Assessment, change: Change) -> Text? {
   none
 }
 
-fn expect_action(edit current: Assessment, edit file: File, action: Action, shelf: Shelf) {
+fn expect_action(
+  edit current: Assessment,
+  edit file: File,
+  action: Action,
+  shelf: Shelf,
+  approval: Draft? = none,
+) {
   refusal = file.perform(action, shelf)
   change = change_for(action, library_of(shelf)) else return
   previous = copy current
   expect refusal_of(edit current, change) == refusal
-  if refusal is none { expect Draft(current, previous) == file.draft() }
+  if refusal is none { expect Draft(current, previous, approval) == file.draft() }
 }
 
 test "drafts and refusals agree with a plain model" (first: Proposal, steps: List<Step>) {
   var shelf = Shelf {}, current = after([amendment(first.names())])
-  var file = File(first, shelf)
+  var file = File(first, shelf), approval: Draft? = none
   for step in steps {
     match step {
-      :act(action) => expect_action(edit current, edit file, action, shelf)
-      :amend(proposal) => expect_action(edit current, edit file, :amend(proposal), shelf)
+      :act(action) => expect_action(edit current, edit file, action, shelf, approval)
+      :amend(proposal) => expect_action(edit current, edit file, :amend(proposal), shelf, approval)
       :publish(name, change) => _ = shelf.publish(name.key, shelf.changed(name.key, change))
+      :modify(proposal) => if refusal_of(edit current, :approve(library_of(shelf))) is none {
+        approval = Draft(current, current)
+        inherited = current.for_modification()
+        current = copy inherited
+        current.apply(:amend(proposal.names(), library_of(shelf)))
+        file = file.modified(proposal, shelf)
+        expect Draft(current, inherited, approval) == file.draft()
+      }
     }
 
     var tried = copy current

@@ -3,15 +3,18 @@ import json
 import keys
 import server/scenarios { Reply, TestClient }
 import ./model { Action, ClauseChange, File, Proposal, Shelf, Step }
-import ./scenes { add_assessor, amend_as, lodge_as, manager, named_in, with_library }
+import ./scenes { add_assessor, lodge_as, manager, modify_as, named_in, with_library }
 
 with scenarios
 with Keys, keys.KeyChecks = scenes.test_keys()
 
-fn send(assessor: TestClient, revision: Int, action: Action) -> Reply {
-  (path, query) = ("/applications/1/conditions", "?revision={revision}")
+fn send(assessor: TestClient, id: Int, revision: Int, action: Action) -> Reply {
+  (path, query) = ("/applications/{id}/conditions", "?revision={revision}")
   match action {
-    :amend(proposal) => amend_as(assessor, revision, proposal.names())
+    :amend(proposal) => {
+      body = json.object().put("features", proposal.names())
+      assessor.post("/applications/{id}/amendments{query}", body.finish())
+    }
     :add(sentence, place) => {
       var body = json.object().put("title", "Own").put("wording", sentence.wording())
       if place is some(chosen) { body = body.put("position", chosen.position) }
@@ -52,11 +55,20 @@ fn expect_draft(reply: Reply, file: File) {
   expect reply.json_at("draft") == json.encode(file.draft())
 }
 
-// Ann's application is the one that changes. Bo's shares its clauses, and is only lodged.
-type Shire { shelf: Shelf, ann: TestClient, anns: File, bos: File }
+type Approval { id: Int, file: File, body: Text }
+
+// Ann's latest application is the one that changes. Bo's shares its clauses, and is only lodged.
+type Shire {
+  shelf: Shelf,
+  ann: TestClient,
+  id: Int = 1,
+  anns: File,
+  bos: File,
+  approvals: List<Approval> = [],
+}
 
 fn Shire.act(edit self, action: Action) {
-  reply = send(@ann, @anns.revision, action)
+  reply = send(@ann, @id, @anns.revision, action)
   expect_answer(reply, if action is :add(_, _) { 201 } else { 200 }, @anns.perform(action, @shelf))
 }
 
@@ -76,17 +88,50 @@ fn Shire.publish(edit self, key: Str, change: ClauseChange) {
 }
 
 fn Shire.approve(edit self) {
-  reply = @ann.post("/applications/1/approval?revision={@anns.revision}", "")
+  reply = @ann.post("/applications/{@id}/approval?revision={@anns.revision}", "")
   refusal = @anns.approval_refusal(@shelf)
   expect_answer(reply, 201, refusal)
   if refusal == "clause_missing" { expect named_in(reply) == @anns.lacking(@shelf) }
   if refusal == "clause_withdrawn" { expect named_in(reply) == @anns.unkept(@shelf) }
-  if refusal is none { @anns.close(:approved) }
+  if refusal is not none { return }
+
+  @anns.close(:approved)
+  expect_draft(reply, @anns)
+  @approvals.push(Approval { id: @id, file: @anns, body: reply.body })
 }
 
 fn Shire.withdraw(edit self) {
-  expect @ann.post("/applications/1/withdrawal?revision={@anns.revision}", "").status() == 200
+  expect @ann.post("/applications/{@id}/withdrawal?revision={@anns.revision}", "").status() == 200
   @anns.close(:withdrawn)
+}
+
+// A first application that can't be approved yet is left open, so that the history can go on.
+fn Shire.modify(edit self, proposal: Proposal) {
+  refusal = @anns.approval_refusal(@shelf)
+  if refusal is none {
+    @approve()
+  } else if refusal != "closed" and not @approvals.is_empty() {
+    @withdraw()
+  }
+
+  id = max(@id, 2) + 1
+  in_force = @approvals.last()
+    else return expect_answer(modify_as(@ann, 1, "DA-{id}", proposal.names()), 201, "not_approved")
+
+  expect modify_as(@ann, in_force.id, "DA-{id}", proposal.names()).int_at("application_id") == id
+  @anns = in_force.file.modified(proposal, @shelf)
+  @id = id
+}
+
+// Each approval is still as it was issued, and the latest is the one in force.
+fn Shire.expect_approvals(self) {
+  listed = @ann.get("/applications/{@id}/approvals")
+  expect listed.int_at("items.size") == @approvals.size
+  for index, approval in @approvals {
+    expect listed.int_at("items.{index}.application_id") == approval.id
+    expect listed.json_at("items.{index}.is_in_force") == "{index == @approvals.size - 1}"
+    expect @ann.get("/applications/{approval.id}/approval").body == approval.body
+  }
 }
 
 fn Shire.perform(edit self, step: Step) {
@@ -94,13 +139,16 @@ fn Shire.perform(edit self, step: Step) {
     :act(action) => @act(action)
     :amend(proposal) => @act(:amend(proposal))
     :publish(name, change) => @publish(name.key, change)
+    :modify(proposal) => @modify(proposal)
   }
 
   // An approval that should be refused is tried at every step, since it changes nothing.
   if @anns.approval_refusal(@shelf) is not none { @approve() }
 
-  expect_draft(@ann.get("/applications/1/draft"), @anns)
-  report = @anns.outdated(1, 2, @shelf) + @bos.outdated(2, 3, @shelf)
+  expect_draft(@ann.get("/applications/{@id}/draft"), @anns)
+  report = (@anns.outdated(@id, 2, @shelf) + @bos.outdated(2, 3, @shelf)).sorted_by(
+    line => line.application_id
+  )
   expect manager().get("/outdated-clauses").json_at("items") == json.encode(report)
 }
 
@@ -124,6 +172,7 @@ test "the server agrees with a plain model" (first: Proposal, steps: Steps, last
     }
 
     shire.perform(last)
+    shire.expect_approvals()
 
     // This reads Bo's conditions from their rows, which the steps should have left alone.
     _ = shire.bos.perform(:keep(:fence), shire.shelf)

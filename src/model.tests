@@ -3,7 +3,7 @@
 import json { Json }
 import ./assessment { Status }
 import ./conditions { Flag }
-import ./draft { BrokenReferences, Decision, Draft, LeftOut, Move, Numbered }
+import ./draft { BrokenReferences, Decision, Difference, Draft, Kind, LeftOut, Move, Numbered }
 
 // ## What a test draws
 // There are few of each thing, so that steps often meet, and positions often tie.
@@ -77,7 +77,8 @@ pub type ClauseChange =
   | move(Place)
   | set_withdrawn(Bool)
 
-pub type Step = act(Action) | amend(Proposal) | publish(Name, ClauseChange)
+// `modify` tries to close the application, and then to modify the approval that's in force.
+pub type Step = act(Action) | amend(Proposal) | publish(Name, ClauseChange) | modify(Proposal)
 
 // ## The library
 
@@ -161,10 +162,19 @@ pub type File {
   features: List<Text> = [],
   entries: Map<Text, Entry> = Map(),
   shown_before: List<Text> = [],
+  approved_lines: List<Numbered>? = none,  // What the approval that it modifies has.
 }
 
 pub fn File.new(proposal: Proposal, shelf: Shelf) -> File {
   var file = File {}
+  _ = file.perform(:amend(proposal), shelf)
+  file
+}
+
+// Returns a modification of this approved application.
+pub fn File.modified(self, proposal: Proposal, shelf: Shelf) -> File {
+  var file = File { entries: @entries, approved_lines: @draft().conditions }
+  for _, edit entry in file.entries { entry.kept_under = none }
   _ = file.perform(:amend(proposal), shelf)
   file
 }
@@ -331,6 +341,33 @@ fn File.line(self, index: Int) -> Numbered {
   }
 }
 
+fn File.changes(self) -> List<Difference>? {
+  approved = try @approved_lines
+  var changes = List<Difference>()
+  for key in @in_order() {
+    (from, to) = (number_in(approved.map(line => line.key), key), number_in(@shown(), key))
+    kind: Kind = match (from, to) {
+      (none, none) => continue
+      (none, some(_)) => :added
+      (some(_), none) => :deleted
+      (some(earlier), some(later)) => {
+        (was, now) = (approved[earlier - 1], @line(later - 1))
+        if (was.title, was.wording) != (now.title, now.wording) {
+          :reworded
+        } else if (earlier, was.text) != (later, now.text) {
+          :renumbered
+        } else {
+          continue
+        }
+      }
+    }
+
+    changes.push(Difference { key, kind, from, to })
+  }
+
+  changes
+}
+
 pub fn File.draft(self) -> Draft {
   var left_out = List<LeftOut>(), moves = List<Move>()
   var decisions_needed = List<Decision>(), broken_references = List<BrokenReferences>()
@@ -362,6 +399,7 @@ pub fn File.draft(self) -> Draft {
     moves,
     decisions_needed,
     broken_references,
+    changes: @changes(),
   }
 }
 
