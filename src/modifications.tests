@@ -1,5 +1,6 @@
 import json
 import keys
+import sql
 import tasks
 import server/scenarios { Reply, TestClient, wait }
 import server/test_db
@@ -378,6 +379,42 @@ test "a keep of a withdrawn clause does outlast a handover" {
     _ = change(ann, 2, "POST", "conditions/filling/keep")
     _ = manager().put("/applications/2/assessor", `{"assessor_id":3}`)
     expect approve(bob, 2).status() == 201
+  })
+}
+
+const saved_conditions: Sql = """
+  insert into feature values ('pool', 'A feature');
+  insert into clause values
+    ('fence', 1, 'Fence', 'Fence it.', 20, array['pool'], false, true),
+    ('bond', 1, 'Bond', 'Pay.', 40, array['pool'], false, true);
+  insert into application (reference, site, assessor_id, features) values ('DA-1', 'A site', 1, array['pool']);
+  insert into condition values
+    (1, 'fence', 'Fence', 'Use glass.', 20, 1, true, 'triggered', array['pool'], array[]::text[]),
+    (1, 'bond', 'Bond', 'Pay.', 40, 1, false, 'removed', array['pool'], array['pool'])
+  """
+
+const saved_approval: Sql = """
+  update application set status = 'approved', revision = 1;
+  insert into revision (application_id, revision, action, author_id, draft)
+  values (1, 1, 'approve', 1, '
+    \{"status":"approved","features":["pool"],"moves":[],"decisions_needed":[],"broken_references":[],
+      "conditions":[\{"number":1,"key":"fence","title":"Fence","text":"Use glass.",
+        "wording":"Use glass.","position":20,"clause_version":1,"is_edited":true,"causes":["pool"]}],
+      "left_out":[\{"key":"bond","title":"Bond","wording":"Pay.","reason":"removed"}]}')
+  """
+
+test "an approval from before there were modifications can be modified" {
+  scenes.with_old_rows(25, [saved_conditions, saved_approval], () => {
+    issued = manager().get("/applications/1/approval")
+    expect keys_of(issued) == ["fence"] and not issued.contains("changes")
+    expect approvals_of(manager(), 1) == [("DA-1", true)]
+
+    lodged = modify_as(manager(), 1, "DA-1/A", ["pool"])
+    expect lodged.json_at("draft.conditions") == issued.json_at("draft.conditions")
+    expect lodged.json_at("draft.left_out") == issued.json_at("draft.left_out")
+    expect changes_in(approve(manager(), 2)).is_empty()
+    expect approvals_of(manager(), 1) == [("DA-1", false), ("DA-1/A", true)]
+    expect manager().get("/applications/1/approval").body == issued.body
   })
 }
 
