@@ -47,13 +47,17 @@ def publish(index, position, status=200, is_withdrawn=False):
     call("PUT", f"/clauses/c{index}", clause | {"is_withdrawn": is_withdrawn}, status)
 
 
-def change(method, path, body=None, status=200):
-    revision = call("GET", "/applications/1")["revision"]
+def timed(method, path, body=None, status=200):
     started = time.monotonic()
-    reply = call(method, f"/applications/1/{path}?revision={revision}", body, status)
+    reply = call(method, path, body, status)
     if (took := time.monotonic() - started) > 0.5:
         print(f"{method} {path} took {took:.1f} s", flush=True)
     return reply
+
+
+def change(method, path, body=None, status=200, application=1):
+    revision = call("GET", f"/applications/{application}")["revision"]
+    return timed(method, f"/applications/{application}/{path}?revision={revision}", body, status)
 
 
 def expect_refusal(code, clauses):
@@ -61,7 +65,7 @@ def expect_refusal(code, clauses):
     assert refusal["code"] == code and refusal["error"].split(": ")[1].split(", ") == clauses
 
 
-def run():
+def draft_largest():
     for key in FEATURES:
         call("PUT", f"/features/{key}", {"name": "n" * 200}, 204)
     application = {"reference": "r" * 500, "site": "s" * 500, "features": FEATURES}
@@ -79,6 +83,10 @@ def run():
     draft = change("POST", "amendments", {"features": FEATURES})["draft"]
     assert [line["number"] for line in draft["conditions"]] == list(range(1, 1201))
     assert draft["conditions"][3]["text"].rstrip('"') == "123"
+
+
+def run():
+    draft_largest()
 
     # The database's rules have the most to check when every row changes, or an assessor's words do.
     change("POST", "amendments", {"features": FEATURES[1:]})
@@ -99,10 +107,15 @@ def run():
     assert call("GET", "/applications/1/approval") == issued
 
 
-server = subprocess.Popen([os.environ["PROGRAM"]], env=os.environ | {"ADMIN_TOKEN": TOKEN})
-try:
-    wait_until_up()
-    run()
-finally:
-    server.terminate()
-    server.wait()
+def with_server(scene):
+    server = subprocess.Popen([os.environ["PROGRAM"]], env=os.environ | {"ADMIN_TOKEN": TOKEN})
+    try:
+        wait_until_up()
+        scene()
+    finally:
+        server.terminate()
+        server.wait()
+
+
+if __name__ == "__main__":
+    with_server(run)
