@@ -620,6 +620,12 @@ fn Assessment.approve(edit self, library: Library) {
 // What a modification of this approval starts with. A keep of a withdrawn clause was only for this
 // approval, so the record of it is left behind.
 pub fn Assessment.for_modification(self) -> Assessment {
+  claim result.status == :open
+  claim every key: Text { result.conditions.has(key) == @conditions.has(key) }
+  claim every key, was in @conditions {
+    result.conditions.get(key) == Condition { ..was, kept_at_version: none }
+  }
+
   var inherited = Assessment {}
   for key, condition in @conditions {
     inherited.conditions[key] = Condition { ..condition, kept_at_version: none }

@@ -75,6 +75,21 @@ pub fn Draft.new(current: Assessment, previous: Assessment, approval: Draft? = n
       == (condition.standing.is_in_draft and not current.broken_references(condition).is_empty())
   }
 
+  claim (result.changes is none) == (approval is none)
+  claim if approval is some(issued) and result.changes is some(changes) {
+    is_comparison_of(changes, issued.conditions, result.conditions)
+  }
+
+  // Whatever the rule above says, an applicant can skip each condition that isn't in `changes`, and
+  // is never sent to one that's just as it was. Like any draft, the approval lists each key once.
+  claim if approval is some(issued)
+      and issued.conditions.all_distinct(line => line.key)
+      and result.changes is some(changes) {
+    has_no_silent_change(changes, result.conditions, issued.conditions)
+      and has_no_silent_change(changes, issued.conditions, result.conditions)
+      and has_no_false_alarm(changes, issued.conditions, result.conditions)
+  }
+
   keys = sorted_keys(current)
   lines = numbered(current)
   changes = approval.map(issued => differences(keys, issued.conditions, lines))
@@ -120,6 +135,58 @@ spec fn is_in_order(listed: [Numbered]) -> Bool {
 spec fn is_numbering_of(numbers: Map<Text, Int>, listed: [Numbered]) -> Bool {
   (every line in listed { numbers.get(line.key) == line.number }) and every key, _ in numbers {
     any line in listed { line.key == key }
+  }
+}
+
+// Each entry is for another condition, and has its numbers and the first kind that applies.
+spec fn is_comparison_of(changes: [Difference], approved: [Numbered], drafted: [Numbered]) -> Bool {
+  changes.all_distinct(entry => entry.key) and every entry in changes {
+    is_entry_for(entry, line_for(entry.key, approved), line_for(entry.key, drafted))
+  }
+}
+
+spec fn line_for(key: Text, listed: [Numbered]) -> Numbered? {
+  listed.first_where(line => line.key == key)
+}
+
+spec fn is_entry_for(entry: Difference, was: Numbered?, now: Numbered?) -> Bool {
+  is_in_both = was is not none and now is not none
+  is_reworded = was?.title != now?.title or was?.wording != now?.wording
+  entry.from == was?.number and entry.to == now?.number and match entry.kind {
+    :added => was is none and now is not none
+    :deleted => was is not none and now is none
+    :reworded => is_in_both and is_reworded
+    :renumbered =>
+      is_in_both and not is_reworded and (was?.number != now?.number or was?.text != now?.text)
+  }
+}
+
+spec fn is_unchanged(a: Numbered, b: Numbered) -> Bool {
+  a.key == b.key
+    and a.number == b.number
+    and a.title == b.title
+    and a.text == b.text
+    and a.wording == b.wording
+}
+
+spec fn has_no_silent_change(changes: [Difference], these: [Numbered], those: [Numbered]) -> Bool {
+  every line in these {
+    (any entry in changes { entry.key == line.key })
+      or any other in those { is_unchanged(line, other) }
+  }
+}
+
+spec fn has_no_false_alarm(
+  changes: [Difference],
+  approved: [Numbered],
+  drafted: [Numbered],
+) -> Bool {
+  every was in approved {
+    every now in drafted {
+      if is_unchanged(was, now) {
+        every entry in changes { entry.key != now.key }
+      }
+    }
   }
 }
 
@@ -180,11 +247,23 @@ fn moves(keys: [Text], from: Map<Text, Int>, to: Map<Text, Int>) -> List<Move> {
 }
 
 fn differences(keys: [Text], approved: [Numbered], drafted: [Numbered]) -> List<Difference> {
-  keys.filter_map(key => {
-    was = approved.first_where(line => line.key == key)
-    now = drafted.first_where(line => line.key == key)
-    Difference { key, kind: try kind_of_change(was, now), from: was?.number, to: now?.number }
-  })
+  proved require keys.all_distinct(key => key) and drafted.all_distinct(line => line.key)
+  proved require every line in approved { keys.has(line.key) }
+  proved require every line in drafted { keys.has(line.key) }
+  claim is_comparison_of(result, approved, drafted)
+  claim if approved.all_distinct(line => line.key) {
+    has_no_silent_change(result, drafted, approved)
+      and has_no_silent_change(result, approved, drafted)
+      and has_no_false_alarm(result, approved, drafted)
+  }
+
+  keys.filter_map(key => difference(key, approved, drafted))
+}
+
+fn difference(key: Str, approved: [Numbered], drafted: [Numbered]) -> Difference? {
+  was = approved.first_where(line => line.key == key)
+  now = drafted.first_where(line => line.key == key)
+  Difference { key, kind: try kind_of_change(was, now), from: was?.number, to: now?.number }
 }
 
 fn kind_of_change(approved: read Numbered?, drafted: read Numbered?) -> Kind? {
