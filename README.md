@@ -68,6 +68,28 @@ looking at, and gets 409 if that isn't the latest. The reply is the new revision
 the numbered `conditions`, those `left_out`, the `moves` in numbering since the draft before, the
 `decisions_needed` and the `broken_references`. Every revision is kept.
 
+**Modifications.** A modification is a new application at the same site that starts from an
+approval, and it shows that application's id as `modifies`. It inherits the words, versions,
+positions, own conditions, removals and keeps, and its features are then an amendment, which makes
+revision 1. A withdrawn clause that was kept stays in the draft, but has to be kept again. Lodging
+one gets 409 `not_approved`, `superseded` if that approval isn't in force, `modification_open` if it
+already has an open one, or `reference_taken`.
+
+Each draft of a modification has `changes`, which compares it with the approval that it modifies. A
+condition that differs has one entry, with its `key`, its numbers `from` and `to` as in `moves`, and
+the first `kind` that applies:
+
+| `kind` | The condition |
+|-|-|
+| `added` | Is in the draft, and wasn't in the approval |
+| `deleted` | Was in the approval, and isn't in the draft |
+| `reworded` | Has another title or `wording` |
+| `renumbered` | Has another number or `text` |
+
+An application and its modifications, and theirs in turn, are one **development**. Its latest
+approval is in force, also while a modification is open. If that's withdrawn, the next starts from
+the approval again.
+
 ## Routes
 
 Send `Authorization: Bearer TOKEN`. Lists take `limit` and `after`, and reply with `items` and `next`.
@@ -87,8 +109,12 @@ A change can be retried safely under an `Idempotency-Key` header.
 | `POST /applications/:id/withdrawal` | | Closes it with none |
 | **For its assessor, and managers** | | |
 | `GET /applications`, `/applications/:id` | | The list takes `?status=open` |
-| `GET /applications/:id/draft`, `/approval`, `/revisions`, `/revisions/:n` | | |
+| `GET /applications/:id/draft`, `/revisions`, `/revisions/:n` | | |
+| `POST /applications/:id/modifications` | `reference`, `features` | Lodges a modification of its approval, with the caller as assessor. It takes no revision |
 | `GET /outdated-clauses` | | Each use of an old version in an open application. It takes `?clause=KEY` |
+| **For the assessor of any application in its development, and managers** | | |
+| `GET /applications/:id/approval` | | |
+| `GET /applications/:id/approvals` | | The development's approvals, oldest first, each with `application_id`, `reference`, `approved_at` and `is_in_force` |
 | **For anyone who's signed in** | | |
 | `GET /features`, `/clauses`, `/clauses/:key/versions` | | |
 | **For managers** | | |
@@ -141,6 +167,13 @@ in src/assessment.stet. These hold of it, for any application and any library:
   when it's flagged, and in `broken_references` exactly when it's in the draft and refers to one
   that isn't.
 
+**Modifications** (`for_modification` in src/assessment.stet, and src/draft.stet):
+- A modification starts with exactly the approved application's conditions, each as it was, but with
+  no record of a keep. From there it's changed by `apply`, so its first draft loses none of the
+  assessor's words or removals, and a withdrawn clause has to be kept again.
+- Each condition whose number, title, wording or text differs from the approval's, or that's in only
+  one of the two, has one entry in `changes`, with the right kind and numbers. No other has one.
+
 ### Where the proofs stop
 - They're about an application in memory, and calls that return. It's only tested that a route loads
   the right rows, passes on the right change and the latest library, and saves and sends the result.
@@ -148,8 +181,12 @@ in src/assessment.stet. These hold of it, for any application and any library:
   change to a clause makes a new one.
 - Finding every `[[key]]` is proved for a wording whose double brackets are well formed. That's
   checked at run time, on each wording that's sent.
-- They leave out `moves`, the details and order of the entries in those three lists, and which
-  reason a refusal gives and which clauses it names. Those are only tested.
+- The claim about `changes` is for an approval that lists each key once, as every draft is proved to.
+  That the modification still has each of those keys is checked on every call. It's only tested that
+  the right approval is loaded, and only for a modification.
+- They leave out `moves`, the order of `changes`, the details and order of the entries in `left_out`,
+  `decisions_needed` and `broken_references`, and which reason a refusal gives and which clauses it
+  names. Those are only tested.
 
 ### Checked at run time
 The database checks these at each commit, whatever wrote the rows (src/database.stet). It refuses:
@@ -164,16 +201,24 @@ The database checks these at each commit, whatever wrote the rows (src/database.
   request for that.
 - A stored token for account 1.
 - A new application whose reference differs from another's only in case, or in spaces at its ends.
+- A new modification of an application that isn't approved or is in another development, and a
+  second modification of one approval, not counting withdrawn ones. So a development's approvals form
+  one line, and only the last can have an open modification.
+- A modification's draft that has no `changes`.
 
-It doesn't check that the rest of a saved draft agrees with the conditions' rows. Nor does it check
-an approval for missing or withdrawn clauses, since a rule that reads the library would have the
-changes to all applications commit one at a time.
+It doesn't check that the rest of a saved draft agrees with the conditions' rows, or stop direct SQL
+from changing what an open modification modifies. Nor does it check an approval for missing or
+withdrawn clauses, since a rule that reads the library would have the changes to all applications
+commit one at a time.
 
 ### Only tested
 - Saving and loading, publishing clauses, and the report of outdated clauses. One test compares the
-  whole server with a plain model, on generated histories of amendments, edits and changing clauses.
+  whole server with a plain model, on generated histories of amendments, edits, modifications and
+  changing clauses.
+- The list of a development's approvals and which is in force, and the refusals of a modification.
 - Who may see and do what, on every route. Another test checks that no reply to an assessor depends
   on another's rewording, amendment or approval. Neither looks at how long a reply takes.
 - Revoking tokens, simultaneous requests and retries, and the refusal of a typed "condition 3".
 - The limit on a position, the refusal of a blank name, and upgrading older data.
-- Large inputs. test/largest.py takes the largest allowed application through the built program.
+- Large inputs. test/largest.py takes the largest allowed application through the built program,
+  and test/largest_modification.py modifies its approval.

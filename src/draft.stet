@@ -36,7 +36,7 @@ pub data LeftOut { key: Text, title: Text, wording: Text, reason: Standing }
 // no `from`, and one that has just left has no `to`.
 pub data Move { key: Text, from: Int?, to: Int? }
 
-// A condition that differs from the approval that's being modified, which is where `from` is from.
+// A condition that differs from the approval that's being modified. `from` is its number there.
 pub data Difference { key: Text, kind: Kind, from: Int?, to: Int? }
 pub type Kind = added | deleted | reworded | renumbered
 
@@ -138,7 +138,7 @@ spec fn is_numbering_of(numbers: Map<Text, Int>, listed: [Numbered]) -> Bool {
   }
 }
 
-// Each entry is for another condition, and has its numbers and the first kind that applies.
+// No two entries have one key. Each has its condition's numbers, and the first kind that applies.
 spec fn is_comparison_of(changes: [Difference], approved: [Numbered], drafted: [Numbered]) -> Bool {
   changes.all_distinct(entry => entry.key) and every entry in changes {
     is_entry_for(entry, line_for(entry.key, approved), line_for(entry.key, drafted))
