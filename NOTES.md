@@ -1,9 +1,9 @@
 # Notes
 
 ## Open questions
-- Should the assessor of a withdrawn modification go on reading the development's later approvals?
-  They do, since they're still "the assessor of any application in the development", and a closed
-  application can't be handed over.
+- Is it right that a refresh skips an outdated condition that the assessor has reworded or retitled?
+  Its ticket doesn't mention those, and adopting would overwrite their words. So rule 1 wins: the
+  condition stays as it is, and is listed in `still_outdated`.
 
 ## What must always hold
 1. An assessor's wording is never overwritten automatically.
@@ -22,6 +22,9 @@
 10. A modification's `changes` names every condition that would read differently to the applicant
     than in the approval that it modifies, and no condition that's unchanged.
 11. Modifying an approval changes nothing in it, and loses none of the assessor's words or removals.
+12. A refresh never adds a condition to the draft, takes one out, or changes its number.
+13. Straight after a refresh, `still_outdated` names exactly the clauses that the report of outdated
+    clauses lists for that application.
 
 ## Other rules
 - A draft is ordered by `position`, and then by key. An assessor's own condition that's sent with
@@ -31,11 +34,14 @@
   that, so a `PATCH` also accepts the position that the condition already has.
 - Any change to a clause makes a new version, even to its position. Sending it unchanged doesn't.
 - A clause's new position doesn't move a condition that an application already has, even if the
-  assessor adopts the new version.
+  assessor adopts the new version or refreshes the draft.
 - A clause that's outdated but not withdrawn doesn't stop an approval, even if its triggers have
   narrowed.
 - An amendment doesn't update the wording of a condition that's in the draft. It keeps its version
-  until the assessor adopts the new one.
+  until the assessor adopts the new one or refreshes the draft.
+- A refresh isn't a decision. A condition that has no cause after it is flagged, unless the assessor
+  had kept it with none. One that gains a cause loses its flag, and follows the features from then on.
+- A refresh doesn't keep a withdrawn clause, or undo a keep of one. Either way it's still outdated.
 - A removal is preserved: the clause stays out, and is flagged if an amendment gives it a new cause.
 - An amendment goes by the latest triggers. A withdrawn clause has none, and can't be adopted.
 - Any new version of a withdrawn clause has to be kept again, even one that only changes its words.
@@ -46,8 +52,9 @@
   and `clause_withdrawn`. The last two messages end with their clauses' keys, in order of key.
 - If the library has come to call for a clause since the last amendment, the approval is refused
   until the features are sent again. That includes a new cause for a clause that was removed.
-- A reworded condition is outdated until the assessor adopts the new version. They can then reword
-  that, and their earlier words are in the earlier revisions.
+- A reworded condition is outdated until the assessor adopts the new version, even if its words are
+  the same as the clause's. They can then reword that, and their earlier words are in the earlier
+  revisions.
 - A condition that's out of the draft can't be revised until it's kept.
 - A clause can only refer to clauses that have been published. An assessor's wording can name any
   key, and one that isn't in the draft shows as `[missing: key]`.
@@ -69,7 +76,8 @@
 - An assessor may be able to tell that another's application exists, but learns nothing of what's
   done to it, unless they have one in the same development. Then they can read its approval, and can
   tell whether a modification is open.
-- That access ends if their only application in the development is handed to someone else.
+- That access ends if their only application in the development is handed to someone else. It
+  goes on if that application is a modification that has been withdrawn.
 - The quotas are 1,000 clauses, 200 features for a proposal or a clause, 200 conditions of the
   assessor's own for an application (counting removed and inherited ones), and 8,000 bytes for a
   wording.
