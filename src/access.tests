@@ -11,7 +11,7 @@ with Keys, keys.KeyChecks = scenes.test_keys()
 
 fn set_up_assessor(name: Str) -> Customer {
   assessor = add_assessor(name)
-  paths = List.filled_by(11, index => {
+  paths = List.filled_by(12, index => {
     "/applications/{lodge_as(assessor, "{name}-{index}", ["pool", "driveway"]).int_at("application_id")}"
   })
 
@@ -38,6 +38,8 @@ fn set_up_assessor(name: Str) -> Customer {
 
   modification = json.object().put("reference", "{name}-7/A").put("features", ["spa"]).finish()
   _ = assessor.post("{paths[7]}/modifications", modification)
+
+  _ = assessor.post("{paths[9]}/refresh?revision=1", "")
 
   // This clause is for one assessor alone, so that its new version can't change the other's report.
   clause = "clause{paths[0].replace("/", "-")}"
@@ -92,6 +94,7 @@ test "no reply to an assessor depends on what another has done" {
       _ = bo.post("{path}/amendments{query}", `{"features":[]}`)
       _ = bo.post("{path}/conditions{query}", words)
       _ = bo.post("{path}/conditions/crossover/keep{query}", "")
+      _ = bo.post("{path}/refresh{query}", "")
       _ = bo.post("{path}/approval{query}", "")
       _ = bo.post("{path}/withdrawal{query}", "")
       _ = modify_as(bo, id, "DA-4", ["pool"])

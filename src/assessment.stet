@@ -36,6 +36,7 @@ pub type Change =
   | remove(key: Text)
   | keep(key: Text, clause: Clause?)  // A condition of the assessor's own has no clause.
   | adopt(key: Text, clause: Clause)
+  | refresh(library: Library)
   | approve(library: Library)
   | withdraw
 
@@ -174,6 +175,7 @@ pub fn Assessment.apply(edit self, change: Change) {
     :remove(key) => @condition(key).remove()
     :keep(key, clause) => @keep(key, clause)
     :adopt(key, clause) => @adopt(key, clause)
+    :refresh(library) => @refresh(library)
     :approve(library) => @approve(library)
     :withdraw => @status = :withdrawn
   }
@@ -370,7 +372,7 @@ spec fn keeps_work(was: Condition, now: Condition) -> Bool {
 spec fn edited_key(change: Change) -> Text? {
   match change {
     :revise(key, _) | :remove(key) | :keep(key, _) | :adopt(key, _) => key
-    :amend(_, _) | :add(_, _, _) | :approve(_) | :withdraw => none
+    :amend(_, _) | :add(_, _, _) | :refresh(_) | :approve(_) | :withdraw => none
   }
 }
 
@@ -523,6 +525,16 @@ fn Assessment.adopt(edit self, key: Str, clause: Clause) {
   // If it's this version that takes its last cause away, the assessor has yet to decide about that.
   if not had_cause { adopted.keep() }
   @conditions[key] = adopted
+}
+
+// ## Refreshes
+
+fn Assessment.refresh(edit self, library: Library) {
+  for key, clause in library {
+    if @conditions.get(key) is some(condition) and condition.can_be_refreshed(clause) {
+      @conditions[key] = condition.refreshed(clause, clause.causes(@features))
+    }
+  }
 }
 
 // ## Approval

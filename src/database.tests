@@ -176,8 +176,9 @@ fn reword_fence(action: Str, author_id: Int) -> Text {
   ])
 }
 
-test "nor by a revision that's an amendment, is for another condition or is someone else's" {
+test "nor by an amendment, a refresh, a revision of another condition or someone else's" {
   with_edits(_ => {
+    expect reword_fence("refresh", 2) == refusal_by("assessors_wording_is_kept")
     for (action, author_id) in [("set features", 2), ("revise own-1", 2), ("revise fence", 1)] {
       expect reword_fence(action, author_id) == refusal_by("assessors_wording_is_kept")
     }

@@ -17,6 +17,7 @@ pub fn add_routes(edit router: http.Router<Text>) {
   router.change_then("DELETE /applications/:id/conditions/:key", remove, history.reply)
   router.change_then("POST /applications/:id/conditions/:key/keep", keep, history.reply)
   router.change_then("POST /applications/:id/conditions/:key/adopt", adopt, history.reply)
+  router.change_then("POST /applications/:id/refresh", refresh, history.reply)
 }
 
 data NewCondition is Json { title: Title, wording: Wording, position: Position? = none }
@@ -63,4 +64,9 @@ fn keep(assessor: SignedIn<Text>, edit tx: Tx, id: Int, key: Key, seen: Seen) ->
 fn adopt(assessor: SignedIn<Text>, edit tx: Tx, id: Int, key: Key, seen: Seen) -> Saved {
   clause = error.found(clauses.find(edit tx, key))
   revisions.make(edit tx, assessor, id, seen, :adopt(key, clause))
+}
+
+fn refresh(assessor: SignedIn<Text>, edit tx: Tx, id: Int, seen: Seen) -> Saved {
+  library = clauses.library(edit tx)
+  revisions.make(edit tx, assessor, id, seen, :refresh(library))
 }

@@ -111,6 +111,7 @@ fn describe(change: Change) -> Text {
     :remove(key) => "remove {key}"
     :keep(key, _) => "keep {key}"
     :adopt(key, _) => "adopt {key}"
+    :refresh(_) => "refresh"
     :approve(_) => "approve"
     :withdraw => "withdraw"
   }

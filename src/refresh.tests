@@ -1,0 +1,217 @@
+// Bringing all of a draft's outdated conditions up to date in one request.
+import json
+import keys
+import server/scenarios { Reply, TestClient }
+import ./draft { Draft }
+import ./scenes {
+  add_assessor, amend_as, change, keys_of, lodge_as, manager, modify_as, named_in, publish_clause,
+  with_server,
+}
+
+with scenarios
+with Keys, keys.KeyChecks = scenes.test_keys()
+
+// Ann has lodged DA-1 with a pool, so its draft is the fence, the filling and the bond.
+fn with_pool(scene: fn(TestClient)) {
+  with_server(() => {
+    for key in ["drive", "pool"] { _ = manager().put("/features/{key}", `{"name":"A feature"}`) }
+    _ = publish_clause("crossover", 10, "Seal the crossover.", ["drive"])
+    _ = publish_clause("fence", 20, "Fence the water.", ["pool"])
+    _ = publish_clause("filling", 30, "Meet condition [[fence]].", ["pool"])
+    _ = publish_clause("bond", 40, "Pay the bond.", ["pool"])
+
+    ann = add_assessor("ann")
+    expect keys_of(lodge_as(ann, "DA-1", ["pool"])) == ["fence", "filling", "bond"]
+    scene(ann)
+  })
+}
+
+fn withdraw_bond() {
+  body = `{"title":"Bond","wording":"Void.","position":40,"triggers":["pool"],"is_withdrawn":true}`
+  expect manager().put("/clauses/bond", body).status() == 200
+}
+
+fn refresh(ann: TestClient, id: Int = 1) -> Reply { change(ann, id, "POST", "refresh") }
+fn approve(ann: TestClient) -> Reply { change(ann, 1, "POST", "approval") }
+fn keep_bond(ann: TestClient) -> Reply { change(ann, 1, "POST", "conditions/bond/keep") }
+
+fn draft_in(reply: Reply) -> Draft { json.decode<Draft>(reply.json_at("draft")) }
+
+// Returns each condition's number, key, version and text.
+fn lines_in(reply: Reply) -> List<Text> {
+  draft_in(reply).conditions.map(line => {
+    "{line.number} {line.key} v{line.clause_version else 0} {line.text}"
+  })
+}
+
+fn reported() -> List<Text> {
+  page = manager().get("/outdated-clauses")
+  List.filled_by(page.int_at("items.size"), index => {
+    page.text_at("items.{index}.reference") + " " + page.text_at("items.{index}.clause")
+  })
+}
+
+const bond_is_flagged: Str = `[{"key":"bond","reason":"lost_cause","causes":[]}]`
+
+// ## The ticket's cases
+
+test "one refresh brings each outdated condition up to date, and moves none" {
+  with_pool(ann => {
+    first = ann.get("/applications/1/revisions/1")
+    _ = publish_clause("bond", 40, "Pay $900.", ["pool"])
+    _ = publish_clause("fence", 20, "Fence it well.", ["pool"])
+    _ = publish_clause("fence", 90, "Fence it to 1.2 m.", ["pool"])
+
+    reply = refresh(ann)
+    expect reply.status() == 200 and reply.int_at("revision") == 2
+    expect reply.text_at("action") == "refresh" and reply.json_at("draft.moves") == "[]"
+    expect lines_in(reply)
+      == ["1 fence v3 Fence it to 1.2 m.", "2 filling v1 Meet condition 1.", "3 bond v2 Pay $900."]
+    expect reported().is_empty()
+    expect ann.get("/applications/1/revisions/1").body == first.body
+
+    again = refresh(ann)
+    expect again.status() == 200 and again.int_at("revision") == 3
+    expect lines_in(again) == lines_in(reply)
+  })
+}
+
+test "a withdrawn clause stays as it is, and doesn't stop the others" {
+  with_pool(ann => {
+    _ = publish_clause("fence", 20, "Fence it well.", ["pool"])
+    withdraw_bond()
+    reply = refresh(ann)
+    expect lines_in(reply)
+      == ["1 fence v2 Fence it well.", "2 filling v1 Meet condition 1.", "3 bond v1 Pay the bond."]
+    expect approve(ann).text_at("code") == "clause_withdrawn"
+
+    _ = keep_bond(ann)
+    issued = approve(ann)
+    expect issued.status() == 201
+  })
+}
+
+test "a refresh doesn't touch what's left out, or add a clause that's newly needed" {
+  with_pool(ann => {
+    _ = change(ann, 1, "DELETE", "conditions/bond")
+    _ = publish_clause("bond", 40, "Pay $900.", ["pool"])
+    _ = publish_clause("noise", 50, "Muffle the pump.", ["pool"])
+    reply = refresh(ann)
+    expect keys_of(reply) == ["fence", "filling"]
+    expect reply.json_at("draft.left_out")
+      == `[{"key":"bond","title":"Standard","wording":"Pay the bond.","reason":"removed"}]`
+
+    refused = approve(ann)
+    expect refused.text_at("code") == "clause_missing" and named_in(refused) == ["noise"]
+  })
+}
+
+test "a new wording can refer to a condition that the draft lacks, which stops the approval" {
+  with_pool(ann => {
+    _ = publish_clause("fence", 20, "Build it with condition [[crossover]].", ["pool"])
+    expect lines_in(refresh(ann))[0] == "1 fence v2 Build it with condition [missing: crossover]."
+    expect approve(ann).text_at("code") == "broken_reference"
+
+    amended = amend_as(ann, 2, ["pool", "drive"])
+    expect lines_in(amended)[1] == "2 fence v2 Build it with condition 1."
+    expect approve(ann).status() == 201
+  })
+}
+
+test "a condition that loses its last cause is flagged, and another refresh doesn't decide that" {
+  with_pool(ann => {
+    _ = publish_clause("bond", 40, "Pay the bond.", ["drive"])
+    reply = refresh(ann)
+    expect lines_in(reply)[2] == "3 bond v2 Pay the bond."
+    expect reply.json_at("draft.decisions_needed") == bond_is_flagged
+
+    _ = publish_clause("bond", 40, "Pay $900.", ["drive"])
+    again = refresh(ann)
+    expect lines_in(again)[2] == "3 bond v3 Pay $900."
+    expect again.json_at("draft.decisions_needed") == bond_is_flagged
+    expect approve(ann).text_at("code") == "decision_needed"
+  })
+}
+
+test "a modification can be refreshed, and its approval can't" {
+  with_pool(ann => {
+    issued = approve(ann)
+    _ = publish_clause("filling", 30, "Meet condition [[fence]] first.", ["pool"])
+    refused = refresh(ann)
+    expect refused.status() == 409 and refused.text_at("code") == "closed"
+
+    expect modify_as(ann, 1, "DA-1/A", ["pool"]).json_at("draft.changes") == "[]"
+    reply = refresh(ann, 2)
+    expect reply.json_at("draft.changes") == `[{"key":"filling","kind":"reworded","from":2,"to":2}]`
+    expect ann.get("/applications/1/approval").body == issued.body
+  })
+}
+
+test "only its assessor refreshes an application, at its latest revision" {
+  with_pool(ann => {
+    bob = add_assessor("bob")
+    _ = lodge_as(bob, "DA-2", ["pool"])
+    _ = publish_clause("fence", 20, "Fence it well.", ["pool"])
+    for other in [bob, manager()] { expect refresh(other).status() == 404 }
+
+    expect ann.post("/applications/1/refresh", "").status() == 400
+    stale = ann.post("/applications/1/refresh?revision=2", "")
+    expect stale.status() == 409 and stale.text_at("code") == "stale_revision"
+
+    expect ann.post("/applications/1/refresh?revision=1", "").status() == 200
+    expect reported() == ["DA-2 fence"]
+  })
+}
+
+// ## The assessor's work
+
+test "a refresh leaves the assessor's words, and takes a condition that they only moved" {
+  with_pool(ann => {
+    words = each(`{"wording":"Use glass."}`, `{"title":"Glass"}`)
+    _ = change(ann, 1, "PATCH", "conditions/fence", words)
+    _ = change(ann, 1, "PATCH", "conditions/bond", `{"position":5}`)
+    edited = change(ann, 1, "POST", "conditions", `{"title":"Trees","wording":"Keep them."}`)
+    _ = publish_clause("fence", 20, "Fence it well.", ["drive"])
+    _ = publish_clause("bond", 40, "Pay $900.", ["pool"])
+
+    reply = refresh(ann)
+    expect lines_in(reply)[0] == "1 bond v2 Pay $900."
+    expect draft_in(reply).conditions[1..] == draft_in(edited).conditions[1..]
+    expect reported() == ["DA-1 fence"]
+  })
+}
+
+test "a condition that was kept with no cause isn't flagged again, and outlasts an amendment" {
+  with_pool(ann => {
+    _ = publish_clause("bond", 40, "Pay the bond.", ["drive"])
+    _ = refresh(ann)
+    _ = keep_bond(ann)
+    _ = publish_clause("bond", 40, "Pay $900.", ["drive"])
+    expect refresh(ann).json_at("draft.decisions_needed") == "[]"
+    expect lines_in(amend_as(ann, 4, [])) == ["1 bond v3 Pay $900."]
+  })
+}
+
+test "a flagged or kept condition that gains a cause follows the features again" {
+  with_pool(ann => {
+    _ = publish_clause("bond", 40, "Pay the bond.", ["drive"])
+    _ = refresh(ann)
+    if each(false, true) { _ = keep_bond(ann) }
+    _ = publish_clause("bond", 40, "Pay the bond.", ["drive", "pool"])
+
+    reply = refresh(ann)
+    expect reply.json_at("draft.conditions.2.causes") == `["pool"]`
+    expect reply.json_at("draft.decisions_needed") == "[]"
+    expect keys_of(amend_as(ann, reply.int_at("revision"), [])).is_empty()
+  })
+}
+
+test "a keep of a withdrawn clause outlasts a refresh" {
+  with_pool(ann => {
+    withdraw_bond()
+    _ = keep_bond(ann)
+    reply = refresh(ann)
+    expect reply.status() == 200 and reported() == ["DA-1 bond"]
+    expect approve(ann).status() == 201
+  })
+}
