@@ -125,13 +125,10 @@ table next_standing(standing: Standing, has_cause: Bool, is_edited: Bool) -> Sta
   :retired   | false | _     => :retired
 }
 
-pub fn Condition.is_outdated(self, clause: Clause) -> Bool {
-  @standing.is_in_draft and @clause_version is some(version) and version < clause.version
-}
-
 // An assessor's words are only replaced when they adopt that very clause.
 pub fn Condition.can_be_refreshed(self, clause: Clause) -> Bool {
-  @is_outdated(clause) and not @is_edited and not clause.is_withdrawn
+  is_outdated = @clause_version is some(version) and version < clause.version
+  is_outdated and @standing.is_in_draft and not @is_edited and not clause.is_withdrawn
 }
 
 // Returns this condition in its clause's latest version. Unlike adopting, that decides nothing, so

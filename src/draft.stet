@@ -1,7 +1,7 @@
 // The numbered draft of an application's conditions. One is saved for each revision, and the last
 // of an approved application is its approval.
 import json { Json }
-import ./assessment { Assessment, Status }
+import ./assessment { Assessment, Library, Status }
 import ./conditions { Condition, Flag, Standing }
 import ./wording { render }
 
@@ -14,6 +14,10 @@ pub data Draft {
   decisions_needed: List<Decision>,
   broken_references: List<BrokenReferences>,
   changes: List<Difference>? = none,  // Only a modification has these.
+
+  // Only the revision that a refresh makes has these two lists of keys.
+  refreshed: List<Text>? = none,
+  still_outdated: List<Text>? = none,
 }
 
 pub Draft is Json { is_saved = true }
@@ -103,6 +107,20 @@ pub fn Draft.new(current: Assessment, previous: Assessment, approval: Draft? = n
     broken_references: keys.filter_map(key => broken(key, current)),
     changes,
   }
+}
+
+// Adds the lists that say what a refresh did to `previous`, and what it couldn't.
+pub fn Draft.show_refresh(edit self, previous: Assessment, library: Library) {
+  @refreshed = @conditions
+    .filter(line => line.clause_version != previous.conditions.get(line.key)?.clause_version)
+    .map(line => line.key)
+  @still_outdated = @conditions.filter(line => line.is_outdated(library)).map(line => line.key)
+}
+
+fn Numbered.is_outdated(self, library: Library) -> Bool {
+  @clause_version is some(version)
+    and library.get(@key) is some(clause)
+    and version < clause.version
 }
 
 // The list has each condition that's in the draft once, and no others, numbered from 1.

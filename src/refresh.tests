@@ -1,6 +1,7 @@
 // Bringing all of a draft's outdated conditions up to date in one request.
 import json
 import keys
+import tasks
 import server/scenarios { Reply, TestClient }
 import ./draft { Draft }
 import ./scenes {
@@ -44,6 +45,17 @@ fn lines_in(reply: Reply) -> List<Text> {
   })
 }
 
+fn expect_lists(reply: Reply, refreshed: List<Text>, still_outdated: List<Text>) {
+  expect reply.json_at("draft.refreshed") == json.encode(refreshed)
+  expect reply.json_at("draft.still_outdated") == json.encode(still_outdated)
+}
+
+fn has_neither_list(reply: Reply) -> Bool {
+  keys_of(reply).size > 0
+    and not reply.contains("refreshed")
+    and not reply.contains("still_outdated")
+}
+
 fn reported() -> List<Text> {
   page = manager().get("/outdated-clauses")
   List.filled_by(page.int_at("items.size"), index => {
@@ -67,12 +79,14 @@ test "one refresh brings each outdated condition up to date, and moves none" {
     expect reply.text_at("action") == "refresh" and reply.json_at("draft.moves") == "[]"
     expect lines_in(reply)
       == ["1 fence v3 Fence it to 1.2 m.", "2 filling v1 Meet condition 1.", "3 bond v2 Pay $900."]
+    expect_lists(reply, ["fence", "bond"], [])
     expect reported().is_empty()
     expect ann.get("/applications/1/revisions/1").body == first.body
 
     again = refresh(ann)
     expect again.status() == 200 and again.int_at("revision") == 3
     expect lines_in(again) == lines_in(reply)
+    expect_lists(again, [], [])
   })
 }
 
@@ -83,11 +97,12 @@ test "a withdrawn clause stays as it is, and doesn't stop the others" {
     reply = refresh(ann)
     expect lines_in(reply)
       == ["1 fence v2 Fence it well.", "2 filling v1 Meet condition 1.", "3 bond v1 Pay the bond."]
+    expect_lists(reply, ["fence"], ["bond"])
     expect approve(ann).text_at("code") == "clause_withdrawn"
 
     _ = keep_bond(ann)
     issued = approve(ann)
-    expect issued.status() == 201
+    expect issued.status() == 201 and has_neither_list(issued)
   })
 }
 
@@ -97,6 +112,7 @@ test "a refresh doesn't touch what's left out, or add a clause that's newly need
     _ = publish_clause("bond", 40, "Pay $900.", ["pool"])
     _ = publish_clause("noise", 50, "Muffle the pump.", ["pool"])
     reply = refresh(ann)
+    expect_lists(reply, [], [])
     expect keys_of(reply) == ["fence", "filling"]
     expect reply.json_at("draft.left_out")
       == `[{"key":"bond","title":"Standard","wording":"Pay the bond.","reason":"removed"}]`
@@ -128,6 +144,7 @@ test "a condition that loses its last cause is flagged, and another refresh does
     _ = publish_clause("bond", 40, "Pay $900.", ["drive"])
     again = refresh(ann)
     expect lines_in(again)[2] == "3 bond v3 Pay $900."
+    expect_lists(again, ["bond"], [])
     expect again.json_at("draft.decisions_needed") == bond_is_flagged
     expect approve(ann).text_at("code") == "decision_needed"
   })
@@ -142,6 +159,7 @@ test "a modification can be refreshed, and its approval can't" {
 
     expect modify_as(ann, 1, "DA-1/A", ["pool"]).json_at("draft.changes") == "[]"
     reply = refresh(ann, 2)
+    expect_lists(reply, ["filling"], [])
     expect reply.json_at("draft.changes") == `[{"key":"filling","kind":"reworded","from":2,"to":2}]`
     expect ann.get("/applications/1/approval").body == issued.body
   })
@@ -177,6 +195,7 @@ test "a refresh leaves the assessor's words, and takes a condition that they onl
     reply = refresh(ann)
     expect lines_in(reply)[0] == "1 bond v2 Pay $900."
     expect draft_in(reply).conditions[1..] == draft_in(edited).conditions[1..]
+    expect_lists(reply, ["bond"], ["fence"])
     expect reported() == ["DA-1 fence"]
   })
 }
@@ -210,8 +229,67 @@ test "a keep of a withdrawn clause outlasts a refresh" {
   with_pool(ann => {
     withdraw_bond()
     _ = keep_bond(ann)
-    reply = refresh(ann)
-    expect reply.status() == 200 and reported() == ["DA-1 bond"]
+    expect_lists(refresh(ann), [], ["bond"])
+    expect reported() == ["DA-1 bond"]
     expect approve(ann).status() == 201
+  })
+}
+
+// ## The two lists
+
+test "the lists stay with the refresh's own revision, whatever is published or changed later" {
+  with_pool(ann => {
+    _ = publish_clause("filling", 30, "Fill it slowly.", ["pool"])
+    _ = change(ann, 1, "PATCH", "conditions/fence", `{"wording":"Use glass."}`)
+    _ = publish_clause("fence", 20, "Use glass.", ["pool"])
+    withdraw_bond()
+    reply = refresh(ann)
+    expect_lists(reply, ["filling"], ["fence", "bond"])
+
+    _ = publish_clause("filling", 30, "Fill it by hand.", ["pool"])
+    expect manager().get("/applications/1/draft").body == reply.body
+    _ = change(ann, 1, "POST", "conditions/fence/adopt")
+    _ = amend_as(ann, 4, ["pool"])
+    expect ann.get("/applications/1/revisions/3").body == reply.body
+    for revision in [1, 2, 4, 5] {
+      expect has_neither_list(ann.get("/applications/1/revisions/{revision}"))
+    }
+  })
+}
+
+// ## Races
+
+test "of a refresh and a rewording at once, one is saved, and no saved words are lost" {
+  with_pool(ann => {
+    _ = publish_clause("fence", 20, "Fence it well.", ["pool"])
+    refresher = each(0, 1)
+    replies = tasks.map_index(2, index => {
+      if index == refresher { return ann.post("/applications/1/refresh?revision=1", "") }
+      ann.patch("/applications/1/conditions/fence?revision=1", `{"wording":"Use glass."}`)
+    })
+
+    by_status = replies.sorted_by(reply => reply.status())
+    expect by_status[0].status() == 200 and by_status[1].text_at("code") == "stale_revision"
+    is_refreshed = replies[refresher].status() == 200
+    expect lines_in(refresh(ann))[0]
+      == if is_refreshed { "1 fence v2 Fence it well." } else { "1 fence v1 Use glass." }
+  })
+}
+
+test "a refresh at the same time as a withdrawal goes wholly by the library before it or after" {
+  with_pool(ann => {
+    _ = publish_clause("bond", 40, "Pay $900.", ["pool"])
+    refresher = each(0, 1)
+    _ = tasks.map_index(2, index => {
+      if index == refresher { expect refresh(ann).status() == 200 } else { withdraw_bond() }
+    })
+
+    saved = ann.get("/applications/1/draft")
+    if lines_in(saved)[2] == "3 bond v2 Pay $900." {
+      expect_lists(saved, ["bond"], [])
+    } else {
+      expect lines_in(saved)[2] == "3 bond v1 Pay the bond."
+      expect_lists(saved, [], ["bond"])
+    }
   })
 }

@@ -44,7 +44,8 @@ pub fn make(edit tx: Tx, assessor: SignedIn<Text>, id: Int, seen: Seen, change: 
   })
 
   save_conditions(edit tx, assessor, id, before, after)
-  draft = Draft(after, before, modified_approval(edit tx, assessor, header))
+  var draft = Draft(after, before, modified_approval(edit tx, assessor, header))
+  if change is :refresh(library) { draft.show_refresh(before, library) }
   tx.execute("""
     insert into {access.revisions_to_edit(assessor).under_parent(id)} (revision, action, draft)
     values ({revision}, {describe(change)}, {json.AsText(draft)})
