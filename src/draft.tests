@@ -75,6 +75,7 @@ fn change_for(action: Action, library: Library) -> Change? {
     :remove(name) => :remove(name.key)
     :keep(name) => :keep(name.key, library.get(name.key))
     :adopt(name) => :adopt(name.key, try library.get(name.key))
+    :refresh => :refresh(library)
   }
 }
 
@@ -102,7 +103,11 @@ fn expect_action(
   change = change_for(action, library_of(shelf)) else return
   previous = copy current
   expect refusal_of(edit current, change) == refusal
-  if refusal is none { expect Draft(current, previous, approval) == file.draft() }
+  if refusal is not none { return }
+
+  var draft = Draft(current, previous, approval)
+  if change is :refresh(library) { draft.show_refresh(previous, library) }
+  expect draft == file.draft()
 }
 
 test "drafts and refusals agree with a plain model" (first: Proposal, steps: List<Step>) {
@@ -113,6 +118,10 @@ test "drafts and refusals agree with a plain model" (first: Proposal, steps: Lis
       :act(action) => expect_action(edit current, edit file, action, shelf, approval)
       :amend(proposal) => expect_action(edit current, edit file, :amend(proposal), shelf, approval)
       :publish(name, change) => _ = shelf.publish(name.key, shelf.changed(name.key, change))
+      :take_up(name, change) => {
+        _ = shelf.publish(name.key, shelf.changed(name.key, change))
+        expect_action(edit current, edit file, :refresh, shelf, approval)
+      }
       :modify(proposal) => if refusal_of(edit current, :approve(library_of(shelf))) is none {
         approval = Draft(current, current)
         inherited = current.for_modification()

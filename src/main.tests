@@ -2,7 +2,7 @@
 import json
 import keys
 import server/scenarios { Reply, TestClient }
-import ./model { Action, ClauseChange, File, Proposal, Shelf, Step }
+import ./model { Action, ClauseChange, File, Proposal, ReportLine, Shelf, Step }
 import ./scenes { add_assessor, lodge_as, manager, modify_as, named_in, with_library }
 
 with scenarios
@@ -35,6 +35,7 @@ fn send(assessor: TestClient, id: Int, revision: Int, action: Action) -> Reply {
     :remove(name) => assessor.delete("{path}/{name.key}{query}")
     :keep(name) => assessor.post("{path}/{name.key}/keep{query}", "")
     :adopt(name) => assessor.post("{path}/{name.key}/adopt{query}", "")
+    :refresh => assessor.post("/applications/{id}/refresh{query}", "")
   }
 }
 
@@ -70,6 +71,14 @@ type Shire {
 fn Shire.act(edit self, action: Action) {
   reply = send(@ann, @id, @anns.revision, action)
   expect_answer(reply, if action is :add(_, _) { 201 } else { 200 }, @anns.perform(action, @shelf))
+  if action is :refresh and reply.status() == 200 { expect_same_as_report(reply, @id) }
+}
+
+// This compares two of the server's own replies, and leaves the model out.
+fn expect_same_as_report(refresh: Reply, id: Int) {
+  report = json.decode<List<ReportLine>>(manager().get("/outdated-clauses").json_at("items"))
+  expect json.decode<List<Text>>(refresh.json_at("draft.still_outdated")).sorted()
+    == report.filter(line => line.application_id == id).map(line => line.clause)
 }
 
 fn Shire.publish(edit self, key: Str, change: ClauseChange) {
@@ -139,6 +148,10 @@ fn Shire.perform(edit self, step: Step) {
     :act(action) => @act(action)
     :amend(proposal) => @act(:amend(proposal))
     :publish(name, change) => @publish(name.key, change)
+    :take_up(name, change) => {
+      @publish(name.key, change)
+      @act(:refresh)
+    }
     :modify(proposal) => @modify(proposal)
   }
 

@@ -69,6 +69,7 @@ pub type Action =
   | remove(Name)
   | keep(Name)
   | adopt(Name)
+  | refresh
 
 pub type ClauseChange =
   | retrigger(Proposal)
@@ -78,7 +79,13 @@ pub type ClauseChange =
   | set_withdrawn(Bool)
 
 // `modify` tries to close the application, and then to modify the approval that's in force.
-pub type Step = act(Action) | amend(Proposal) | publish(Name, ClauseChange) | modify(Proposal)
+// `take_up` publishes and then refreshes, since a refresh by itself seldom finds anything to do.
+pub type Step =
+  | act(Action)
+  | amend(Proposal)
+  | publish(Name, ClauseChange)
+  | take_up(Name, ClauseChange)
+  | modify(Proposal)
 
 // ## The library
 
@@ -163,6 +170,8 @@ pub type File {
   entries: Map<Text, Entry> = Map(),
   shown_before: List<Text> = [],
   approved_lines: List<Numbered>? = none,  // What the approval that it modifies has.
+  refreshed: List<Text>? = none,
+  still_outdated: List<Text>? = none,
 }
 
 pub fn File.new(proposal: Proposal, shelf: Shelf) -> File {
@@ -204,6 +213,7 @@ pub fn File.perform(edit self, action: Action, shelf: Shelf) -> Text? {
       @take_standard(name.key, shelf.latest[name.key])
       if not was_needed { @entries[name.key].confirm() }
     }
+    :refresh => @refresh(shelf)
   }
 
   none
@@ -213,7 +223,7 @@ fn File.refusal(self, action: Action, shelf: Shelf) -> Text? {
   if action is :adopt(name) and not shelf.latest.has(name.key) { return "not_found" }
   if @status != :open { return "closed" }
   match action {
-    :amend(_) => none
+    :amend(_) | :refresh => none
     :add(_, _) => if @entries.has("own-200") { "too_many_conditions" } else { none }
     :adopt(name) => if shelf.latest[name.key].is_withdrawn { "clause_withdrawn" } else { none }
     :remove(name) | :keep(name) => if @entries.has(name.key) { none } else { "not_found" }
@@ -227,6 +237,8 @@ fn File.refusal(self, action: Action, shelf: Shelf) -> Text? {
 fn File.begin_revision(edit self) {
   @revision += 1
   @shown_before = @shown()
+  @refreshed = none
+  @still_outdated = none
 }
 
 fn File.amend(edit self, features: [Text], shelf: Shelf) {
@@ -246,6 +258,26 @@ fn File.amend(edit self, features: [Text], shelf: Shelf) {
       entry.is_shown = false
     }
   }
+}
+
+fn File.refresh(edit self, shelf: Shelf) {
+  var refreshed = List<Text>(), still_outdated = List<Text>()
+  for key in @shown() {
+    was = copy @entries[key]
+    latest = shelf.latest.get(key) else continue
+    if was.version == latest.number { continue }
+    if was.is_reworded or latest.is_withdrawn {
+      still_outdated.push(key)
+      continue
+    }
+
+    @take_standard(key, latest)
+    if was.is_confirmed { @entries[key].confirm() }
+    refreshed.push(key)
+  }
+
+  @refreshed = refreshed
+  @still_outdated = still_outdated
 }
 
 fn File.take_standard(edit self, key: Str, latest: Version) {
@@ -400,6 +432,8 @@ pub fn File.draft(self) -> Draft {
     decisions_needed,
     broken_references,
     changes: @changes(),
+    refreshed: @refreshed,
+    still_outdated: @still_outdated,
   }
 }
 
