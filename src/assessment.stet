@@ -123,6 +123,19 @@ pub fn Assessment.apply(edit self, change: Change) {
         and now.kept_at_version == clause?.version)
   }
 
+  // An open application can always be refreshed.
+  claim if old @status == :open and change is :refresh(library) {
+    succeeds and @features == old @features and @has_refreshed(old self, library)
+  }
+
+  // Whatever the rule above says, a refresh leaves the same conditions in the same order, and takes
+  // no decision away from the assessor.
+  claim if change is :refresh(_) {
+    @has_same_places(old self) and every key, was in old @conditions {
+      @conditions.get(key) is some(now) and is_still_asked(was, now)
+    }
+  }
+
   // A condition of the assessor's own takes a new key, and nothing else changes.
   claim if succeeds and change is :add(title, wording, position) {
     @features == old @features and @has_added_own(old self, title, wording, position)
@@ -529,8 +542,66 @@ fn Assessment.adopt(edit self, key: Str, clause: Clause) {
 
 // ## Refreshes
 
+spec fn Assessment.has_refreshed(self, before: Assessment, library: Library) -> Bool {
+  every key: Text {
+    (was, now) = (before.conditions.get(key), @conditions.get(key))
+    if library.get(key) is some(clause) {
+      is_refreshed(was, now, clause, @features)
+    } else {
+      now == was
+    }
+  }
+}
+
+// An old standard wording in the draft takes the latest version, unless that's withdrawn. Nothing
+// else changes at all.
+spec fn is_refreshed(
+  before: Condition?,
+  after: Condition?,
+  clause: Clause,
+  features: [Text],
+) -> Bool {
+  was = before else return after is none
+  now = after else return false
+  is_old = was.clause_version is some(version) and version < clause.version
+  if not is_old or was.is_edited or was.standing is :retired | :removed or clause.is_withdrawn {
+    return now == was
+  }
+
+  stays_kept = was.standing == :kept and not is_needed(clause, features)
+  is_standard(now, clause)
+    and has_exact_causes(now, clause, features)
+    and now.position == was.position
+    and now.kept_at_version is none
+    and now.standing == if stays_kept { :kept } else { :triggered }
+}
+
+pub spec fn Assessment.has_same_places(self, before: Assessment) -> Bool {
+  every key: Text {
+    @is_in_draft(key) == before.is_in_draft(key)
+      and @conditions.get(key)?.position == before.conditions.get(key)?.position
+  }
+}
+
+// A condition with no cause is flagged unless they had kept it, and a flagged removal stays so.
+spec fn is_still_asked(was: Condition, now: Condition) -> Bool {
+  if was.standing == :triggered and now.causes.is_empty() { return now.flag() == :lost_cause }
+  (now.flag() == :new_cause) == (was.flag() == :new_cause)
+}
+
 fn Assessment.refresh(edit self, library: Library) {
+  claim @has_refreshed(old self, library)
+
   for key, clause in library {
+    invariant every other: Text {
+      (was, now) = ((old @conditions).get(other), @conditions.get(other))
+      if library.get(other) is some(done) and not _rest.has(other) {
+        is_refreshed(was, now, done, @features)
+      } else {
+        now == was
+      }
+    }
+
     if @conditions.get(key) is some(condition) and condition.can_be_refreshed(clause) {
       @conditions[key] = condition.refreshed(clause, clause.causes(@features))
     }

@@ -79,6 +79,8 @@ pub fn Draft.new(current: Assessment, previous: Assessment, approval: Draft? = n
       == (condition.standing.is_in_draft and not current.broken_references(condition).is_empty())
   }
 
+  claim result.refreshed is none and result.still_outdated is none
+
   claim (result.changes is none) == (approval is none)
   claim if approval is some(issued) and result.changes is some(changes) {
     is_comparison_of(changes, issued.conditions, result.conditions)
@@ -111,6 +113,27 @@ pub fn Draft.new(current: Assessment, previous: Assessment, approval: Draft? = n
 
 // Adds the lists that say what a refresh did to `previous`, and what it couldn't.
 pub fn Draft.show_refresh(edit self, previous: Assessment, library: Library) {
+  claim identical(self, Draft {
+    ..old self,
+    refreshed: @refreshed,
+    still_outdated: @still_outdated,
+  })
+
+  claim @refreshed is some(keys) and every key: Text {
+    keys.has(key) == any line in @conditions {
+      line.key == key and line.clause_version != previous.conditions.get(key)?.clause_version
+    }
+  }
+
+  claim @still_outdated is some(keys) and every key: Text {
+    keys.has(key) == any line in @conditions {
+      line.key == key
+        and line.clause_version is some(used)
+        and library.get(key) is some(latest)
+        and used < latest.version
+    }
+  }
+
   @refreshed = @conditions
     .filter(line => line.clause_version != previous.conditions.get(line.key)?.clause_version)
     .map(line => line.key)
@@ -148,6 +171,35 @@ spec fn is_in_order(listed: [Numbered]) -> Bool {
     (above, below) = (listed[index - 1], listed[index])
     above.position < below.position or (above.position == below.position and above.key < below.key)
   }
+}
+
+// A change that leaves the same conditions in the same places, as a refresh does, renumbers none.
+pub proof fn same_places_have_same_numbers(
+  before: Assessment,
+  after: Assessment,
+  was: [Numbered],
+  now: [Numbered],
+) {
+  require after.has_same_places(before)
+  require is_listing_of(was, before) and is_in_order(was)
+  require is_listing_of(now, after) and is_in_order(now)
+  claim now.size == was.size
+  claim every index, line in now {
+    line.key == was[index].key and line.number == was[index].number
+  }
+
+  (a, b) = (was.map(line => (line.position, line.key)), now.map(line => (line.position, line.key)))
+  prove every line in was {
+    any other in now { other.key == line.key and other.position == line.position }
+  }
+
+  prove every line in now {
+    any other in was { other.key == line.key and other.position == line.position }
+  }
+
+  prove every place in a { b.has(place) }
+  prove every place in b { a.has(place) }
+  same_members_sorted(a, b, (x, y) => x.0 < y.0 or (x.0 == y.0 and x.1 < y.1))
 }
 
 spec fn is_numbering_of(numbers: Map<Text, Int>, listed: [Numbered]) -> Bool {
