@@ -188,15 +188,8 @@ pub proof fn same_places_have_same_numbers(
     line.key == was[index].key and line.number == was[index].number
   }
 
+  // Both lists have the same pairs of position and key, and only one order of those is sorted.
   (a, b) = (was.map(line => (line.position, line.key)), now.map(line => (line.position, line.key)))
-  prove every line in was {
-    any other in now { other.key == line.key and other.position == line.position }
-  }
-
-  prove every line in now {
-    any other in was { other.key == line.key and other.position == line.position }
-  }
-
   prove every place in a { b.has(place) }
   prove every place in b { a.has(place) }
   same_members_sorted(a, b, (x, y) => x.0 < y.0 or (x.0 == y.0 and x.1 < y.1))
