@@ -63,6 +63,13 @@ is removed, or retired by an amendment, or if the assessor has kept it since the
 version was published. That keeps it with no cause, so amendments leave it in. `keep` can bring one
 back, but `adopt` refuses it.
 
+**Refreshing.** A refresh brings the draft's outdated conditions up to their clauses' latest versions,
+with the title, wording and causes that adopting would give. It adds, takes out and moves nothing. A
+condition stays as it is if its clause is withdrawn, or if the assessor has changed its title or
+wording, which only their own `adopt` gives up. One that's left with no cause is flagged `lost_cause`,
+unless it had been kept with none. That revision's draft alone has two lists of keys, in the draft's
+order: `refreshed`, and `still_outdated` for those that remain on an old version.
+
 **Revisions.** Each change to an application takes `?revision=N`, the revision that the assessor was
 looking at, and gets 409 if that isn't the latest. The reply is the new revision, whose `draft` has
 the numbered `conditions`, those `left_out`, the `moves` in numbering since the draft before, the
@@ -105,6 +112,7 @@ A change can be retried safely under an `Idempotency-Key` header.
 | `DELETE /applications/:id/conditions/:key` | | Removes one |
 | `POST /applications/:id/conditions/:key/keep` | | Keeps one, or brings it back |
 | `POST /applications/:id/conditions/:key/adopt` | | Takes a clause's latest wording, in place of any other |
+| `POST /applications/:id/refresh` | | Brings its outdated conditions up to date |
 | `POST /applications/:id/approval` | | Issues the approval |
 | `POST /applications/:id/withdrawal` | | Closes it with none |
 | **For its assessor, and managers** | | |
@@ -146,6 +154,11 @@ in src/assessment.stet. These hold of it, for any application and any library:
   any other. It's refused only if the application is closed, the clause to adopt is withdrawn, the
   condition isn't there, or the one to revise is out of the draft. Adding one takes a new key, and
   works until an open application has 200.
+- An open application can always be refreshed. Each condition in the draft with an old standard
+  wording then has the latest version's title, wording and causes, unless its clause is withdrawn.
+  Every other condition is just as it was. One that's left with no cause is flagged, unless the
+  assessor had kept it with none.
+- A refresh adds no condition to the draft, takes none out, and changes no number.
 - An open application's approval is issued exactly when each reference names a condition in the
   draft, no flag is waiting, no needed clause is missing, and each withdrawn clause in the draft was
   kept at its latest version. So wherever `[[key]]` is written in an approved condition, that key's
@@ -166,6 +179,8 @@ in src/assessment.stet. These hold of it, for any application and any library:
 - A condition is in `left_out` exactly when it's out of the draft, in `decisions_needed` exactly
   when it's flagged, and in `broken_references` exactly when it's in the draft and refers to one
   that isn't.
+- In a refresh's draft, `refreshed` has exactly the conditions whose version changed, and
+  `still_outdated` exactly those whose version is older than the library's.
 
 **Modifications** (`for_modification` in src/assessment.stet, and src/draft.stet):
 - A modification starts with exactly the approved application's conditions, each as it was, but with
@@ -184,6 +199,8 @@ in src/assessment.stet. These hold of it, for any application and any library:
 - The claim about `changes` is for an approval that lists each key once, as every draft is proved to.
   That the modification still has each of those keys is checked on every call. It's only tested that
   the right approval is loaded, and only for a modification.
+- The report of outdated clauses is SQL, so it's only tested that `still_outdated` agrees with it. So
+  are the order of a refresh's two lists, and that no other revision is given them.
 - They leave out `moves`, the order of `changes`, the details and order of the entries in `left_out`,
   `decisions_needed` and `broken_references`, and which reason a refusal gives and which clauses it
   names. Those are only tested.
@@ -213,12 +230,13 @@ commit one at a time.
 
 ### Only tested
 - Saving and loading, publishing clauses, and the report of outdated clauses. One test compares the
-  whole server with a plain model, on generated histories of amendments, edits, modifications and
-  changing clauses.
+  whole server with a plain model, on generated histories of amendments, edits, refreshes,
+  modifications and changing clauses.
 - The list of a development's approvals and which is in force, and the refusals of a modification.
 - Who may see and do what, on every route. Another test checks that no reply to an assessor depends
   on another's rewording, amendment or approval. Neither looks at how long a reply takes.
 - Revoking tokens, simultaneous requests and retries, and the refusal of a typed "condition 3".
 - The limit on a position, the refusal of a blank name, and upgrading older data.
 - Large inputs. test/largest.py takes the largest allowed application through the built program,
-  and test/largest_modification.py modifies its approval.
+  and test/largest_modification.py modifies its approval. slow/largest_refresh.py, which is run by
+  hand, republishes every clause and refreshes that modification.
