@@ -66,9 +66,10 @@ back, but `adopt` refuses it.
 **Refreshing.** A refresh brings the draft's outdated conditions up to their clauses' latest versions,
 with the title, wording and causes that adopting would give. It adds, takes out and moves nothing. A
 condition stays as it is if its clause is withdrawn, or if the assessor has changed its title or
-wording, which only their own `adopt` gives up. One that's left with no cause is flagged `lost_cause`,
-unless it had been kept with none. That revision's draft alone has two lists of keys, in the draft's
-order: `refreshed`, and `still_outdated` for those that remain on an old version.
+wording, which only their own `adopt` gives up. One that's brought up to date and then has no cause
+is flagged `lost_cause`, unless it had been kept with none. That revision's draft alone has two lists
+of keys, in the draft's order: `refreshed`, and `still_outdated` for those that remain on an old
+version.
 
 **Revisions.** Each change to an application takes `?revision=N`, the revision that the assessor was
 looking at, and gets 409 if that isn't the latest. The reply is the new revision, whose `draft` has
@@ -137,35 +138,37 @@ A change can be retried safely under an `Idempotency-Key` header.
 ### Proved
 
 **Changes.** Every route that changes an application's features, conditions or status calls `apply`,
-in src/assessment.stet. These hold of it, for any application and any library:
+in src/assessment.stet. These hold of it, for any application and any library of clauses. A
+condition's *causes* are the proposal's features that call for its clause.
 - An assessor's title and wording change only when they reword or adopt that very condition. No
   condition is ever deleted.
 - An open application can always be amended. Then each clause that a feature calls for is in the
   draft, unless the assessor had removed it, and a removed one that gains a cause is flagged. One
   that has lost its last cause is retired, or flagged if it was reworded, unless the assessor chose
-  to keep it with none. Nothing enters without a cause, or in an old standard wording.
-- An amendment drops a flag only if its reason has gone, and raises none without one. After it, a
-  condition's `causes` are exactly the features that call for its clause, as they are after adopting.
-- A condition that's in the draft with a cause never passes for one that was kept with none, unless
-  the assessor keeps it when its clause is withdrawn. That always leaves it with no cause.
+  to keep it with none. An amendment adds nothing without a cause, or in an old standard wording.
+- An amendment raises no flag without a reason. It drops one only if the reason has gone, or by
+  retiring a standard wording that was flagged `lost_cause`, as it can be after a refresh or adopting.
+- An amendment brings every condition's `causes` up to date. Adopting does that for the one adopted.
+- A condition that's in the draft because of a feature doesn't become one that's kept with no cause,
+  which amendments would leave in. The exception is keeping a withdrawn clause, which always does that.
 - An amendment never takes out a condition that the assessor reworded or wrote, and never puts back
   one that they removed. It moves nothing, and changes the wording of nothing that's in the draft.
 - Revising, removing, keeping or adopting a condition does what was asked, and changes nothing in
   any other. It's refused only if the application is closed, the clause to adopt is withdrawn, the
   condition isn't there, or the one to revise is out of the draft. Adding one takes a new key, and
-  works until an open application has 200.
+  works until an open application has 200 of the assessor's own.
 - An open application can always be refreshed. Each condition in the draft with an old standard
   wording then has the latest version's title, wording and causes, unless its clause is withdrawn.
-  Every other condition is just as it was. One that's left with no cause is flagged, unless the
-  assessor had kept it with none.
+  If that leaves it with no cause, it's flagged, unless the assessor had kept it with none. Every
+  other condition is just as it was, so a reworded or withdrawn one keeps the causes and flag it had.
 - A refresh adds no condition to the draft, takes none out, and changes no number.
 - An open application's approval is issued exactly when each reference names a condition in the
   draft, no flag is waiting, no needed clause is missing, and each withdrawn clause in the draft was
   kept at its latest version. So wherever `[[key]]` is written in an approved condition, that key's
   condition is in the approval too.
-- No approval has a withdrawn clause without a record that it was kept at that version. Only keeping
-  that very condition makes such a record. While the clause stays withdrawn, an amendment neither
-  drops the record nor takes the condition out.
+- An approval is issued with a withdrawn clause only if the assessor has kept that very condition at
+  the clause's latest version. While the clause stays withdrawn, an amendment neither undoes that
+  keep nor takes the condition out.
 - Only an approval or a withdrawal closes an application, and neither changes its conditions. A
   closed application never changes, and a refused change changes nothing.
 
@@ -183,19 +186,23 @@ in src/assessment.stet. These hold of it, for any application and any library:
   `still_outdated` exactly those whose version is older than the library's.
 
 **Modifications** (`for_modification` in src/assessment.stet, and src/draft.stet):
-- A modification starts with exactly the approved application's conditions, each as it was, but with
-  no record of a keep. From there it's changed by `apply`, so its first draft loses none of the
-  assessor's words or removals, and a withdrawn clause has to be kept again.
+- A modification starts with exactly the approved application's conditions, each as it was, except
+  that a withdrawn clause has to be kept again. From there it's changed by `apply`, so its first
+  draft loses none of the assessor's words, removals, or conditions that they kept with no cause.
 - Each condition whose number, title, wording or text differs from the approval's, or that's in only
   one of the two, has one entry in `changes`, with the right kind and numbers. No other has one.
 
 ### Where the proofs stop
 - They're about an application in memory, and calls that return. It's only tested that a route loads
   the right rows, passes on the right change and the latest library, and saves and sends the result.
+  A route can also refuse a request first, as for a stale revision or an unknown feature.
+- When keeping or adopting brings back a condition that has a cause, or gives a cause to one that had
+  none, it's only tested that the very next amendment can retire it.
 - A keep is known to come after a withdrawal by the clause's version. It's only tested that each
   change to a clause makes a new one.
 - Finding every `[[key]]` is proved for a wording whose double brackets are well formed. That's
-  checked at run time, on each wording that's sent.
+  checked at run time, on each wording that's sent. Nothing is proved about a number that's typed
+  in plain words, so an approval that says "clause 3" can point to the wrong condition.
 - The claim about `changes` is for an approval that lists each key once, as every draft is proved to.
   That the modification still has each of those keys is checked on every call. It's only tested that
   the right approval is loaded, and only for a modification.
