@@ -6,6 +6,7 @@ import server/db { Schema }
 import server/scenarios { Reply, TestClient, as_user }
 import server/test_db
 import ./database
+import ./draft { Draft }
 import ./main
 import ./samples
 
@@ -95,6 +96,38 @@ pub fn with_approval(scene: fn(TestClient)) {
     _ = change(ann, 1, "POST", "conditions", `{"title":"Trees","wording":"Keep them."}`)
     expect keys_of(change(ann, 1, "POST", "approval")) == ["fence", "filling", "own-1"]
     scene(ann)
+  })
+}
+
+// Ann has lodged DA-1 with a pool, so its draft is the fence and then the bond, which reads "Pay.".
+pub fn with_bond(scene: fn(TestClient)) {
+  with_server(() => {
+    for key in ["drive", "pool"] { _ = manager().put("/features/{key}", `{"name":"A feature"}`) }
+    _ = publish_clause("fence", 10, "Fence the water.", ["pool"])
+    _ = publish_bond("Pay.", ["pool"])
+
+    ann = add_assessor("ann")
+    expect keys_of(lodge_as(ann, "DA-1", ["pool"])) == ["fence", "bond"]
+    scene(ann)
+  })
+}
+
+// Returns the bond's version. `is_withdrawn` is only sent if it's given.
+pub fn publish_bond(wording: Str, triggers: List<Text>, is_withdrawn: Bool? = none) -> Int {
+  var body = json.object().put("title", "Bond").put("wording", wording).put("position", 20)
+  if is_withdrawn is some(sent) { body = body.put("is_withdrawn", sent) }
+  manager().put("/clauses/bond", body.put("triggers", triggers).finish()).int_at("version")
+}
+
+pub fn withdraw_bond() -> Int { publish_bond("Pay.", ["pool"], is_withdrawn: true) }
+
+// Returns each condition's number, key, version, text and causes, and then its flag if it has one.
+pub fn summary_of(reply: Reply) -> List<Text> {
+  draft = json.decode<Draft>(reply.json_at("draft"))
+  draft.conditions.map(line => {
+    flag = draft.decisions_needed.first_where(entry => entry.key == line.key)
+    "{line.number} {line.key} v{line.clause_version else 0} {line.text} [{line.causes.join(" ")}]"
+      + (flag.map(entry => " {entry.reason}") else "")
   })
 }
 

@@ -1,0 +1,60 @@
+// The causes that a keep gives a condition, when its clause has changed since the last amendment.
+import json
+import keys
+import server/scenarios { Reply, TestClient }
+import ./scenes { change, keys_of, modify_as, publish_bond, summary_of, with_bond, withdraw_bond }
+
+with scenarios
+with Keys, keys.KeyChecks = scenes.test_keys()
+
+fn keep_bond(ann: TestClient) -> Reply { change(ann, 1, "POST", "conditions/bond/keep") }
+fn approve(ann: TestClient) -> Reply { change(ann, 1, "POST", "approval") }
+
+fn amend(ann: TestClient, features: List<Text>) -> Reply {
+  change(ann, 1, "POST", "amendments", json.object().put("features", features).finish())
+}
+
+fn expect_both_retired(reply: Reply) {
+  expect keys_of(reply).is_empty() and reply.json_at("draft.decisions_needed") == "[]"
+  for index in 0..2 {
+    expect reply.text_at("draft.left_out.{index}.reason") == "retired"
+  }
+}
+
+test "a retired clause that's kept while a feature calls for it goes when that feature does" {
+  with_bond(ann => {
+    _ = withdraw_bond()
+    expect keys_of(amend(ann, ["pool"])) == ["fence"]
+    _ = publish_bond("Pay $900.", ["pool"], is_withdrawn: false)
+    expect approve(ann).text_at("code") == "clause_missing"
+
+    expect summary_of(keep_bond(ann))[1] == "2 bond v1 Pay. [pool]"
+    expect_both_retired(amend(ann, []))
+  })
+}
+
+test "it goes from a modification too" {
+  with_bond(ann => {
+    _ = amend(ann, ["drive"])
+    _ = publish_bond("Pay.", ["pool", "drive"])
+    expect summary_of(keep_bond(ann)) == ["1 bond v1 Pay. [drive]"]
+    expect approve(ann).status() == 201
+
+    modified = modify_as(ann, 1, "DA-1/A", [])
+    expect_both_retired(modified)
+    expect modified.json_at("draft.changes") == `[{"key":"bond","kind":"deleted","from":1}]`
+  })
+}
+
+test "a clause that's kept when no feature calls for it stays, until it gains a cause and loses it" {
+  with_bond(ann => {
+    if each(true, false) { _ = change(ann, 1, "DELETE", "conditions/bond") }
+    _ = publish_bond("Pay.", ["drive"])
+    expect summary_of(keep_bond(ann))[1] == "2 bond v1 Pay. []"
+    expect summary_of(amend(ann, ["pool"]))[1] == "2 bond v1 Pay. []"
+
+    expect summary_of(amend(ann, ["drive"])) == ["1 bond v1 Pay. [drive]"]
+    last = amend(ann, ["pool"])
+    expect keys_of(last) == ["fence"] and last.text_at("draft.left_out.0.reason") == "retired"
+  })
+}
