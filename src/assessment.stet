@@ -60,6 +60,16 @@ spec fn rewords(change: Change, key: Text) -> Bool {
   }
 }
 
+// Whether the assessor chooses to have this condition, though no feature calls for it.
+spec fn wants_without_cause(change: Change, key: Text, features: [Text]) -> Bool {
+  match change {
+    :keep(named, none) => named == key
+    :keep(named, some(clause)) | :adopt(named, clause) =>
+      named == key and not is_needed(clause, features)
+    else => false
+  }
+}
+
 spec fn keeps_withdrawn(change: Change, key: Text) -> Bool {
   change is :keep(named, some(clause)) and named == key and clause.is_withdrawn
 }
@@ -101,8 +111,15 @@ pub fn Assessment.apply(edit self, change: Change) {
       and (fails or (@conditions.get(key) is some(now) and is_edited_as_asked(was, now, change)))
   }
 
-  claim if succeeds and change is :adopt(key, clause) {
+  claim if succeeds and change is :adopt(key, clause) | :keep(key, some(clause)) {
     @conditions.get(key) is some(now) and has_exact_causes(now, clause, @features)
+  }
+
+  // Amendments never retire a `kept` condition, so no change makes it that while it has a cause.
+  claim every key, now in @conditions {
+    if now.standing == :kept and (old @conditions).get(key)?.standing != :kept {
+      wants_without_cause(change, key, @features) or change is :add(_, _, _)
+    }
   }
 
   // Amendments never retire a `kept` condition. So one that the assessor last saw in the draft with

@@ -205,7 +205,7 @@ pub fn File.perform(edit self, action: Action, shelf: Shelf) -> Text? {
     :keep(name) => {
       edit entry = @entries[name.key]
       entry.kept_under = shelf.latest.get(name.key)
-      if entry.kept_under?.is_withdrawn == true { entry.causes = [] }
+      if shelf.latest.get(name.key) is some(latest) { entry.causes = latest.causes(@features) }
       entry.confirm()
     }
     :adopt(name) => {
