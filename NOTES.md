@@ -25,6 +25,8 @@
 12. A refresh never adds a condition to the draft, takes one out, or changes its number.
 13. Straight after a refresh, `still_outdated` names exactly the clauses that the report of outdated
     clauses lists for that application.
+14. Straight after a keep, that condition's causes are exactly the proposal's features that call for
+    its clause.
 
 ## Other rules
 - A draft is ordered by `position`, and then by key. An assessor's own condition that's sent with

@@ -57,6 +57,10 @@ the next amendment retires it unless the assessor keeps it.
 The assessor decides a flag by keeping, adopting or removing the condition. They mend a broken reference by
 rewording or removing the condition that has it, or by keeping or adopting the one that it names.
 
+**Keeping.** A keep gives a condition the causes that its clause's latest triggers and the proposal's
+features give now, whatever the draft showed, and even if it was left out. With a cause, it follows
+the features. With none, it's kept with no cause. Its words, version and position stay.
+
 **Withdrawn clauses.** While the draft has a clause that a manager has withdrawn, reworded or not,
 the approval gets 409 `clause_withdrawn`, which names each one. The way is clear once the condition
 is removed, or retired by an amendment, or if the assessor has kept it since the clause's latest
@@ -148,9 +152,11 @@ condition's *causes* are the proposal's features that call for its clause.
   to keep it with none. An amendment adds nothing without a cause, or in an old standard wording.
 - An amendment raises no flag without a reason. It drops one only if the reason has gone, or by
   retiring a standard wording that was flagged `lost_cause`, as it can be after a refresh or adopting.
-- An amendment brings every condition's `causes` up to date. Adopting does that for the one adopted.
-- A condition that's in the draft because of a feature doesn't become one that's kept with no cause,
-  which amendments would leave in. The exception is keeping a withdrawn clause, which always does that.
+- An amendment brings every condition's `causes` up to date. Keeping or adopting does that for the
+  one that it names, and if that has a cause, it follows the features from then on.
+- A clause only becomes one that's kept with no cause, which amendments leave in, when the assessor
+  keeps or adopts it and no feature calls for it. If the draft showed it with a cause, only keeping
+  does that. A keep with no cause always does.
 - An amendment never takes out a condition that the assessor reworded or wrote, and never puts back
   one that they removed. It moves nothing, and changes the wording of nothing that's in the draft.
 - Revising, removing, keeping or adopting a condition does what was asked, and changes nothing in
@@ -196,8 +202,6 @@ condition's *causes* are the proposal's features that call for its clause.
 - They're about an application in memory, and calls that return. It's only tested that a route loads
   the right rows, passes on the right change and the latest library, and saves and sends the result.
   A route can also refuse a request first, as for a stale revision or an unknown feature.
-- When keeping or adopting brings back a condition that has a cause, or gives a cause to one that had
-  none, it's only tested that the very next amendment can retire it.
 - A keep is known to come after a withdrawal by the clause's version. It's only tested that each
   change to a clause makes a new one.
 - Finding every `[[key]]` is proved for a wording whose double brackets are well formed. That's

@@ -70,8 +70,8 @@ spec fn wants_without_cause(change: Change, key: Text, features: [Text]) -> Bool
   }
 }
 
-spec fn keeps_withdrawn(change: Change, key: Text) -> Bool {
-  change is :keep(named, some(clause)) and named == key and clause.is_withdrawn
+spec fn keeps_unneeded(change: Change, key: Text, features: [Text]) -> Bool {
+  change is :keep(named, some(clause)) and named == key and not is_needed(clause, features)
 }
 
 // Every change comes through here, so these claims also cover a kind that's added later.
@@ -112,7 +112,9 @@ pub fn Assessment.apply(edit self, change: Change) {
   }
 
   claim if succeeds and change is :adopt(key, clause) | :keep(key, some(clause)) {
-    @conditions.get(key) is some(now) and has_exact_causes(now, clause, @features)
+    @conditions.get(key) is some(now)
+      and has_exact_causes(now, clause, @features)
+      and (now.causes.is_empty() or now.standing == :triggered)
   }
 
   // Amendments never retire a `kept` condition, so no change makes it that while it has a cause.
@@ -122,11 +124,10 @@ pub fn Assessment.apply(edit self, change: Change) {
     }
   }
 
-  // Amendments never retire a `kept` condition. So one that the assessor last saw in the draft with
-  // a cause can't become that, since they haven't been asked whether they want it without one.
-  // Keeping a withdrawn clause does say that they want it.
+  // Nor does one that the assessor last saw in the draft with a cause become that, since they
+  // haven't been asked whether they want it without one. Keeping it does say that they want it.
   claim every key, was in old @conditions {
-    if is_shown_with_cause(was) and not keeps_withdrawn(change, key) {
+    if is_shown_with_cause(was) and not keeps_unneeded(change, key, @features) {
       @conditions.get(key)?.standing != :kept
     }
   }
@@ -442,11 +443,8 @@ spec fn is_edited_as_asked(before: Condition?, now: Condition, change: Change) -
 
 spec fn is_kept(was: Condition, now: Condition, clause: Clause?) -> Bool {
   now.kept_at_version == clause?.version
-    and if clause?.is_withdrawn == true {
-      now.standing == :kept and now.causes.is_empty()
-    } else {
-      now.standing.is_in_draft and now.causes == was.causes
-    }
+    and now.standing == (if now.causes.is_empty() { :kept } else { :triggered })
+    and (clause is not none or now.causes == was.causes)
 }
 
 // New words are marked as the assessor's, which is what protects them from then on.
@@ -535,8 +533,8 @@ fn Assessment.revise(edit self, key: Str, parts: Edit) {
 fn Assessment.keep(edit self, key: Str, clause: Clause?) {
   edit condition = @condition(key)
 
-  // A withdrawn clause has no causes, though the draft shows its old ones until an amendment.
-  if clause?.is_withdrawn == true { condition.causes = [] }
+  // The draft's causes may be from an older version of the clause.
+  if clause is some(latest) { condition.causes = latest.causes(@features) }
   condition.kept_at_version = clause?.version
   condition.keep()
 }
