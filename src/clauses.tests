@@ -1,6 +1,9 @@
 import keys
 import server/scenarios
-import ./scenes { add_assessor, manager, publish_clause, with_library }
+import ./scenes {
+  add_assessor, keys_of, lodge_as, manager, publish_bond, publish_clause, summary_of, with_bond,
+  with_library, withdraw_bond,
+}
 
 with scenarios
 with Keys, keys.KeyChecks = scenes.test_keys()
@@ -46,5 +49,28 @@ test "a clause whose key reads like a typed number can be referred to" {
   with_library(() => {
     expect publish_clause("condition12", 1, "Latch it.", []).status() == 200
     expect publish_clause("gate", 2, "See [[condition12]].", []).status() == 200
+  })
+}
+
+// ## Withdrawing and reinstating
+
+test "correcting a withdrawn clause doesn't reinstate it" {
+  with_bond(ann => {
+    expect withdraw_bond() == 2
+    for _ in 0..2 { expect publish_bond("Pay it.", ["pool"]) == 3 }
+    expect ann.get("/clauses/bond/versions").json_at("items.0.clause.is_withdrawn") == "true"
+    expect keys_of(lodge_as(ann, "DA-2", ["pool"])) == ["fence"]
+
+    expect publish_bond("Pay it.", ["pool"], is_withdrawn: false) == 4
+    expect summary_of(lodge_as(ann, "DA-3", ["pool"]))[1] == "2 bond v4 Pay it. [pool]"
+  })
+}
+
+test "a null neither reinstates a clause nor passes for leaving the field out" {
+  with_bond(_ => {
+    _ = withdraw_bond()
+    body = `{"title":"Bond","wording":"Pay it.","position":20,"triggers":[],"is_withdrawn":null}`
+    refused = manager().put("/clauses/bond", body)
+    expect refused.status() == 400 and refused.text_at("field") == "is_withdrawn"
   })
 }
