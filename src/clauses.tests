@@ -1,3 +1,4 @@
+import json
 import keys
 import server/scenarios
 import ./scenes {
@@ -72,5 +73,35 @@ test "a null neither reinstates a clause nor passes for leaving the field out" {
     body = `{"title":"Bond","wording":"Pay it.","position":20,"triggers":[],"is_withdrawn":null}`
     refused = manager().put("/clauses/bond", body)
     expect refused.status() == 400 and refused.text_at("field") == "is_withdrawn"
+  })
+}
+
+data Publication { is_reworded: Bool, has_drive: Bool, is_withdrawn: Bool? }
+type Publications = List<Publication> where it.size <= 8
+
+test "a clause is withdrawn exactly when the last request to say either way said so" (
+  sent: Publications,
+) {
+  set_time_limit(5m)
+  with_bond(ann => {
+    var latest: Publication? = none, version = 0
+    for index, request in sent {
+      is_withdrawn = sent[..=index].filter_map(each => each.is_withdrawn).last() else false
+      published = Publication { ..request, is_withdrawn }
+      if latest != published { version += 1 }
+      latest = published
+
+      // The first request makes a new clause.
+      triggers: List<Text> = if request.has_drive { ["drive", "pool"] } else { ["pool"] }
+      var body = json.object()
+        .put("title", "Gate")
+        .put("wording", if request.is_reworded { "Lock it." } else { "Latch it." })
+        .put("position", 30)
+        .put("triggers", triggers)
+
+      if request.is_withdrawn is some(said) { body = body.put("is_withdrawn", said) }
+      expect manager().put("/clauses/gate", body.finish()).int_at("version") == version
+      expect keys_of(lodge_as(ann, "DA-1/{index}", ["pool"])).has("gate") == not is_withdrawn
+    }
   })
 }

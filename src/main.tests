@@ -83,13 +83,13 @@ fn expect_same_as_report(refresh: Reply, id: Int) {
 
 fn Shire.publish(edit self, key: Str, change: ClauseChange) {
   sent = @shelf.changed(key, change)
-  body = json.object()
+  var body = json.object()
     .put("title", sent.title)
     .put("wording", sent.sentence.wording())
     .put("position", sent.position)
     .put("triggers", sent.triggers)
-    .put("is_withdrawn", sent.is_withdrawn)
 
+  if change is :set_withdrawn(is_withdrawn) { body = body.put("is_withdrawn", is_withdrawn) }
   reply = manager().put("/clauses/{key}", body.finish())
   refusal = @shelf.publish(key, sent)
   expect_answer(reply, 200, refusal)
