@@ -27,6 +27,7 @@
     clauses lists for that application.
 14. Straight after a keep, that condition's causes are exactly the proposal's features that call for
     its clause.
+15. A withdrawn clause is reinstated only by a request that says so in as many words.
 
 ## Other rules
 - A draft is ordered by `position`, and then by key. An assessor's own condition that's sent with
@@ -35,6 +36,7 @@
 - A position that's sent is from 0 to 1,000,000,000. One that's chosen for the assessor can be past
   that, so a `PATCH` also accepts the position that the condition already has.
 - Any change to a clause makes a new version, even to its position. Sending it unchanged doesn't.
+- A clause that's sent with a null for `is_withdrawn` gets 400.
 - A clause's new position doesn't move a condition that an application already has, even if the
   assessor adopts the new version or refreshes the draft.
 - A clause that's outdated but not withdrawn doesn't stop an approval, even if its triggers have

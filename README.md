@@ -61,7 +61,11 @@ rewording or removing the condition that has it, or by keeping or adopting the o
 features give now, whatever the draft showed, and even if it was left out. With a cause, it follows
 the features. With none, it's kept with no cause. Its words, version and position stay.
 
-**Withdrawn clauses.** While the draft has a clause that a manager has withdrawn, reworded or not,
+**Withdrawn clauses.** A manager withdraws a clause by publishing it with `"is_withdrawn": true`, and
+only `"is_withdrawn": false` reinstates it. Leaving that field out leaves the clause as it was, and a
+new one starts in use.
+
+While the draft has a clause that a manager has withdrawn, reworded or not,
 the approval gets 409 `clause_withdrawn`, which names each one. The way is clear once the condition
 is removed, or retired by an amendment, or if the assessor has kept it since the clause's latest
 version was published. That keeps it with no cause, so amendments leave it in. `keep` can bring one
@@ -240,9 +244,9 @@ withdrawn clauses, since a rule that reads the library would have the changes to
 commit one at a time.
 
 ### Only tested
-- Saving and loading, publishing clauses, and the report of outdated clauses. One test compares the
-  whole server with a plain model, on generated histories of amendments, edits, refreshes,
-  modifications and changing clauses.
+- Saving and loading, publishing, withdrawing and reinstating clauses, and the report of outdated
+  clauses. One test compares the whole server with a plain model, on generated histories of
+  amendments, edits, refreshes, modifications and changing clauses.
 - The list of a development's approvals and which is in force, and the refusals of a modification.
 - Who may see and do what, on every route. Another test checks that no reply to an assessor depends
   on another's rewording, amendment or approval. Neither looks at how long a reply takes.

@@ -40,13 +40,15 @@ pub fn library(edit tx: Tx) -> Library {
   )
 }
 
-data NewClause is Json {
+data NewClause {
   title: Title,
   wording: Wording,
   position: Position,
   triggers: FeatureKeys,
-  is_withdrawn: Bool = false,
+  is_withdrawn: Bool? = none,  // If it's left out, the clause stays withdrawn or in use.
 }
+
+NewClause is Json { null_is_none = false }
 
 data Published is Json { version: Int }
 
@@ -60,7 +62,7 @@ fn publish(manager: Staff<Text>, edit tx: Tx, key: Key, new: NewClause) -> Publi
     wording: new.wording,
     position: new.position,
     triggers: features.checked(edit tx, "triggers", new.triggers),
-    is_withdrawn: new.is_withdrawn,
+    is_withdrawn: new.is_withdrawn else latest?.is_withdrawn else false,
   }
 
   // Sending a clause again as it is mustn't make the applications that use it outdated.
