@@ -80,6 +80,13 @@ pub fn change(assessor: TestClient, id: Int, method: Str, path: Str, body: Str =
   assessor.call(method, "/applications/{id}/{path}?revision={revision}", body)
 }
 
+// Keeps a condition at the application's latest revision, with `even_if_withdrawn` in the query.
+pub fn keep_saying(assessor: TestClient, id: Int, key: Str, even_if_withdrawn: Str) -> Reply {
+  revision = manager().get("/applications/{id}").int_at("revision")
+  query = "revision={revision}&even_if_withdrawn={even_if_withdrawn}"
+  assessor.post("/applications/{id}/conditions/{key}/keep?{query}", "")
+}
+
 // Ann has approved DA-1, after rewording the fence, removing the bond and adding her own condition.
 pub fn with_approval(scene: fn(TestClient)) {
   with_server(() => {

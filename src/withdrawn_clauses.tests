@@ -7,7 +7,8 @@ import server/db
 import server/scenarios { Reply, TestClient }
 import server/test_db
 import ./scenes {
-  add_assessor, amend_as, keys_of, lodge_as, manager, named_in, publish_clause, with_server,
+  add_assessor, amend_as, keep_saying, keys_of, lodge_as, manager, named_in, publish_clause,
+  summary_of, with_bond, with_server, withdraw_bond,
 }
 
 with scenarios
@@ -51,6 +52,7 @@ fn change(ann: TestClient, method: Str, path: Str, body: Str = "") -> Reply {
 }
 
 fn keep(ann: TestClient, key: Str) -> Reply { change(ann, "POST", "conditions/{key}/keep") }
+fn keep_anyway(ann: TestClient, key: Str) -> Reply { keep_saying(ann, 1, key, "true") }
 fn resend_features(ann: TestClient) -> Reply { amend_as(ann, revision(ann), ["pool"]) }
 fn approve(ann: TestClient) -> Reply { change(ann, "POST", "approval") }
 
@@ -191,6 +193,97 @@ test "a refusal can name a whole library of the longest keys" {
       _ = db.execute("update clause set is_withdrawn = true")
       expect_refusal(approve(ann), "clause_withdrawn", longest)
     }
+  })
+}
+
+// ## Asking to keep one
+
+test "a withdrawn clause isn't kept to mend a reference unless the request says so" {
+  with_bond(ann => {
+    _ = change(ann, "POST", "conditions", `{"title":"Bond","wording":"See condition [[bond]]."}`)
+    _ = change(ann, "DELETE", "conditions/bond")
+    _ = withdraw_bond()
+    expect_refusal(keep(ann, "bond"), "clause_withdrawn", ["bond"])
+    expect revision(ann) == 3
+
+    path = "/applications/1/conditions/bond/keep"
+    expect add_assessor("bob").post("{path}?revision=3", "").status() == 404
+    expect_refusal(ann.post("{path}?revision=2", ""), "stale_revision")
+
+    expect summary_of(keep_anyway(ann, "bond"))[1] == "2 bond v1 Pay. []"
+    issued = approve(ann)
+    expect issued.status() == 201
+    expect issued.text_at("draft.conditions.2.text") == "See condition 2."
+  })
+}
+
+test "nor is it kept to decide a flag, and asking for another condition doesn't count" {
+  with_bond(ann => {
+    _ = change(ann, "PATCH", "conditions/bond", `{"wording":"Pay $500."}`)
+    _ = withdraw_bond()
+    expect summary_of(change(ann, "POST", "refresh"))[1] == "2 bond v1 Pay $500. [pool]"
+    flagged: List<Text> = [
+      "1 fence v1 Fence the water. [pool]",
+      "2 bond v1 Pay $500. [] lost_cause",
+    ]
+    expect summary_of(resend_features(ann)) == flagged
+
+    expect_refusal(keep(ann, "bond"), "clause_withdrawn", ["bond"])
+    expect_refusal(keep_saying(ann, 1, "bond", "false"), "clause_withdrawn", ["bond"])
+    expect keep_saying(ann, 1, "bond", "maybe").status() == 400
+
+    expect summary_of(keep_anyway(ann, "fence")) == flagged
+    _ = keep_anyway(ann, "bond")
+    expect_issued(approve(ann), ["fence", "bond"])
+  })
+}
+
+test "both refusals say how to keep it, and a refused keep doesn't use up its idempotency key" {
+  with_bond(ann => {
+    _ = withdraw_bond()
+    retrying = ann.with_header("idempotency-key", "k")
+    for refused in [approve(ann), keep(retrying, "bond")] {
+      expect_refusal(refused, "clause_withdrawn", ["bond"])
+      expect refused.text_at("error").contains("even_if_withdrawn=true")
+    }
+
+    expect keep_anyway(retrying, "bond").status() == 200
+  })
+}
+
+test "even_if_withdrawn is true or false, and nothing else" {
+  with_bond(ann => {
+    _ = withdraw_bond()
+    for key in ["bond", "fence"] {
+      for said in ["", "1", "0", "on", "yes", "TRUE", "true%20", "false&even_if_withdrawn=true"] {
+        refused = keep_saying(ann, 1, key, said)
+        expect refused.status() == 400 and refused.text_at("field") == "even_if_withdrawn"
+      }
+    }
+
+    expect revision(ann) == 1
+  })
+}
+
+test "a keep's other refusals come first, whatever it says" {
+  with_bond(ann => {
+    said = each("true", "false", "maybe")
+    _ = lodge_as(ann, "DA-2", [])
+    _ = withdraw_bond()
+    expect keep_saying(add_assessor("bob"), 1, "bond", said).status() == 404
+    expect keep_saying(ann, 2, "bond", said).status() == 404
+
+    stale = ann.post("/applications/1/conditions/bond/keep?revision=2&even_if_withdrawn={said}", "")
+    expect_refusal(stale, "stale_revision")
+
+    _ = change(ann, "POST", "withdrawal")
+    expect_refusal(keep_saying(ann, 1, "bond", said), "closed")
+  })
+}
+
+test "a keep that was saved before it had to say so still counts" {
+  scenes.with_old_rows(24, [kept_long_ago, "update condition set kept_at_version = 2"], () => {
+    expect_issued(approve(manager()), ["bond"])
   })
 }
 
