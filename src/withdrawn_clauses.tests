@@ -294,13 +294,13 @@ type Event =
   | amend(has_pool: Bool)
   | reword
   | remove
-  | keep
+  | keep(even_if_withdrawn: Bool?)
   | adopt
 
 type Events = List<Event> where it.size <= 16
 
 // This goes only by the order of the requests, and knows nothing of standings, causes or versions.
-test "a withdrawn clause is approved only if it's kept afterwards" (events: Events) {
+test "a withdrawn clause is approved only if that's asked for afterwards" (events: Events) {
   set_time_limit(5m)
   with_pool(ann => {
     var published = (false, false), is_kept_since = false, has_own_words = false
@@ -320,7 +320,22 @@ test "a withdrawn clause is approved only if it's kept afterwards" (events: Even
           _ = change(ann, "DELETE", "conditions/bond")
           has_own_words = false
         }
-        :keep => is_kept_since = keep(ann, "bond").status() == 200
+        :keep(said) => {
+          before = revision(ann)
+          reply = if said is some(flag) {
+            keep_saying(ann, 1, "bond", "{flag}")
+          } else {
+            keep(ann, "bond")
+          }
+
+          if published.0 and said != true {
+            expect_refusal(reply, "clause_withdrawn", ["bond"])
+            expect revision(ann) == before
+          } else {
+            expect reply.status() == 200
+            is_kept_since = true
+          }
+        }
         :adopt => {
           if change(ann, "POST", "conditions/bond/adopt").status() == 200 { has_own_words = false }
         }
