@@ -27,7 +27,7 @@
     clauses lists for that application.
 14. Straight after a keep, that condition's causes are exactly the proposal's features that call for
     its clause.
-15. A withdrawn clause is reinstated only by a request that says so in as many words.
+15. A withdrawn clause is reinstated, or kept, only by a request that says so in as many words.
 
 ## Other rules
 - A draft is ordered by `position`, and then by key. An assessor's own condition that's sent with
@@ -49,9 +49,12 @@
 - A removal is preserved: the clause stays out, and is flagged if an amendment gives it a new cause.
 - An amendment goes by the latest triggers. A withdrawn clause has none, and can't be adopted.
 - Any new version of a withdrawn clause has to be kept again, even one that only changes its words.
-  A keep that was saved before the program recorded their versions doesn't count.
+  A keep that was saved before the program recorded their versions doesn't count. One that was saved
+  before it had to say `even_if_withdrawn` does.
 - A keep of a withdrawn clause outlasts a handover, but a modification doesn't inherit it. The clause
   stays in the modification's draft, and has to be kept again.
+- A keep's refusals come in this order: 404 for the application, `stale_revision`, `closed`, 404 for
+  the condition, 400 for `even_if_withdrawn`, and `clause_withdrawn`.
 - An approval's refusals come in this order: `broken_reference`, `decision_needed`, `clause_missing`
   and `clause_withdrawn`. The last two messages end with their clauses' keys, in order of key.
 - If the library has come to call for a clause since the last amendment, the approval is refused

@@ -65,11 +65,14 @@ the features. With none, it's kept with no cause. Its words, version and positio
 only `"is_withdrawn": false` reinstates it. Leaving that field out leaves the clause as it was, and a
 new one starts in use.
 
-While the draft has a clause that a manager has withdrawn, reworded or not,
-the approval gets 409 `clause_withdrawn`, which names each one. The way is clear once the condition
-is removed, or retired by an amendment, or if the assessor has kept it since the clause's latest
-version was published. That keeps it with no cause, so amendments leave it in. `keep` can bring one
-back, but `adopt` refuses it.
+While the draft has a withdrawn clause, reworded or not, the approval gets 409 `clause_withdrawn`,
+which names each one. The way is clear once the condition is removed, or retired by an amendment, or
+if the assessor has kept it since the clause's latest version was published.
+
+Keeping one, in the draft or left out, also gets 409 `clause_withdrawn`, unless the query has
+`even_if_withdrawn=true`. Then it's kept with no cause, so amendments leave it in. That parameter is
+`true` or `false`, or else gets 400, and makes no difference to other conditions. `adopt` always
+refuses a withdrawn clause.
 
 **Refreshing.** A refresh brings the draft's outdated conditions up to their clauses' latest versions,
 with the title, wording and causes that adopting would give. It adds, takes out and moves nothing. A
@@ -119,7 +122,7 @@ A change can be retried safely under an `Idempotency-Key` header.
 | `POST /applications/:id/conditions` | `title`, `wording`, `position`? | Adds the assessor's own |
 | `PATCH /applications/:id/conditions/:key` | `title`?, `wording`?, `position`? | Rewords or moves one |
 | `DELETE /applications/:id/conditions/:key` | | Removes one |
-| `POST /applications/:id/conditions/:key/keep` | | Keeps one, or brings it back |
+| `POST /applications/:id/conditions/:key/keep` | | Keeps one, or brings it back. A withdrawn clause needs `even_if_withdrawn=true` in the query |
 | `POST /applications/:id/conditions/:key/adopt` | | Takes a clause's latest wording, in place of any other |
 | `POST /applications/:id/refresh` | | Brings its outdated conditions up to date |
 | `POST /applications/:id/approval` | | Issues the approval |
@@ -165,8 +168,9 @@ condition's *causes* are the proposal's features that call for its clause.
   one that they removed. It moves nothing, and changes the wording of nothing that's in the draft.
 - Revising, removing, keeping or adopting a condition does what was asked, and changes nothing in
   any other. It's refused only if the application is closed, the clause to adopt is withdrawn, the
-  condition isn't there, or the one to revise is out of the draft. Adding one takes a new key, and
-  works until an open application has 200 of the assessor's own.
+  condition isn't there, the one to revise is out of the draft, or the one to keep is withdrawn and
+  the request doesn't say to keep it even so. Adding one takes a new key, and works until an open
+  application has 200 of the assessor's own.
 - An open application can always be refreshed. Each condition in the draft with an old standard
   wording then has the latest version's title, wording and causes, unless its clause is withdrawn.
   If that leaves it with no cause, it's flagged, unless the assessor had kept it with none. Every
@@ -177,8 +181,9 @@ condition's *causes* are the proposal's features that call for its clause.
   kept at its latest version. So wherever `[[key]]` is written in an approved condition, that key's
   condition is in the approval too.
 - An approval is issued with a withdrawn clause only if the assessor has kept that very condition at
-  the clause's latest version. While the clause stays withdrawn, an amendment neither undoes that
-  keep nor takes the condition out.
+  the clause's latest version. A keep of a withdrawn clause is only recorded if it says
+  `even_if_withdrawn`. While the clause stays withdrawn, an amendment neither undoes that keep nor
+  takes the condition out.
 - Only an approval or a withdrawal closes an application, and neither changes its conditions. A
   closed application never changes, and a refused change changes nothing.
 
@@ -251,7 +256,8 @@ commit one at a time.
 - Who may see and do what, on every route. Another test checks that no reply to an assessor depends
   on another's rewording, amendment or approval. Neither looks at how long a reply takes.
 - Revoking tokens, simultaneous requests and retries, and the refusal of a typed "condition 3".
-- The limit on a position, the refusal of a blank name, and upgrading older data.
+- The limit on a position, the refusal of a blank name, reading `even_if_withdrawn` from the query,
+  and upgrading older data.
 - Large inputs. test/largest.py takes the largest allowed application through the built program,
   and test/largest_modification.py modifies its approval. slow/largest_refresh.py, which is run by
   hand, republishes every clause and refreshes that modification.

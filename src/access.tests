@@ -94,6 +94,7 @@ test "no reply to an assessor depends on what another has done" {
       _ = bo.post("{path}/amendments{query}", `{"features":[]}`)
       _ = bo.post("{path}/conditions{query}", words)
       _ = bo.post("{path}/conditions/crossover/keep{query}", "")
+      _ = bo.post("{path}/conditions/crossover/keep{query}&even_if_withdrawn=maybe", "")
       _ = bo.post("{path}/refresh{query}", "")
       _ = bo.post("{path}/approval{query}", "")
       _ = bo.post("{path}/withdrawal{query}", "")

@@ -34,7 +34,8 @@ pub type Change =
   | add(title: Text, wording: Text, position: Int?)
   | revise(key: Text, parts: Edit)
   | remove(key: Text)
-  | keep(key: Text, clause: Clause?)  // A condition of the assessor's own has no clause.
+  // A condition of the assessor's own has no clause.
+  | keep(key: Text, clause: Clause?, even_if_withdrawn: Bool)
   | adopt(key: Text, clause: Clause)
   | refresh(library: Library)
   | approve(library: Library)
@@ -46,6 +47,7 @@ pub type Refusal =
   | not_in_draft
   | too_many_conditions
   | clause_withdrawn
+  | withdrawn_not_asked_for(key: Text)
   | broken_reference
   | decision_needed
   | clause_missing(keys: List<Text>)
@@ -63,15 +65,15 @@ spec fn rewords(change: Change, key: Text) -> Bool {
 // Whether the assessor chooses to have this condition, though no feature calls for it.
 spec fn wants_without_cause(change: Change, key: Text, features: [Text]) -> Bool {
   match change {
-    :keep(named, none) => named == key
-    :keep(named, some(clause)) | :adopt(named, clause) =>
+    :keep(named, none, _) => named == key
+    :keep(named, some(clause), _) | :adopt(named, clause) =>
       named == key and not is_needed(clause, features)
     else => false
   }
 }
 
 spec fn keeps_unneeded(change: Change, key: Text, features: [Text]) -> Bool {
-  change is :keep(named, some(clause)) and named == key and not is_needed(clause, features)
+  change is :keep(named, some(clause), _) and named == key and not is_needed(clause, features)
 }
 
 // Every change comes through here, so these claims also cover a kind that's added later.
@@ -111,7 +113,7 @@ pub fn Assessment.apply(edit self, change: Change) {
       and (fails or (@conditions.get(key) is some(now) and is_edited_as_asked(was, now, change)))
   }
 
-  claim if succeeds and change is :adopt(key, clause) | :keep(key, some(clause)) {
+  claim if succeeds and change is :adopt(key, clause) | :keep(key, some(clause), _) {
     @conditions.get(key) is some(now)
       and has_exact_causes(now, clause, @features)
       and (now.causes.is_empty() or now.standing == :triggered)
@@ -132,12 +134,14 @@ pub fn Assessment.apply(edit self, change: Change) {
     }
   }
 
-  // Only the assessor's request to keep that very condition is recorded as one.
+  // Only the assessor's request to keep that very condition is recorded as one. If its clause is
+  // withdrawn, the request has to say so.
   claim every key, now in @conditions {
     now.kept_at_version is none
       or now.kept_at_version == (old @conditions).get(key)?.kept_at_version
-      or (change is :keep(named, clause)
+      or (change is :keep(named, clause, even_if_withdrawn)
         and named == key
+        and (even_if_withdrawn or clause?.is_withdrawn != true)
         and now.kept_at_version == clause?.version)
   }
 
@@ -204,7 +208,7 @@ pub fn Assessment.apply(edit self, change: Change) {
     :add(title, wording, position) => @add(title, wording, position)
     :revise(key, parts) => @revise(key, parts)
     :remove(key) => @condition(key).remove()
-    :keep(key, clause) => @keep(key, clause)
+    :keep(key, clause, even_if_withdrawn) => @keep(key, clause, even_if_withdrawn)
     :adopt(key, clause) => @adopt(key, clause)
     :refresh(library) => @refresh(library)
     :approve(library) => @approve(library)
@@ -402,7 +406,7 @@ spec fn keeps_work(was: Condition, now: Condition) -> Bool {
 
 spec fn edited_key(change: Change) -> Text? {
   match change {
-    :revise(key, _) | :remove(key) | :keep(key, _) | :adopt(key, _) => key
+    :revise(key, _) | :remove(key) | :keep(key, _, _) | :adopt(key, _) => key
     :amend(_, _) | :add(_, _, _) | :refresh(_) | :approve(_) | :withdraw => none
   }
 }
@@ -410,6 +414,7 @@ spec fn edited_key(change: Change) -> Text? {
 spec fn can_edit(condition: Condition?, change: Change) -> Bool {
   match change {
     :adopt(_, clause) => not clause.is_withdrawn
+    :keep(_, some(clause), false) => condition is not none and not clause.is_withdrawn
     :revise(_, _) => condition?.standing.is_in_draft == true
     else => condition is not none
   }
@@ -436,7 +441,7 @@ spec fn is_edited_as_asked(before: Condition?, now: Condition, change: Change) -
     :revise(_, parts) => is_revised(was, now, parts)
     :remove(_) =>
       now.standing == :removed and is_settled and is_same_otherwise and now.causes == was.causes
-    :keep(_, clause) => is_kept(was, now, clause) and is_settled and is_same_otherwise
+    :keep(_, clause, _) => is_kept(was, now, clause) and is_settled and is_same_otherwise
     else => false
   }
 }
@@ -530,8 +535,11 @@ fn Assessment.revise(edit self, key: Str, parts: Edit) {
   }
 }
 
-fn Assessment.keep(edit self, key: Str, clause: Clause?) {
+fn Assessment.keep(edit self, key: Str, clause: Clause?, even_if_withdrawn: Bool) {
   edit condition = @condition(key)
+  if clause?.is_withdrawn == true and not even_if_withdrawn {
+    fail Refusal.withdrawn_not_asked_for(key)
+  }
 
   // The draft's causes may be from an older version of the clause.
   if clause is some(latest) { condition.causes = latest.causes(@features) }

@@ -73,7 +73,7 @@ fn change_for(action: Action, library: Library) -> Change? {
     :retitle(name, heading) => :revise(name.key, Edit { title: heading.text })
     :move(name, place) => :revise(name.key, Edit { position: place.position })
     :remove(name) => :remove(name.key)
-    :keep(name) => :keep(name.key, library.get(name.key))
+    :keep(name, even_if_withdrawn) => :keep(name.key, library.get(name.key), even_if_withdrawn)
     :adopt(name) => :adopt(name.key, try library.get(name.key))
     :refresh => :refresh(library)
   }
@@ -84,7 +84,7 @@ fn refusal_of(edit current: Assessment, change: Change) -> Text? {
     return match refusal {
       :no_such_condition => "not_found"
       :clause_missing(_) => "clause_missing"
-      :withdrawn_in_draft(_) => "clause_withdrawn"
+      :withdrawn_in_draft(_) | :withdrawn_not_asked_for(_) => "clause_withdrawn"
       else => "{refusal}"
     }
   }

@@ -56,9 +56,32 @@ fn remove(assessor: SignedIn<Text>, edit tx: Tx, id: Int, key: Key, seen: Seen) 
   revisions.make(edit tx, assessor, id, seen, :remove(key))
 }
 
-fn keep(assessor: SignedIn<Text>, edit tx: Tx, id: Int, key: Key, seen: Seen) -> Saved {
+// A Bool would take other words for true too, such as "1".
+type TrueOrFalse = Text where it == "true" or it == "false", "must be true or false"
+data Keeping is http.Query { even_if_withdrawn: TrueOrFalse = "false" }
+
+fn keep(
+  assessor: SignedIn<Text>,
+  edit tx: Tx,
+  id: Int,
+  key: Key,
+  seen: Seen,
+  query: http.Later<Keeping>,
+) -> Saved {
   clause = clauses.find(edit tx, key)
-  revisions.make(edit tx, assessor, id, seen, :keep(key, clause))
+  keeping = query.read() catch unreadable {
+    // The refusals that don't depend on this parameter come first.
+    revisions.check(edit tx, assessor, id, seen, :keep(key, clause, even_if_withdrawn: true))
+    fail unreadable
+  }
+
+  revisions.make(
+    edit tx,
+    assessor,
+    id,
+    seen,
+    :keep(key, clause, keeping.even_if_withdrawn == "true"),
+  )
 }
 
 fn adopt(assessor: SignedIn<Text>, edit tx: Tx, id: Int, key: Key, seen: Seen) -> Saved {

@@ -33,7 +33,8 @@ fn send(assessor: TestClient, id: Int, revision: Int, action: Action) -> Reply {
       assessor.patch("{path}/{name.key}{query}", body.finish())
     }
     :remove(name) => assessor.delete("{path}/{name.key}{query}")
-    :keep(name) => assessor.post("{path}/{name.key}/keep{query}", "")
+    :keep(name, false) => assessor.post("{path}/{name.key}/keep{query}", "")
+    :keep(name, true) => assessor.post("{path}/{name.key}/keep{query}&even_if_withdrawn=true", "")
     :adopt(name) => assessor.post("{path}/{name.key}/adopt{query}", "")
     :refresh => assessor.post("/applications/{id}/refresh{query}", "")
   }
@@ -188,7 +189,8 @@ test "the server agrees with a plain model" (first: Proposal, steps: Steps, last
     shire.expect_approvals()
 
     // This reads Bo's conditions from their rows, which the steps should have left alone.
-    _ = shire.bos.perform(:keep(:fence), shire.shelf)
-    expect_draft(bo.post("/applications/2/conditions/fence/keep?revision=1", ""), shire.bos)
+    keep = Action.keep(:fence, even_if_withdrawn: true)
+    _ = shire.bos.perform(keep, shire.shelf)
+    expect_draft(send(bo, 2, 1, keep), shire.bos)
   })
 }

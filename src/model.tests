@@ -67,7 +67,7 @@ pub type Action =
   | retitle(Name, Heading)
   | move(Name, Place)
   | remove(Name)
-  | keep(Name)
+  | keep(Name, even_if_withdrawn: Bool)
   | adopt(Name)
   | refresh
 
@@ -202,7 +202,7 @@ pub fn File.perform(edit self, action: Action, shelf: Shelf) -> Text? {
       entry.is_shown = false
       entry.removed_despite = entry.causes
     }
-    :keep(name) => {
+    :keep(name, _) => {
       edit entry = @entries[name.key]
       entry.kept_under = shelf.latest.get(name.key)
       if shelf.latest.get(name.key) is some(latest) { entry.causes = latest.causes(@features) }
@@ -226,7 +226,12 @@ fn File.refusal(self, action: Action, shelf: Shelf) -> Text? {
     :amend(_) | :refresh => none
     :add(_, _) => if @entries.has("own-200") { "too_many_conditions" } else { none }
     :adopt(name) => if shelf.latest[name.key].is_withdrawn { "clause_withdrawn" } else { none }
-    :remove(name) | :keep(name) => if @entries.has(name.key) { none } else { "not_found" }
+    :remove(name) => if @entries.has(name.key) { none } else { "not_found" }
+    :keep(name, even_if_withdrawn) => {
+      if not @entries.has(name.key) { return "not_found" }
+      latest = try shelf.latest.get(name.key)
+      if latest.is_withdrawn and not even_if_withdrawn { "clause_withdrawn" } else { none }
+    }
     :reword(name, _) | :retitle(name, _) | :move(name, _) => {
       entry = @entries.get(name.key) else return "not_found"
       if entry.is_shown { none } else { "not_in_draft" }

@@ -6,7 +6,8 @@ import server/scenarios { Reply, TestClient, wait }
 import server/test_db
 import ./draft { Draft }
 import ./scenes {
-  add_account, add_assessor, change, keys_of, lodge_as, manager, modify_as, named_in, with_approval,
+  add_account, add_assessor, change, keep_saying, keys_of, lodge_as, manager, modify_as, named_in,
+  with_approval,
 }
 
 with scenarios
@@ -176,7 +177,7 @@ test "a withdrawn clause that was kept stays in the next draft, and has to be ke
   with_approval(ann => {
     _ = modify_as(ann, 1, "DA-1/A", ["pool"])
     publish("filling", 30, "Meet condition [[fence]].", ["pool"], is_withdrawn: true)
-    _ = change(ann, 2, "POST", "conditions/filling/keep")
+    _ = keep_saying(ann, 2, "filling", "true")
     expect approve(ann, 2).status() == 201
 
     lodged = modify_as(ann, 2, "DA-1/B", ["pool"])
@@ -185,7 +186,7 @@ test "a withdrawn clause that was kept stays in the next draft, and has to be ke
     expect_refusal(refused, "clause_withdrawn")
     expect named_in(refused) == ["filling"]
 
-    _ = change(ann, 3, "POST", "conditions/filling/keep")
+    _ = keep_saying(ann, 3, "filling", "true")
     expect approve(ann, 3).status() == 201
     expect approvals_of(ann, 1) == [("DA-1", false), ("DA-1/A", false), ("DA-1/B", true)]
   })
@@ -376,7 +377,7 @@ test "a keep of a withdrawn clause does outlast a handover" {
     bob = add_assessor("bob")
     _ = modify_as(ann, 1, "DA-1/A", ["pool"])
     publish("filling", 30, "Meet condition [[fence]].", ["pool"], is_withdrawn: true)
-    _ = change(ann, 2, "POST", "conditions/filling/keep")
+    _ = keep_saying(ann, 2, "filling", "true")
     _ = manager().put("/applications/2/assessor", `{"assessor_id":3}`)
     expect approve(bob, 2).status() == 201
   })

@@ -5,8 +5,8 @@ import tasks
 import server/scenarios { Reply, TestClient }
 import ./draft { Draft }
 import ./scenes {
-  add_assessor, amend_as, change, keys_of, lodge_as, manager, modify_as, named_in, publish_clause,
-  with_server,
+  add_assessor, amend_as, change, keep_saying, keys_of, lodge_as, manager, modify_as, named_in,
+  publish_clause, with_server,
 }
 
 with scenarios
@@ -100,7 +100,7 @@ test "a withdrawn clause stays as it is, and doesn't stop the others" {
     expect_lists(reply, ["fence"], ["bond"])
     expect approve(ann).text_at("code") == "clause_withdrawn"
 
-    _ = keep_bond(ann)
+    _ = keep_saying(ann, 1, "bond", "true")
     issued = approve(ann)
     expect issued.status() == 201 and has_neither_list(issued)
   })
@@ -228,7 +228,7 @@ test "a flagged or kept condition that gains a cause follows the features again"
 test "a keep of a withdrawn clause outlasts a refresh" {
   with_pool(ann => {
     withdraw_bond()
-    _ = keep_bond(ann)
+    _ = keep_saying(ann, 1, "bond", "true")
     expect_lists(refresh(ann), [], ["bond"])
     expect reported() == ["DA-1 bond"]
     expect approve(ann).status() == 201

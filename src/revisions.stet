@@ -25,18 +25,13 @@ data Header is Row { id: Int, status: Status, features: List<Text>, revision: In
 data ConditionRow is Row { key: Text, condition: Condition }
 
 pub fn make(edit tx: Tx, assessor: SignedIn<Text>, id: Int, seen: Seen, change: Change) -> Saved {
-  applications = access.own_applications(assessor)
-  header = error.found(tx.find_for_update<Header>(applications, id))
-  if header.revision != seen.revision {
-    fail error.conflict("That isn't the application's latest revision.", code: "stale_revision")
-  }
-
+  header = header_as_seen(edit tx, assessor, id, seen)
   before = load(edit tx, access.own_conditions(assessor), header)
   var after = copy before
   after.apply(change) catch refusal { fail error_for(refusal) }
 
   revision = header.revision + 1
-  tx.save(applications, header, Header {
+  tx.save(access.own_applications(assessor), header, Header {
     ..copy header,
     status: after.status,
     features: after.features,
@@ -52,6 +47,22 @@ pub fn make(edit tx: Tx, assessor: SignedIn<Text>, id: Int, seen: Seen, change: 
     """)
 
   http.Noted { note: (), reply: RevisionId { application_id: id, revision } }
+}
+
+// Fails if `make` would refuse this change, and saves nothing.
+pub fn check(edit tx: Tx, assessor: SignedIn<Text>, id: Int, seen: Seen, change: Change) {
+  header = header_as_seen(edit tx, assessor, id, seen)
+  var tried = load(edit tx, access.own_conditions(assessor), header)
+  tried.apply(change) catch refusal { fail error_for(refusal) }
+}
+
+fn header_as_seen(edit tx: Tx, assessor: SignedIn<Text>, id: Int, seen: Seen) -> Header {
+  header = error.found(tx.find_for_update<Header>(access.own_applications(assessor), id))
+  if header.revision != seen.revision {
+    fail error.conflict("That isn't the application's latest revision.", code: "stale_revision")
+  }
+
+  header
 }
 
 // Copies an approved application's conditions to its new modification, before that has a revision.
@@ -110,7 +121,7 @@ fn describe(change: Change) -> Text {
     :add(_, _, _) => "add a condition"
     :revise(key, _) => "revise {key}"
     :remove(key) => "remove {key}"
-    :keep(key, _) => "keep {key}"
+    :keep(key, _, _) => "keep {key}"
     :adopt(key, _) => "adopt {key}"
     :refresh(_) => "refresh"
     :approve(_) => "approve"
@@ -127,6 +138,11 @@ fn error_for(refusal: Refusal) -> error.Error {
     :too_many_conditions =>
       error.conflict("There's no room for another condition.", code: "too_many_conditions")
     :clause_withdrawn => error.conflict("That clause has been withdrawn.", code: "clause_withdrawn")
+    :withdrawn_not_asked_for(key) => errors.conflict_naming(
+      "Add even_if_withdrawn=true to the query to keep this clause, which has been withdrawn:",
+      [key],
+      code: "clause_withdrawn",
+    )
     :broken_reference =>
       error.conflict("A condition refers to one that isn't in the draft.", code: "broken_reference")
     :decision_needed =>
@@ -137,7 +153,7 @@ fn error_for(refusal: Refusal) -> error.Error {
       code: "clause_missing",
     )
     :withdrawn_in_draft(keys) => errors.conflict_naming(
-      "Remove or keep each clause in the draft that has been withdrawn:",
+      "Remove each withdrawn clause in the draft, or keep it with even_if_withdrawn=true:",
       keys,
       code: "clause_withdrawn",
     )

@@ -16,7 +16,7 @@ pub fn amendment(take features: List<Text>) -> Change { :amend(features, library
 
 pub fn rewording(key: Str, wording: Str) -> Change { :revise(key, Edit { wording }) }
 
-pub fn keeping(key: Str) -> Change { :keep(key, library.get(key)) }
+pub fn keeping(key: Str) -> Change { :keep(key, library.get(key), even_if_withdrawn: false) }
 
 pub fn after(changes: [Change]) -> Assessment {
   var assessment = Assessment {}

@@ -78,7 +78,7 @@ test "a withdrawn clause stops the approval until an amendment retires it" {
 test "a withdrawn clause that's kept has no cause, and outlasts an amendment" {
   with_pool(ann => {
     withdraw(:bond)
-    kept = keep(ann, "bond")
+    kept = keep_anyway(ann, "bond")
     expect keys_of(kept) == ["fence", "bond"] and kept.json_at("draft.conditions.1.causes") == "[]"
     expect kept.json_at("draft.decisions_needed") == "[]"
 
@@ -96,7 +96,7 @@ test "a withdrawn clause that was reworded stops the approval too, and keeps its
     expect resend_features(ann).text_at("draft.decisions_needed.0.reason") == "lost_cause"
     expect_refusal(approve(ann), "decision_needed")
 
-    _ = keep(ann, "bond")
+    _ = keep_anyway(ann, "bond")
     issued = approve(ann)
     expect_issued(issued, ["fence", "bond"])
     expect issued.text_at("draft.conditions.1.text") == "Pay $500."
@@ -122,12 +122,12 @@ test "adopting and keeping a clause before it's withdrawn doesn't let it into th
 test "a clause that's withdrawn a second time has to be kept again" {
   with_pool(ann => {
     withdraw(:bond)
-    _ = keep(ann, "bond")
+    _ = keep_anyway(ann, "bond")
     publish(:bond)
     withdraw(:bond)
     expect_refusal(approve(ann), "clause_withdrawn", ["bond"])
 
-    _ = keep(ann, "bond")
+    _ = keep_anyway(ann, "bond")
     expect_issued(approve(ann), ["fence", "bond"])
   })
 }
@@ -150,11 +150,28 @@ test "a keep at the same time as the withdrawal only counts if it saw the withdr
   with_pool(ann => {
     keeper = each(0, 1)
     _ = tasks.map_index(2, index => {
-      if index == keeper { expect keep(ann, "bond").status() == 200 } else { withdraw(:bond) }
+      if index == keeper {
+        expect keep_anyway(ann, "bond").status() == 200
+      } else {
+        withdraw(:bond)
+      }
     })
 
     saw_withdrawal = ann.get("/applications/1/draft").json_at("draft.conditions.1.causes") == "[]"
     expect approve(ann).status() == if saw_withdrawal { 201 } else { 409 }
+  })
+}
+
+test "one that doesn't ask for a withdrawn clause never counts, whichever comes first" {
+  with_pool(ann => {
+    keeper = each(0, 1)
+    _ = tasks.map_index(2, index => {
+      if index != keeper { return withdraw(:bond) }
+      reply = keep(ann, "bond")
+      if reply.status() != 200 { expect_refusal(reply, "clause_withdrawn", ["bond"]) }
+    })
+
+    expect_refusal(approve(ann), "clause_withdrawn", ["bond"])
   })
 }
 
@@ -172,7 +189,7 @@ const kept_long_ago: Sql = """
 test "a keep from before their versions were recorded doesn't count" {
   scenes.with_old_rows(23, [kept_long_ago], () => {
     expect_refusal(approve(manager()), "clause_withdrawn", ["bond"])
-    _ = keep(manager(), "bond")
+    _ = keep_anyway(manager(), "bond")
     expect_issued(approve(manager()), ["bond"])
   })
 }

@@ -55,9 +55,9 @@ def timed(method, path, body=None, status=200):
     return reply
 
 
-def change(method, path, body=None, status=200, application=1):
+def change(method, path, body=None, status=200, application=1, query=""):
     revision = call("GET", f"/applications/{application}")["revision"]
-    return timed(method, f"/applications/{application}/{path}?revision={revision}", body, status)
+    return timed(method, f"/applications/{application}/{path}?revision={revision}{query}", body, status)
 
 
 def expect_refusal(code, clauses):
@@ -102,7 +102,9 @@ def run():
 
     publish(0, 1, is_withdrawn=True)
     expect_refusal("clause_withdrawn", ["c0"])
-    change("POST", "conditions/c0/keep")
+    assert change("POST", "conditions/c0/keep", status=409)["code"] == "clause_withdrawn"
+    change("POST", "conditions/c0/keep", status=400, query="&even_if_withdrawn=maybe")
+    change("POST", "conditions/c0/keep", query="&even_if_withdrawn=true")
     issued = change("POST", "approval", status=201)
     assert call("GET", "/applications/1/approval") == issued
 
