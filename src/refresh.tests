@@ -6,7 +6,7 @@ import server/scenarios { Reply, TestClient }
 import ./draft { Draft }
 import ./scenes {
   add_assessor, amend_as, change, keep_saying, keys_of, lodge_as, manager, modify_as, named_in,
-  publish_clause, with_server,
+  publish_bond, publish_clause, summary_of, with_bond, with_server,
 }
 
 with scenarios
@@ -197,6 +197,39 @@ test "a refresh leaves the assessor's words, and takes a condition that they onl
     expect draft_in(reply).conditions[1..] == draft_in(edited).conditions[1..]
     expect_lists(reply, ["bond"], ["fence"])
     expect reported() == ["DA-1 fence"]
+  })
+}
+
+test "a reworded condition's causes and flag follow its clause, and its words don't" {
+  with_bond(ann => {
+    _ = change(ann, 1, "PATCH", "conditions/bond", `{"wording":"Pay $500."}`)
+    _ = publish_bond("Pay.", ["drive"])
+    reply = refresh(ann)
+    expect summary_of(reply)[1] == "2 bond v1 Pay $500. [] lost_cause"
+    expect_lists(reply, [], ["bond"])
+    expect approve(ann).text_at("code") == "decision_needed"
+
+    _ = publish_bond("Pay.", ["pool"])
+    expect summary_of(refresh(ann))[1] == "2 bond v1 Pay $500. [pool]"
+
+    _ = publish_bond("Pay.", ["drive"])
+    _ = refresh(ann)
+    _ = keep_bond(ann)
+    expect summary_of(refresh(ann))[1] == "2 bond v1 Pay $500. []"
+    expect approve(ann).status() == 201
+  })
+}
+
+test "a retitled condition that was kept with no cause follows the features once it has one" {
+  with_bond(ann => {
+    _ = change(ann, 1, "PATCH", "conditions/bond", `{"title":"Surety"}`)
+    _ = publish_bond("Pay.", ["drive"])
+    _ = keep_bond(ann)
+    _ = publish_bond("Pay $900.", ["pool"])
+    reply = refresh(ann)
+    expect summary_of(reply)[1] == "2 bond v1 Pay. [pool]"
+    expect reply.text_at("draft.conditions.1.title") == "Surety"
+    expect summary_of(amend_as(ann, 4, [])) == ["1 bond v1 Pay. [] lost_cause"]
   })
 }
 
