@@ -158,6 +158,17 @@ pub fn Assessment.apply(edit self, change: Change) {
     }
   }
 
+  // Nor does it leave a false cause on an outdated condition, whoever wrote its words.
+  claim if succeeds and change is :refresh(library) {
+    every key, clause in library {
+      if (old @conditions).get(key) is some(was) and is_due_for_refresh(was, clause) {
+        @conditions.get(key) is some(now)
+          and has_exact_causes(now, clause, @features)
+          and (now.flag() is none) == (is_needed(clause, @features) or was.standing == :kept)
+      }
+    }
+  }
+
   // A condition of the assessor's own takes a new key, and nothing else changes.
   claim if succeeds and change is :add(title, wording, position) {
     @features == old @features and @has_added_own(old self, title, wording, position)
@@ -574,6 +585,11 @@ spec fn Assessment.has_refreshed(self, before: Assessment, library: Library) -> 
       now == was
     }
   }
+}
+
+spec fn is_due_for_refresh(condition: Condition, clause: Clause) -> Bool {
+  is_old = condition.clause_version is some(version) and version < clause.version
+  is_old and condition.standing is :triggered | :kept and not clause.is_withdrawn
 }
 
 // An old standard wording in the draft takes the latest version, unless that's withdrawn. Nothing

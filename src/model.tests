@@ -271,14 +271,20 @@ fn File.refresh(edit self, shelf: Shelf) {
     was = copy @entries[key]
     latest = shelf.latest.get(key) else continue
     if was.version == latest.number { continue }
-    if was.is_reworded or latest.is_withdrawn {
+    if latest.is_withdrawn {
       still_outdated.push(key)
       continue
     }
 
-    @take_standard(key, latest)
+    if was.is_reworded {
+      @entries[key].causes = latest.causes(@features)
+      still_outdated.push(key)
+    } else {
+      @take_standard(key, latest)
+      refreshed.push(key)
+    }
+
     if was.is_confirmed { @entries[key].confirm() }
-    refreshed.push(key)
   }
 
   @refreshed = refreshed
