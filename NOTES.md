@@ -1,9 +1,7 @@
 # Notes
 
 ## Open questions
-- Is it right that a refresh skips an outdated condition that the assessor has reworded or retitled?
-  Its ticket doesn't mention those, and adopting would overwrite their words. So rule 1 wins: the
-  condition stays as it is, and is listed in `still_outdated`.
+None.
 
 ## What must always hold
 1. An assessor's wording is never overwritten automatically.

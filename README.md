@@ -76,11 +76,11 @@ refuses a withdrawn clause.
 
 **Refreshing.** A refresh brings the draft's outdated conditions up to their clauses' latest versions,
 with the title, wording and causes that adopting would give. It adds, takes out and moves nothing. A
-condition stays as it is if its clause is withdrawn, or if the assessor has changed its title or
-wording, which only their own `adopt` gives up. One that's brought up to date and then has no cause
-is flagged `lost_cause`, unless it had been kept with none. That revision's draft alone has two lists
-of keys, in the draft's order: `refreshed`, and `still_outdated` for those that remain on an old
-version.
+condition stays as it is if its clause is withdrawn. One that the assessor has reworded or retitled
+gets only the causes, and keeps its words and version until their own `adopt`. One that's refreshed in
+either way and then has no cause is flagged `lost_cause`, unless it had been kept with none. That
+revision's draft alone has two lists of keys, in the draft's order: `refreshed` for those that took a
+new version, and `still_outdated` for those that remain on an old one.
 
 **Revisions.** Each change to an application takes `?revision=N`, the revision that the assessor was
 looking at, and gets 409 if that isn't the latest. The reply is the new revision, whose `draft` has
@@ -171,10 +171,11 @@ condition's *causes* are the proposal's features that call for its clause.
   condition isn't there, the one to revise is out of the draft, or the one to keep is withdrawn and
   the request doesn't say to keep it even so. Adding one takes a new key, and works until an open
   application has 200 of the assessor's own.
-- An open application can always be refreshed. Each condition in the draft with an old standard
-  wording then has the latest version's title, wording and causes, unless its clause is withdrawn.
-  If that leaves it with no cause, it's flagged, unless the assessor had kept it with none. Every
-  other condition is just as it was, so a reworded or withdrawn one keeps the causes and flag it had.
+- An open application can always be refreshed. Each outdated condition in the draft then has the
+  latest version's causes, unless its clause is withdrawn. It's flagged exactly if that leaves it with
+  none, unless the assessor had kept it with none. A standard wording takes that version's title and
+  wording too, and the assessor's words keep their version. Every other condition is just as it was,
+  so a withdrawn one keeps the causes and flag it had.
 - A refresh adds no condition to the draft, takes none out, and changes no number.
 - An open application's approval is issued exactly when each reference names a condition in the
   draft, no flag is waiting, no needed clause is missing, and each withdrawn clause in the draft was

@@ -28,6 +28,7 @@ def run():
 
     draft = change("POST", "refresh", application=2)["draft"]
     assert draft["refreshed"] == CLAUSES[2:] and draft["still_outdated"] == CLAUSES[:2]
+    assert draft["conditions"][1]["title"] == "u" * 200 and draft["conditions"][1]["causes"] == FEATURES[1:]
     assert [line["clause"] for line in call("GET", "/outdated-clauses")["items"]] == CLAUSES[:2]
     assert [line["key"] for line in draft["conditions"]] == [line["key"] for line in before["conditions"]]
     assert [entry["key"] for entry in draft["changes"]] == CLAUSES[1:]

@@ -592,8 +592,8 @@ spec fn is_due_for_refresh(condition: Condition, clause: Clause) -> Bool {
   is_old and condition.standing is :triggered | :kept and not clause.is_withdrawn
 }
 
-// An old standard wording in the draft takes the latest version, unless that's withdrawn. Nothing
-// else changes at all.
+// An outdated condition in the draft takes the latest version's causes, unless that's withdrawn. A
+// standard wording takes its words too. Nothing else changes at all.
 spec fn is_refreshed(
   before: Condition?,
   after: Condition?,
@@ -602,16 +602,18 @@ spec fn is_refreshed(
 ) -> Bool {
   was = before else return after is none
   now = after else return false
-  is_old = was.clause_version is some(version) and version < clause.version
-  if not is_old or was.is_edited or was.standing is :retired | :removed or clause.is_withdrawn {
-    return now == was
-  }
+  if not is_due_for_refresh(was, clause) { return now == was }
 
   stays_kept = was.standing == :kept and not is_needed(clause, features)
-  is_standard(now, clause)
+  has_right_words = if was.is_edited {
+    has_same_words(was, now) and now.kept_at_version == was.kept_at_version
+  } else {
+    is_standard(now, clause) and now.kept_at_version is none
+  }
+
+  has_right_words
     and has_exact_causes(now, clause, features)
     and now.position == was.position
-    and now.kept_at_version is none
     and now.standing == if stays_kept { :kept } else { :triggered }
 }
 

@@ -125,20 +125,19 @@ table next_standing(standing: Standing, has_cause: Bool, is_edited: Bool) -> Sta
   :retired   | false | _     => :retired
 }
 
-// An assessor's words are only replaced when they adopt that very clause.
 pub fn Condition.can_be_refreshed(self, clause: Clause) -> Bool {
   is_outdated = @clause_version is some(version) and version < clause.version
-  is_outdated and @standing.is_in_draft and not @is_edited and not clause.is_withdrawn
+  is_outdated and @standing.is_in_draft and not clause.is_withdrawn
 }
 
-// Returns this condition in its clause's latest version. Unlike adopting, that decides nothing, so
-// with no cause it's flagged unless the assessor had already kept it with none.
+// Returns this condition brought up to its clause's latest version. Unlike adopting, that decides
+// nothing, so with no cause it's flagged unless the assessor had already kept it with none.
 pub fn Condition.refreshed(self, clause: Clause, causes: List<Text>) -> Condition {
-  Condition {
-    ..Condition.standard(clause, causes),
-    position: @position,
-    standing: if causes.is_empty() { @standing } else { :triggered },
-  }
+  standing = if causes.is_empty() { @standing } else { Standing.triggered }
+
+  // An assessor's words are only replaced when they adopt that very clause.
+  if @is_edited { return Condition { ..self, standing, causes } }
+  Condition { ..Condition.standard(clause, causes), position: @position, standing }
 }
 
 // Puts it in the draft, or confirms that it stays there.

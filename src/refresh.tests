@@ -194,7 +194,9 @@ test "a refresh leaves the assessor's words, and takes a condition that they onl
 
     reply = refresh(ann)
     expect lines_in(reply)[0] == "1 bond v2 Pay $900."
-    expect draft_in(reply).conditions[1..] == draft_in(edited).conditions[1..]
+    var expected = copy draft_in(edited).conditions
+    expected[1].causes = []  // The pool no longer calls for the fence.
+    expect draft_in(reply).conditions[1..] == expected[1..]
     expect_lists(reply, ["bond"], ["fence"])
     expect reported() == ["DA-1 fence"]
   })
