@@ -178,6 +178,18 @@ pub fn Assessment.apply(edit self, change: Change) {
     succeeds == any number in 1..=200 { not (old @conditions).has("own-{number}") }
   }
 
+  // So a condition that's added later never takes over a reference in words that the assessor
+  // wrote.
+  claim every key, now in @conditions {
+    if now.is_edited and now.wording != (old @conditions).get(key)?.wording {
+      not is_well_formed(now.wording) or every target: Text {
+        if cites(now.wording, target) and target.starts_with("own-") {
+          (old @conditions).has(target)
+        }
+      }
+    }
+  }
+
   // An approval that's asked for is issued, unless one of these stands in its way.
   claim if old @status == :open and change is :approve(library) {
     (@status == :approved) == @is_ready(library) and succeeds == (@status == :approved)

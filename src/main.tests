@@ -44,7 +44,7 @@ fn expect_answer(reply: Reply, success: Int, refusal: Text?) {
   expect reply.status() == match refusal {
     none => success
     some("not_found") => 404
-    some("reserved_key" | "unknown_clause") => 400
+    some("reserved_key" | "unknown_clause" | "unknown_condition") => 400
     some(_) => 409
   }
 

@@ -222,6 +222,12 @@ pub fn File.perform(edit self, action: Action, shelf: Shelf) -> Text? {
 fn File.refusal(self, action: Action, shelf: Shelf) -> Text? {
   if action is :adopt(name) and not shelf.latest.has(name.key) { return "not_found" }
   if @status != :open { return "closed" }
+  if @refusal_for_key(action, shelf) is some(code) { return code }
+  is_citing_own = action is :add(:see(:own), _) | :reword(_, :see(:own))
+  if is_citing_own and not @entries.has("own-1") { "unknown_condition" } else { none }
+}
+
+fn File.refusal_for_key(self, action: Action, shelf: Shelf) -> Text? {
   match action {
     :amend(_) | :refresh => none
     :add(_, _) => if @entries.has("own-200") { "too_many_conditions" } else { none }
