@@ -37,6 +37,9 @@ the `wording`, and not the `text`. A typed "condition 3" is refused in a wording
 would go stale, and so is a `[missing: key]` that was copied from the `text`. For a number that never
 changes, as in another permit, a wording can have `condition [[=3]]`.
 
+Adding or rewording gets 400 `unknown_condition` if the wording refers to a key that begins with
+`own-` and that the application doesn't already have. Removed and inherited conditions count as there.
+
 Only `[[key]]` is renumbered and checked at the approval. "Clause 3" or "condition three" is taken
 for plain words.
 
@@ -168,9 +171,12 @@ condition's *causes* are the proposal's features that call for its clause.
   one that they removed. It moves nothing, and changes the wording of nothing that's in the draft.
 - Revising, removing, keeping or adopting a condition does what was asked, and changes nothing in
   any other. It's refused only if the application is closed, the clause to adopt is withdrawn, the
-  condition isn't there, the one to revise is out of the draft, or the one to keep is withdrawn and
-  the request doesn't say to keep it even so. Adding one takes a new key, and works until an open
-  application has 200 of the assessor's own.
+  condition isn't there, the one to revise is out of the draft, the one to keep is withdrawn and the
+  request doesn't say to keep it even so, or the wording refers to an unknown `own-` key. Adding one
+  takes a new key. It's refused only if the application is closed or has 200 of the assessor's own,
+  or for such a reference.
+- When an assessor writes a new wording, each `own-` key that it refers to was already in the
+  application. So a condition that's added later never takes over that reference.
 - An open application can always be refreshed. Each outdated condition in the draft then has the
   latest version's causes, unless its clause is withdrawn. It's flagged exactly if that leaves it with
   none, unless the assessor had kept it with none. A standard wording takes that version's title and

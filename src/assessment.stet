@@ -46,6 +46,7 @@ pub type Refusal =
   | no_such_condition
   | not_in_draft
   | too_many_conditions
+  | unknown_condition(keys: List<Text>)
   | clause_withdrawn
   | withdrawn_not_asked_for(key: Text)
   | broken_reference
@@ -109,7 +110,7 @@ pub fn Assessment.apply(edit self, change: Change) {
   // It does what was asked, and is refused only if that can't be done.
   claim if old @status == :open and edited_key(change) is some(key) {
     was = (old @conditions).get(key)
-    succeeds == can_edit(was, change)
+    succeeds == (can_edit(was, change) and not (old self).sends_unknown_key(change))
       and (fails or (@conditions.get(key) is some(now) and is_edited_as_asked(was, now, change)))
   }
 
@@ -137,8 +138,7 @@ pub fn Assessment.apply(edit self, change: Change) {
   // Only the assessor's request to keep that very condition is recorded as one. If its clause is
   // withdrawn, the request has to say so.
   claim every key, now in @conditions {
-    now.kept_at_version is none
-      or now.kept_at_version == (old @conditions).get(key)?.kept_at_version
+    records_no_keep((old @conditions).get(key), now)
       or (change is :keep(named, clause, even_if_withdrawn)
         and named == key
         and (even_if_withdrawn or clause?.is_withdrawn != true)
@@ -159,15 +159,7 @@ pub fn Assessment.apply(edit self, change: Change) {
   }
 
   // Nor does it leave a false cause on an outdated condition, whoever wrote its words.
-  claim if succeeds and change is :refresh(library) {
-    every key, clause in library {
-      if (old @conditions).get(key) is some(was) and is_due_for_refresh(was, clause) {
-        @conditions.get(key) is some(now)
-          and has_exact_causes(now, clause, @features)
-          and (now.flag() is none) == (is_needed(clause, @features) or was.standing == :kept)
-      }
-    }
-  }
+  claim if succeeds and change is :refresh(library) { @has_no_false_cause(old self, library) }
 
   // A condition of the assessor's own takes a new key, and nothing else changes.
   claim if succeeds and change is :add(title, wording, position) {
@@ -175,7 +167,7 @@ pub fn Assessment.apply(edit self, change: Change) {
   }
 
   claim if old @status == :open and change is :add(_, _, _) {
-    succeeds == any number in 1..=200 { not (old @conditions).has("own-{number}") }
+    succeeds == ((old self).has_room_for_own() and not (old self).sends_unknown_key(change))
   }
 
   // So a condition that's added later never takes over a reference in words that the assessor
@@ -354,6 +346,7 @@ fn Assessment.amend(edit self, features: [Text], library: Library) {
   claim @has_right_flags(old self, library)
   claim @has_kept_work(old self)
   claim @is_complete(library)
+  claim every key, now in @conditions { records_no_keep((old @conditions).get(key), now) }
 
   @features = features
   for key, clause in library {
@@ -386,6 +379,7 @@ spec fn is_regenerated(
   is_called_for = is_needed(clause, features)
   now = after else return before is none and not is_called_for
   if not has_right_flag(before, now, clause, features) { return false }
+  if not records_no_keep(before, now) { return false }
   was = before else return is_called_for and now.standing == :triggered and is_standard(now, clause)
   if not keeps_work(was, now) or has_new_cause(now, clause, features) { return false }
   if was.standing == :removed and has_new_cause(was, clause, features) {
@@ -402,6 +396,10 @@ spec fn is_regenerated(
 
   if was.standing != :triggered { return now.standing == was.standing }
   if was.is_edited { now.flag() == :lost_cause } else { now.standing == :retired }
+}
+
+spec fn records_no_keep(before: Condition?, now: Condition) -> Bool {
+  now.kept_at_version is none or now.kept_at_version == before?.kept_at_version
 }
 
 spec fn has_same_words(was: Condition, now: Condition) -> Bool {
@@ -441,6 +439,15 @@ spec fn can_edit(condition: Condition?, change: Change) -> Bool {
     :revise(_, _) => condition?.standing.is_in_draft == true
     else => condition is not none
   }
+}
+
+spec fn Assessment.sends_unknown_key(self, change: Change) -> Bool {
+  change is :add(_, wording, _) | :revise(_, Edit { wording: some(wording), .. })
+    and @has_unknown_key(wording)
+}
+
+spec fn Assessment.has_unknown_key(self, wording: Str) -> Bool {
+  any target in references(wording) { target.starts_with("own-") and not @conditions.has(target) }
 }
 
 spec fn is_shown_with_cause(condition: Condition) -> Bool {
@@ -487,6 +494,10 @@ spec fn is_revised(was: Condition, now: Condition, parts: Edit) -> Bool {
     }
 }
 
+spec fn Assessment.has_room_for_own(self) -> Bool {
+  any number in 1..=200 { not @conditions.has("own-{number}") }
+}
+
 spec fn Assessment.has_added_own(
   self,
   before: Assessment,
@@ -520,6 +531,7 @@ fn Assessment.add(edit self, title: Str, wording: Str, position: Int?) {
   claim if succeeds { @has_added_own(old self, title, wording, position) }
 
   key = @unused_own_key() else fail Refusal.too_many_conditions
+  @check_own_references(wording)
   @conditions[key] = Condition {
     title,
     wording,
@@ -530,7 +542,18 @@ fn Assessment.add(edit self, title: Str, wording: Str, position: Int?) {
   }
 }
 
+// An own key that isn't here yet would go to whichever condition is added next.
+fn Assessment.check_own_references(self, wording: Str) {
+  claim fails == @has_unknown_key(wording)
+
+  unknown =
+    references(wording).filter(key => key.starts_with(own_prefix) and not @conditions.has(key))
+  if not unknown.is_empty() { fail Refusal.unknown_condition(unknown.sorted()) }
+}
+
 fn Assessment.unused_own_key(self) -> Text? {
+  claim (result is not none) == @has_room_for_own()
+
   for number in 1..=max_own_conditions {
     key = "{own_prefix}{number}"
     if not @conditions.has(key) { return key }
@@ -547,6 +570,7 @@ fn Assessment.position_at_end(self) -> Int {
 fn Assessment.revise(edit self, key: Str, parts: Edit) {
   was = @condition(key)
   if not was.standing.is_in_draft { fail Refusal.not_in_draft }
+  if parts.wording is some(sent) { @check_own_references(sent) }
 
   (title, wording) = (parts.title else was.title, parts.wording else was.wording)
   @conditions[key] = Condition {
@@ -642,8 +666,19 @@ spec fn is_still_asked(was: Condition, now: Condition) -> Bool {
   (now.flag() == :new_cause) == (was.flag() == :new_cause)
 }
 
+spec fn Assessment.has_no_false_cause(self, before: Assessment, library: Library) -> Bool {
+  every key, clause in library {
+    if before.conditions.get(key) is some(was) and is_due_for_refresh(was, clause) {
+      @conditions.get(key) is some(now)
+        and has_exact_causes(now, clause, @features)
+        and (now.flag() is none) == (is_needed(clause, @features) or was.standing == :kept)
+    }
+  }
+}
+
 fn Assessment.refresh(edit self, library: Library) {
   claim @has_refreshed(old self, library)
+  claim @has_no_false_cause(old self, library)
 
   for key, clause in library {
     invariant every other: Text {

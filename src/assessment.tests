@@ -60,6 +60,7 @@ test "an application has room for 200 conditions of the assessor's own" {
   var assessment = after(List.filled(200, add))
   expect assessment.condition("own-200").position == 2000
   expect assessment.apply(add) fails :too_many_conditions
+  expect assessment.apply(:add("Gate", "See [[own-201]].", none)) fails :too_many_conditions
 }
 
 expect after([:remove("fence")]) fails :no_such_condition

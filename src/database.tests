@@ -27,10 +27,10 @@ fn refusal_by(rule: Str) -> Text { "it broke the rule {rule}" }
 
 fn approve() -> Statement { "update application set status = 'approved'" }
 
-fn add_row(key: Str) -> Statement {
+fn add_row(key: Str, wording: Str = "Keep them.") -> Statement {
   """
     insert into condition
-    values (1, {key}, 'Trees', 'Keep them.', 5, null, true, 'kept', array[]::text[], array[]::text[])
+    values (1, {key}, 'Trees', {wording}, 5, null, true, 'kept', array[]::text[], array[]::text[])
     """
 }
 
@@ -52,17 +52,23 @@ test "an approval can't refer to a condition that's removed, retired or was neve
     _ = amend_as(ann, 1, ["pool"])
     _ = ann.delete("/applications/1/conditions/filling?revision=2")
 
-    // Only the other application has an own-2.
+    // Only the other application has an own-2. No route accepts that, but older rows may have it.
     key = each("filling", "crossover", "fense", "own-2")
-    body = json.object().put("title", "Gate").put("wording", "See [[fence]] and [[{key}]].")
-    expect ann.post("/applications/1/conditions?revision=3", body.finish()).status() == 201
+    wording = "See [[fence]] and [[{key}]]."
+    if key == "own-2" {
+      expect outcome([add_row("own-1", wording)]) == "saved"
+    } else {
+      body = json.object().put("title", "Gate").put("wording", wording)
+      expect change(ann, 1, "POST", "conditions", body.finish()).status() == 201
+    }
+
     expect outcome([approve()]) == refusal_by("approval_cites_its_own_conditions")
 
     // A fixed number isn't a reference, and nor do those in a removed condition count.
-    _ = ann.delete("/applications/1/conditions/own-1?revision=4")
+    _ = change(ann, 1, "DELETE", "conditions/own-1")
     sound = `{"title":"Gate","wording":"See [2], [[=4]] and [all of [[fence]]]."}`
-    expect ann.post("/applications/1/conditions?revision=5", sound).status() == 201
-    expect ann.post("/applications/1/approval?revision=6", "").status() == 201
+    expect change(ann, 1, "POST", "conditions", sound).status() == 201
+    expect change(ann, 1, "POST", "approval").status() == 201
   })
 }
 

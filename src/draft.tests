@@ -83,6 +83,7 @@ fn refusal_of(edit current: Assessment, change: Change) -> Text? {
   current.apply(change) catch refusal {
     return match refusal {
       :no_such_condition => "not_found"
+      :unknown_condition(_) => "unknown_condition"
       :clause_missing(_) => "clause_missing"
       :withdrawn_in_draft(_) | :withdrawn_not_asked_for(_) => "clause_withdrawn"
       else => "{refusal}"

@@ -1,12 +1,12 @@
 // The reply to a request that fails.
-import error { Sentence }
+import error
 import json
 import server/http
 
-// A 409 that lists these keys after its message. A message is logged, so it can't hold text that
-// someone chose, and `reply` adds them for the caller alone.
-pub fn conflict_naming(take message: Sentence, keys: [Text], code: Sentence) -> error.Error {
-  error.with_sentence(error.conflict(message, code: code), `{keys}`, [("keys", keys.join(", "))])
+// A refusal that lists these keys after its message. A message is logged, so it can't hold text
+// that someone chose, and `reply` adds them for the caller alone.
+pub fn naming(keys: [Text], take refusal: error.Error) -> error.Error {
+  error.with_sentence(refusal, `{keys}`, [("keys", keys.join(", "))])
 }
 
 pub fn reply(request: http.Request, failure: error.Error) -> http.Response {

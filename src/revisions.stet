@@ -137,25 +137,38 @@ fn error_for(refusal: Refusal) -> error.Error {
       error.conflict("Keep the condition before you revise it.", code: "not_in_draft")
     :too_many_conditions =>
       error.conflict("There's no room for another condition.", code: "too_many_conditions")
+    :unknown_condition(keys) => errors.naming(
+      keys,
+      error.bad_request(
+        "The wording refers to conditions that the application doesn't have:",
+        code: "unknown_condition",
+      ),
+    )
     :clause_withdrawn => error.conflict("That clause has been withdrawn.", code: "clause_withdrawn")
-    :withdrawn_not_asked_for(key) => errors.conflict_naming(
-      "Add even_if_withdrawn=true to the query to keep this clause, which has been withdrawn:",
+    :withdrawn_not_asked_for(key) => errors.naming(
       [key],
-      code: "clause_withdrawn",
+      error.conflict(
+        "Add even_if_withdrawn=true to the query to keep this clause, which has been withdrawn:",
+        code: "clause_withdrawn",
+      ),
     )
     :broken_reference =>
       error.conflict("A condition refers to one that isn't in the draft.", code: "broken_reference")
     :decision_needed =>
       error.conflict("A condition is waiting for a decision.", code: "decision_needed")
-    :clause_missing(keys) => errors.conflict_naming(
-      "Send the features again as an amendment. They now call for clauses that the draft lacks:",
+    :clause_missing(keys) => errors.naming(
       keys,
-      code: "clause_missing",
+      error.conflict(
+        "Send the features again as an amendment. They now call for clauses that the draft lacks:",
+        code: "clause_missing",
+      ),
     )
-    :withdrawn_in_draft(keys) => errors.conflict_naming(
-      "Remove each withdrawn clause in the draft, or keep it with even_if_withdrawn=true:",
+    :withdrawn_in_draft(keys) => errors.naming(
       keys,
-      code: "clause_withdrawn",
+      error.conflict(
+        "Remove each withdrawn clause in the draft, or keep it with even_if_withdrawn=true:",
+        code: "clause_withdrawn",
+      ),
     )
   }
 }

@@ -92,6 +92,11 @@ def run():
     change("POST", "amendments", {"features": FEATURES[1:]})
     change("PATCH", "conditions/own-1", {"title": "u" * 200})
 
+    # This is about as many keys as a wording can hold.
+    unknown = [f"own-{n}" for n in range(201, 928)]
+    refusal = change("PATCH", "conditions/own-1", longest_words(unknown), 400)
+    assert refusal["code"] == "unknown_condition" and refusal["error"].split(": ")[1].split(", ") == unknown
+
     assert len(change("DELETE", "conditions/c0")["draft"]["broken_references"]) == 1199
     assert change("POST", "approval", status=409)["code"] == "broken_reference"
     change("POST", "conditions/c0/keep")
