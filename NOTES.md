@@ -68,14 +68,16 @@ None.
   Until then, an unknown `own-` key in it goes to the condition that's added with that key.
 - A number counts as typed if it follows the word "condition", as in "condition no. 3" or "condition
   (3)", or is in a list after it, as in "conditions [[fence]] and 3". That also refuses "in good
-  condition 24 hours a day", which needs `[[=24]]`. That's the whole check, with the limit that
+  condition 24 hours a day", which needs `[[=24]]`. That's the whole check, with the limits that
   README.md gives. Words that are already saved aren't checked again.
 - A feature that managers haven't listed is refused.
 - An application's reference is unique. It can't be corrected, or used again after a withdrawal.
 - References that differ only in the case of A to Z, or in spaces at either end, are the same. A tab
-  or a no-break space isn't a space here. Each is shown as it was sent, and duplicates from before
-  this rule still work.
+  or a no-break space isn't a space here, and references that differ by an invisible character are
+  different. Each is shown as it was sent, and duplicates from before this rule still work.
 - An account's name can't be blank.
+- Managers are trusted with assessors' tokens. A manager who issues one is shown it, and a change
+  that's made with it is recorded as the assessor's.
 - Whoever lodges an application is its assessor. Anyone else's change gets 404, even a manager's.
 - An approval is modified by its own assessor or a manager. Anyone else gets 404, even the assessor
   of another application in the development.

@@ -41,7 +41,8 @@ Adding or rewording gets 400 `unknown_condition` if the wording refers to a key 
 `own-` and that the application doesn't already have. Removed and inherited conditions count as there.
 
 Only `[[key]]` is renumbered and checked at the approval. "Clause 3" or "condition three" is taken
-for plain words.
+for plain words. The check for typed numbers also misses some, such as "Condition: 3" and "condition
+(2a)", and refuses some plain words, such as "Recondition 2 bores".
 
 **Amendments.** An amendment lists all of the proposal's features as they now are.
 
@@ -54,11 +55,13 @@ for plain words.
 | Was removed | It stays out, flagged `new_cause` if that feature came after the removal | It stays out |
 | Is the assessor's own | | It stays |
 
-If adopting a new version takes away a condition's last cause, it's flagged `lost_cause` too, and
-the next amendment retires it unless the assessor keeps it.
+If adopting or refreshing takes away a condition's last cause, it's flagged `lost_cause` too. The
+next amendment retires a standard wording with no cause even though it's flagged, unless the assessor
+keeps it first.
 
-The assessor decides a flag by keeping, adopting or removing the condition. They mend a broken reference by
-rewording or removing the condition that has it, or by keeping or adopting the one that it names.
+The assessor decides a flag by keeping, adopting or removing the condition. They mend a broken
+reference by rewording or removing the condition that has it, or by keeping or adopting the one that
+it names.
 
 **Keeping.** A keep gives a condition the causes that its clause's latest triggers and the proposal's
 features give now, whatever the draft showed, and even if it was left out. With a cause, it follows
@@ -66,7 +69,8 @@ the features. With none, it's kept with no cause. Its words, version and positio
 
 **Withdrawn clauses.** A manager withdraws a clause by publishing it with `"is_withdrawn": true`, and
 only `"is_withdrawn": false` reinstates it. Leaving that field out leaves the clause as it was, and a
-new one starts in use.
+new one starts in use. A clause that another cites can be withdrawn, with no warning. Republish the
+other without the reference first, or each new draft that has it will have a broken reference.
 
 While the draft has a withdrawn clause, reworded or not, the approval gets 409 `clause_withdrawn`,
 which names each one. The way is clear once the condition is removed, or retired by an amendment, or
