@@ -62,7 +62,8 @@ None.
   revisions.
 - A condition that's out of the draft can't be revised until it's kept.
 - A clause can only refer to clauses that have been published. An assessor's wording can name any
-  key that doesn't begin with `own-`, and one that isn't in the draft shows as `[missing: key]`.
+  key but an `own-` one that the application lacks. One that isn't in the draft shows as
+  `[missing: key]`.
 - `unknown_condition` comes after an edit's other refusals, and its message ends with each unknown
   key, in order of key. A saved wording is only checked for it if it's sent again, even unchanged.
   Until then, an unknown `own-` key in it goes to the condition that's added with that key.
