@@ -2,9 +2,8 @@ import json
 import server/access_test { Customer }
 import server/scenarios { anonymous }
 import server/two_worlds
-import ./scenes {
-  add_assessor, amend_as, lodge_as, manager, modify_as, publish_clause, with_library,
-}
+import ./requests { add_assessor, amend_at, lodge_as, manager, modify_as, publish_clause }
+import ./scenes { with_library }
 
 with scenarios
 with Keys, keys.KeyChecks = scenes.test_keys()
@@ -84,7 +83,7 @@ test "no reply to an assessor depends on what another has done" {
     words = `{"title":"Gate","wording":"Use glass."}`
     _ = worlds.secretly(owner: ann, outsiders: [bo, anonymous()], () => {
       expect ann.patch("/applications/1/conditions/fence?revision=1", words).status() == 200
-      expect amend_as(ann, 2, ["driveway"]).status() == 200
+      expect amend_at(ann, 1, ["driveway"], revision: 2).status() == 200
       ann.post("/applications/2/approval?revision=1", "")
     })
 

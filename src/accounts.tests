@@ -1,6 +1,7 @@
 import keys
 import server/scenarios { anonymous }
-import ./scenes { add_assessor, manager, with_server }
+import ./requests { add_assessor, add_manager, manager }
+import ./scenes { with_server }
 
 with scenarios
 with Keys, keys.KeyChecks = scenes.test_keys()
@@ -27,7 +28,7 @@ test "someone who has left can't sign in, and their account stays for the record
 
 test "a token stops working exactly when a manager is told that it's revoked or replaced" {
   with_server(() => {
-    holders = [manager(), scenes.add_account("max", "manager"), add_assessor("ann")]
+    holders = [manager(), add_manager("max"), add_assessor("ann")]
     (index, caller) = (each(0..3), holders[each(0..2)])
     path = "/accounts/{index + 1}/token"
     reply = if each(true, false) { caller.delete(path) } else { caller.post(path, "") }

@@ -2,7 +2,9 @@ import keys
 import tasks
 import server/scenarios { kill, start }
 import server/test_db
-import ./scenes { add_assessor, amend_as, keys_of, lodge_as, manager, with_library }
+import ./replies { keys_of }
+import ./requests { add_assessor, amend_at, lodge_as, manager }
+import ./scenes { with_library }
 
 with scenarios
 with Keys, keys.KeyChecks = scenes.test_keys()
@@ -14,14 +16,14 @@ test "an amendment adds and retires clauses, and earlier drafts are kept" {
     expect first.status() == 201 and keys_of(first) == ["fence", "filling"]
     expect first.text_at("draft.conditions.1.text") == "Meet condition 1 before filling."
 
-    second = amend_as(ann, 1, ["pool", "spa", "driveway"])
+    second = amend_at(ann, 1, ["pool", "spa", "driveway"], revision: 1)
     expect second.text_at("draft.conditions.2.text") == "Meet condition 2 before filling."
-    expect keys_of(amend_as(ann, 2, ["spa"])) == ["fence"]
+    expect keys_of(amend_at(ann, 1, ["spa"], revision: 2)) == ["fence"]
 
     kill()
     start([])
     expect ann.get("/applications/1/draft").json_at("draft.conditions.0.causes") == `["spa"]`
-    expect keys_of(amend_as(ann, 3, [])).is_empty()
+    expect keys_of(amend_at(ann, 1, [], revision: 3)).is_empty()
     expect ann.get("/applications/1/revisions/1").body == first.body
     expect ann.get("/applications/1/revisions").int_at("items.size") == 4
   })
@@ -33,8 +35,8 @@ test "a refused request saves nothing" {
     first = lodge_as(ann, "DA-1", ["pool"])
     expect lodge_as(ann, "DA-1", []).text_at("code") == "reference_taken"
     expect lodge_as(ann, "DA-2", ["pol"]).text_at("code") == "unknown_feature"
-    expect amend_as(ann, 1, ["pol"]).text_at("code") == "unknown_feature"
-    expect amend_as(ann, 2, []).text_at("code") == "stale_revision"
+    expect amend_at(ann, 1, ["pol"], revision: 1).text_at("code") == "unknown_feature"
+    expect amend_at(ann, 1, [], revision: 2).text_at("code") == "stale_revision"
     expect ann.post("/applications/1/amendments", `{"features":[]}`).status() == 400
     for body in [`{}`, `{"features":null}`] {
       expect ann.post("/applications/1/amendments?revision=1", body).status() == 400
@@ -57,7 +59,8 @@ test "a manager sees every application, and only its assessor changes it" {
     expect manager().get("/applications?status=open").int_at("items.size") == 1
     expect manager().get("/applications?status=approved").int_at("items.size") == 0
     expect bo.get("/applications").int_at("items.size") == 0
-    expect amend_as(bo, 1, []).status() == 404 and amend_as(manager(), 1, []).status() == 404
+    expect amend_at(bo, 1, [], revision: 1).status() == 404
+      and amend_at(manager(), 1, [], revision: 1).status() == 404
   })
 }
 
@@ -69,9 +72,9 @@ test "a manager hands an application to another assessor" {
     expect manager().put("/applications/1/assessor", `{"assessor_id":9}`).status() == 400
     expect manager().put("/applications/1/assessor", `{"assessor_id":3}`).status() == 204
 
-    expect amend_as(ann, 1, []).status() == 404
+    expect amend_at(ann, 1, [], revision: 1).status() == 404
       and ann.get("/applications/1/revisions/1").status() == 404
-    expect amend_as(bo, 1, []).int_at("author_id") == 3
+    expect amend_at(bo, 1, [], revision: 1).int_at("author_id") == 3
     expect bo.get("/applications/1/revisions/1").int_at("author_id") == 2
   })
 }

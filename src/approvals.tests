@@ -3,7 +3,9 @@ import keys
 import tasks
 import server/scenarios
 import server/test_db
-import ./scenes { add_assessor, amend_as, keys_of, lodge_as, manager, publish_clause, with_library }
+import ./replies { keys_of }
+import ./requests { add_assessor, amend_at, lodge_as, manager, publish_clause }
+import ./scenes { with_library }
 
 with scenarios
 with Keys, keys.KeyChecks = scenes.test_keys()
@@ -21,7 +23,7 @@ test "an approval waits for a broken reference to be mended, and then never chan
     expect issued.status() == 201 and keys_of(issued) == ["fence", "filling"]
 
     _ = publish_clause("fence", 99, "Fence it well.", ["spa"])
-    expect amend_as(ann, 4, []).text_at("code") == "closed"
+    expect amend_at(ann, 1, [], revision: 4).text_at("code") == "closed"
     expect ann.post("/applications/1/withdrawal?revision=4", "").text_at("code") == "closed"
     expect manager().get("/applications/1/approval").body == issued.body
   })

@@ -1,10 +1,9 @@
 import json
 import keys
 import server/scenarios
-import ./scenes {
-  add_assessor, keys_of, lodge_as, manager, publish_bond, publish_clause, summary_of, with_bond,
-  with_library, withdraw_bond,
-}
+import ./replies { keys_of, summary_of }
+import ./requests { add_assessor, lodge_as, manager, publish_clause }
+import ./scenes { publish_bond, with_bond, with_library, withdraw_bond }
 
 with scenarios
 with Keys, keys.KeyChecks = scenes.test_keys()

@@ -5,7 +5,8 @@ import sql { Statement }
 import server/db
 import server/scenarios { TestClient }
 import server/test_db
-import ./scenes { add_assessor, amend_as, change, lodge_as, modify_as, with_approval, with_library }
+import ./requests { add_assessor, amend_at, approve, change, lodge_as, modify_as }
+import ./scenes { with_approval, with_library }
 
 with scenarios
 with Keys, keys.KeyChecks = scenes.test_keys()
@@ -25,7 +26,7 @@ fn outcome(statements: [Statement]) -> Text {
 
 fn refusal_by(rule: Str) -> Text { "it broke the rule {rule}" }
 
-fn approve() -> Statement { "update application set status = 'approved'" }
+fn mark_approved() -> Statement { "update application set status = 'approved'" }
 
 fn add_row(key: Str, wording: Str = "Keep them.") -> Statement {
   """
@@ -49,7 +50,7 @@ test "an approval can't refer to a condition that's removed, retired or was neve
     _ = lodge_as(ann, "DA-2", [])
     _ = ann.post("/applications/2/conditions?revision=1", `{"title":"A","wording":"B"}`)
     _ = ann.post("/applications/2/conditions?revision=2", `{"title":"A","wording":"B"}`)
-    _ = amend_as(ann, 1, ["pool"])
+    _ = amend_at(ann, 1, ["pool"], revision: 1)
     _ = ann.delete("/applications/1/conditions/filling?revision=2")
 
     // Only the other application has an own-2. No route accepts that, but older rows may have it.
@@ -62,21 +63,23 @@ test "an approval can't refer to a condition that's removed, retired or was neve
       expect change(ann, 1, "POST", "conditions", body.finish()).status() == 201
     }
 
-    expect outcome([approve()]) == refusal_by("approval_cites_its_own_conditions")
+    expect outcome([mark_approved()]) == refusal_by("approval_cites_its_own_conditions")
 
     // A fixed number isn't a reference, and nor do those in a removed condition count.
     _ = change(ann, 1, "DELETE", "conditions/own-1")
     sound = `{"title":"Gate","wording":"See [2], [[=4]] and [all of [[fence]]]."}`
     expect change(ann, 1, "POST", "conditions", sound).status() == 201
-    expect change(ann, 1, "POST", "approval").status() == 201
+    expect approve(ann, 1).status() == 201
   })
 }
 
 test "an approval is checked against the conditions that are saved after it" {
   with_library(() => {
     _ = lodge_as(add_assessor("ann"), "DA-1", ["pool"])
-    expect outcome([approve(), "update condition set standing = 'retired' where key = 'fence'"])
-      == refusal_by("approval_cites_its_own_conditions")
+    expect outcome([
+      mark_approved(),
+      "update condition set standing = 'retired' where key = 'fence'",
+    ]) == refusal_by("approval_cites_its_own_conditions")
   })
 }
 
@@ -86,14 +89,14 @@ test "an approval can't skip a decision" {
     _ = lodge_as(ann, "DA-1", ["spa"])
     if each(true, false) {
       _ = ann.patch("/applications/1/conditions/fence?revision=1", `{"wording":"Use glass."}`)
-      _ = amend_as(ann, 2, [])
+      _ = amend_at(ann, 1, [], revision: 2)
     } else {
       _ = ann.delete("/applications/1/conditions/fence?revision=1")
-      _ = amend_as(ann, 2, ["pool"])
+      _ = amend_at(ann, 1, ["pool"], revision: 2)
       _ = ann.delete("/applications/1/conditions/filling?revision=3")
     }
 
-    expect outcome([approve()]) == refusal_by("approval_waits_for_decisions")
+    expect outcome([mark_approved()]) == refusal_by("approval_waits_for_decisions")
   })
 }
 
@@ -234,7 +237,7 @@ test "only the approval in force can be given a modification, and one at a time"
         == refusal_by("modification_follows_approval")
     }
 
-    _ = change(ann, 3, "POST", "approval")
+    _ = approve(ann, 3)
     expect outcome([add_modification(1, 1)]) == "it already exists"
 
     // Nor can it be put in another development, or be in one without modifying anything.

@@ -2,7 +2,9 @@ import json
 import keys
 import tasks
 import server/scenarios { Reply, TestClient }
-import ./scenes { add_assessor, amend_as, keys_of, lodge_as, publish_clause, with_library }
+import ./replies { keys_of }
+import ./requests { add_assessor, amend_at, change, lodge_as, publish_clause }
+import ./scenes { with_library }
 
 with scenarios
 with Keys, keys.KeyChecks = scenes.test_keys()
@@ -19,17 +21,17 @@ test "an assessor's edits outlast amendments and new versions of the clause" {
     expect ann.post("/applications/1/conditions?revision=3", gate).status() == 201
     _ = publish_clause("fence", 20, "Fence it well.", ["pool", "spa"])
 
-    amended = amend_as(ann, 4, ["pool", "driveway"])
+    amended = amend_at(ann, 1, ["pool", "driveway"], revision: 4)
     expect keys_of(amended) == ["crossover", "fence", "own-1"]
     expect amended.text_at("draft.conditions.1.text") == "Use glass."
     expect amended.text_at("draft.conditions.2.text") == "Put a gate in the fence of condition 2."
     expect amended.json_at("draft.decisions_needed") == "[]"
 
-    flagged = amend_as(ann, 5, ["driveway"])
+    flagged = amend_at(ann, 1, ["driveway"], revision: 5)
     expect flagged.json_at("draft.decisions_needed")
       == `[{"key":"fence","reason":"lost_cause","causes":[]}]`
     expect ann.post("{fence}/keep?revision=6", "").json_at("draft.decisions_needed") == "[]"
-    expect amend_as(ann, 7, []).json_at("draft.decisions_needed") == "[]"
+    expect amend_at(ann, 1, [], revision: 7).json_at("draft.decisions_needed") == "[]"
     expect ann.post("{fence}/adopt?revision=8", "").text_at("draft.conditions.0.text")
       == "Fence it well."
   })
@@ -40,7 +42,7 @@ test "a removed clause with a new cause stays out, and asks for a decision" {
     ann = add_assessor("ann")
     _ = lodge_as(ann, "DA-1", ["spa"])
     _ = ann.delete("{fence}?revision=1")
-    amended = amend_as(ann, 2, ["spa", "pool"])
+    amended = amend_at(ann, 1, ["spa", "pool"], revision: 2)
     expect keys_of(amended) == ["filling"]
     expect amended.text_at("draft.decisions_needed.0.reason") == "new_cause"
     expect ann.delete("{fence}?revision=3").json_at("draft.decisions_needed") == "[]"
@@ -58,8 +60,7 @@ test "a number that would go stale is refused, in a title, a list, brackets or a
       ("Gate", "Meet condition\u{202f}2."),
     ].map(((title, wording)) => {
       body = json.object().put("title", title).put("wording", wording).finish()
-      revision = ann.get("/applications/1").int_at("revision")
-      ann.post("/applications/1/conditions?revision={revision}", body).status()
+      change(ann, 1, "POST", "conditions", body).status()
     })
 
     expect statuses == [400, 400, 400, 400]
@@ -71,7 +72,7 @@ test "of several changes to one revision at once, one is saved and the others ar
     ann = add_assessor("ann")
     _ = lodge_as(ann, "DA-1", ["spa"])
     replies = tasks.map_index(4, index => {
-      if index == 0 { return amend_as(ann, 1, []) }
+      if index == 0 { return amend_at(ann, 1, [], revision: 1) }
       ann.patch("{fence}?revision=1", json.object().put("wording", "Try {index}.").finish())
     })
 

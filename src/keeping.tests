@@ -1,18 +1,12 @@
 // The causes that a keep gives a condition, when its clause has changed since the last amendment.
-import json
 import keys
 import server/scenarios { Reply, TestClient }
-import ./scenes { change, keys_of, modify_as, publish_bond, summary_of, with_bond, withdraw_bond }
+import ./replies { keys_of, summary_of }
+import ./requests { amend, approve, change, keep, modify_as }
+import ./scenes { publish_bond, with_bond, withdraw_bond }
 
 with scenarios
 with Keys, keys.KeyChecks = scenes.test_keys()
-
-fn keep_bond(ann: TestClient) -> Reply { change(ann, 1, "POST", "conditions/bond/keep") }
-fn approve(ann: TestClient) -> Reply { change(ann, 1, "POST", "approval") }
-
-fn amend(ann: TestClient, features: List<Text>) -> Reply {
-  change(ann, 1, "POST", "amendments", json.object().put("features", features).finish())
-}
 
 fn expect_both_retired(reply: Reply) {
   expect keys_of(reply).is_empty() and reply.json_at("draft.decisions_needed") == "[]"
@@ -24,21 +18,21 @@ fn expect_both_retired(reply: Reply) {
 test "a retired clause that's kept while a feature calls for it goes when that feature does" {
   with_bond(ann => {
     _ = withdraw_bond()
-    expect keys_of(amend(ann, ["pool"])) == ["fence"]
+    expect keys_of(amend(ann, 1, ["pool"])) == ["fence"]
     _ = publish_bond("Pay $900.", ["pool"], is_withdrawn: false)
-    expect approve(ann).text_at("code") == "clause_missing"
+    expect approve(ann, 1).text_at("code") == "clause_missing"
 
-    expect summary_of(keep_bond(ann))[1] == "2 bond v1 Pay. [pool]"
-    expect_both_retired(amend(ann, []))
+    expect summary_of(keep(ann, 1, "bond"))[1] == "2 bond v1 Pay. [pool]"
+    expect_both_retired(amend(ann, 1, []))
   })
 }
 
 test "it goes from a modification too" {
   with_bond(ann => {
-    _ = amend(ann, ["drive"])
+    _ = amend(ann, 1, ["drive"])
     _ = publish_bond("Pay.", ["pool", "drive"])
-    expect summary_of(keep_bond(ann)) == ["1 bond v1 Pay. [drive]"]
-    expect approve(ann).status() == 201
+    expect summary_of(keep(ann, 1, "bond")) == ["1 bond v1 Pay. [drive]"]
+    expect approve(ann, 1).status() == 201
 
     modified = modify_as(ann, 1, "DA-1/A", [])
     expect_both_retired(modified)
@@ -50,11 +44,11 @@ test "a clause that's kept when no feature calls for it stays, until it gains a 
   with_bond(ann => {
     if each(true, false) { _ = change(ann, 1, "DELETE", "conditions/bond") }
     _ = publish_bond("Pay.", ["drive"])
-    expect summary_of(keep_bond(ann))[1] == "2 bond v1 Pay. []"
-    expect summary_of(amend(ann, ["pool"]))[1] == "2 bond v1 Pay. []"
+    expect summary_of(keep(ann, 1, "bond"))[1] == "2 bond v1 Pay. []"
+    expect summary_of(amend(ann, 1, ["pool"]))[1] == "2 bond v1 Pay. []"
 
-    expect summary_of(amend(ann, ["drive"])) == ["1 bond v1 Pay. [drive]"]
-    last = amend(ann, ["pool"])
+    expect summary_of(amend(ann, 1, ["drive"])) == ["1 bond v1 Pay. [drive]"]
+    last = amend(ann, 1, ["pool"])
     expect keys_of(last) == ["fence"] and last.text_at("draft.left_out.0.reason") == "retired"
   })
 }

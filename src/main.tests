@@ -3,7 +3,9 @@ import json
 import keys
 import server/scenarios { Reply, TestClient }
 import ./model { Action, ClauseChange, File, Proposal, ReportLine, Shelf, Step }
-import ./scenes { add_assessor, lodge_as, manager, modify_as, named_in, with_library }
+import ./replies { named_in }
+import ./requests { add_assessor, keep, lodge_as, manager, modify_as }
+import ./scenes { with_library }
 
 with scenarios
 with Keys, keys.KeyChecks = scenes.test_keys()

@@ -4,11 +4,9 @@ import sql
 import tasks
 import server/scenarios { Reply, TestClient, wait }
 import server/test_db
-import ./draft { Draft }
-import ./scenes {
-  add_account, add_assessor, change, keep_saying, keys_of, lodge_as, manager, modify_as, named_in,
-  with_approval,
-}
+import ./replies { draft_in, expect_refusal, keys_of }
+import ./requests { add_assessor, add_manager, approve, change, keep, lodge_as, manager, modify_as }
+import ./scenes { with_approval }
 
 with scenarios
 with Keys, keys.KeyChecks = scenes.test_keys()
@@ -30,15 +28,9 @@ fn publish(
   expect manager().put("/clauses/{key}", body.finish()).status() == 200
 }
 
-fn approve(assessor: TestClient, id: Int) -> Reply { change(assessor, id, "POST", "approval") }
-
-fn expect_refusal(reply: Reply, code: Str) {
-  expect reply.status() == 409 and reply.text_at("code") == code
-}
-
 // Returns each of a draft's changes as its key, kind, `from` and `to`, with a dash for no number.
 fn changes_in(reply: Reply) -> List<Text> {
-  json.decode<Draft>(reply.json_at("draft")).changes.map(entries => {
+  draft_in(reply).changes.map(entries => {
     entries.map(entry => "{entry.key} {entry.kind} {or_dash(entry.from)} {or_dash(entry.to)}")
   }) else panic("a modification's draft has changes")
 }
@@ -177,16 +169,14 @@ test "a withdrawn clause that was kept stays in the next draft, and has to be ke
   with_approval(ann => {
     _ = modify_as(ann, 1, "DA-1/A", ["pool"])
     publish("filling", 30, "Meet condition [[fence]].", ["pool"], is_withdrawn: true)
-    _ = keep_saying(ann, 2, "filling", "true")
+    _ = keep(ann, 2, "filling", even_if_withdrawn: "true")
     expect approve(ann, 2).status() == 201
 
     lodged = modify_as(ann, 2, "DA-1/B", ["pool"])
     expect keys_of(lodged) == ["fence", "filling", "own-1"] and changes_in(lodged).is_empty()
-    refused = approve(ann, 3)
-    expect_refusal(refused, "clause_withdrawn")
-    expect named_in(refused) == ["filling"]
+    expect_refusal(approve(ann, 3), "clause_withdrawn", ["filling"])
 
-    _ = keep_saying(ann, 3, "filling", "true")
+    _ = keep(ann, 3, "filling", even_if_withdrawn: "true")
     expect approve(ann, 3).status() == 201
     expect approvals_of(ann, 1) == [("DA-1", false), ("DA-1/A", false), ("DA-1/B", true)]
   })
@@ -202,7 +192,7 @@ test "an inherited removal that gains a cause stays out, and waits for a decisio
     expect not lodged.json_at("draft.changes").contains("bond")
     expect_refusal(approve(ann, 2), "decision_needed")
 
-    kept = change(ann, 2, "POST", "conditions/bond/keep")
+    kept = keep(ann, 2, "bond")
     expect keys_of(kept) == ["crossover", "fence", "filling", "bond", "own-1"]
     expect changes_in(kept).last_items(2) == ["bond added - 4", "own-1 renumbered 3 5"]
   })
@@ -377,7 +367,7 @@ test "a keep of a withdrawn clause does outlast a handover" {
     bob = add_assessor("bob")
     _ = modify_as(ann, 1, "DA-1/A", ["pool"])
     publish("filling", 30, "Meet condition [[fence]].", ["pool"], is_withdrawn: true)
-    _ = keep_saying(ann, 2, "filling", "true")
+    _ = keep(ann, 2, "filling", even_if_withdrawn: "true")
     _ = manager().put("/applications/2/assessor", `{"assessor_id":3}`)
     expect approve(bob, 2).status() == 201
   })
@@ -432,7 +422,7 @@ fn expect_one_line_of_approvals() {
 
 test "of several people who modify an approval at once, one does" {
   with_approval(ann => {
-    lodgers = [ann, manager(), add_account("max", "manager"), ann]
+    lodgers = [ann, manager(), add_manager("max"), ann]
     is_same_reference = each(false, true)
     replies = tasks.map_index(lodgers.size, index => {
       modify_as(lodgers[index], 1, if is_same_reference { "DA-1/A" } else { "DA-1/{index}" }, [

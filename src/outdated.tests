@@ -1,16 +1,11 @@
 import keys
 import server/scenarios { TestClient }
-import ./scenes { add_assessor, amend_as, keys_of, lodge_as, manager, publish_clause, with_library }
+import ./replies { keys_of, reported }
+import ./requests { add_assessor, amend_at, lodge_as, manager, publish_clause }
+import ./scenes { with_library }
 
 with scenarios
 with Keys, keys.KeyChecks = scenes.test_keys()
-
-fn reported(client: TestClient, query: Str = "") -> List<Text> {
-  page = client.get("/outdated-clauses{query}")
-  List.filled_by(page.int_at("items.size"), index => {
-    page.text_at("items.{index}.reference") + " " + page.text_at("items.{index}.clause")
-  })
-}
 
 test "the report has the open applications whose drafts have an old version" {
   with_library(() => {
@@ -50,7 +45,8 @@ test "a withdrawn clause is reported until the next amendment retires it" {
 
     adoption = ann.post("/applications/1/conditions/fence/adopt?revision=1", "")
     expect adoption.text_at("code") == "clause_withdrawn"
-    expect keys_of(amend_as(ann, 1, ["spa"])).is_empty() and reported(manager()).is_empty()
+    expect keys_of(amend_at(ann, 1, ["spa"], revision: 1)).is_empty()
+      and reported(manager()).is_empty()
   })
 }
 
@@ -62,7 +58,7 @@ test "bringing a clause up to date doesn't save it from being retired" {
     expect reported(ann) == ["DA-1 filling"]
 
     adopted = ann.post("/applications/1/conditions/filling/adopt?revision=1", "")
-    expect keys_of(amend_as(ann, 2, [])) == []
+    expect keys_of(amend_at(ann, 1, [], revision: 2)) == []
     expect adopted.json_at("draft.decisions_needed")
       == `[{"key":"filling","reason":"lost_cause","causes":[]}]`
   })

@@ -3,7 +3,9 @@ import json
 import keys
 import sql
 import server/scenarios { Reply, TestClient }
-import ./scenes { add_assessor, change, manager, modify_as, named_in, with_approval, with_bond }
+import ./replies { named_in }
+import ./requests { add_assessor, change, manager, modify_as, revision_of }
+import ./scenes { with_approval, with_bond }
 
 with scenarios
 with Keys, keys.KeyChecks = scenes.test_keys()
@@ -29,7 +31,7 @@ test "a wording can't refer to a key that's yet to be given out" {
   with_bond(ann => {
     expect_unknown(add(ann, "Meet condition [[own-2]]."), ["own-2"])
     expect_unknown(add(ann, "Meet condition [[own-1]]."), ["own-1"])
-    expect ann.get("/applications/1").int_at("revision") == 1
+    expect revision_of(1) == 1
 
     expect add(ann, "Plant trees.").text_at("draft.conditions.2.key") == "own-1"
     _ = change(ann, 1, "DELETE", "conditions/own-1")

@@ -3,11 +3,12 @@ import json
 import keys
 import tasks
 import server/scenarios { Reply, TestClient }
-import ./draft { Draft }
-import ./scenes {
-  add_assessor, amend_as, change, keep_saying, keys_of, lodge_as, manager, modify_as, named_in,
-  publish_bond, publish_clause, summary_of, with_bond, with_server,
+import ./replies { draft_in, keys_of, named_in, reported, summary_of }
+import ./requests {
+  add_assessor, amend_at, approve, change, keep, lodge_as, manager, modify_as, publish_clause,
+  refresh,
 }
+import ./scenes { publish_bond, with_bond, with_server }
 
 with scenarios
 with Keys, keys.KeyChecks = scenes.test_keys()
@@ -32,19 +33,6 @@ fn withdraw_bond() {
   expect manager().put("/clauses/bond", body).status() == 200
 }
 
-fn refresh(ann: TestClient, id: Int = 1) -> Reply { change(ann, id, "POST", "refresh") }
-fn approve(ann: TestClient) -> Reply { change(ann, 1, "POST", "approval") }
-fn keep_bond(ann: TestClient) -> Reply { change(ann, 1, "POST", "conditions/bond/keep") }
-
-fn draft_in(reply: Reply) -> Draft { json.decode<Draft>(reply.json_at("draft")) }
-
-// Returns each condition's number, key, version and text.
-fn lines_in(reply: Reply) -> List<Text> {
-  draft_in(reply).conditions.map(line => {
-    "{line.number} {line.key} v{line.clause_version else 0} {line.text}"
-  })
-}
-
 fn expect_lists(reply: Reply, refreshed: List<Text>, still_outdated: List<Text>) {
   expect reply.json_at("draft.refreshed") == json.encode(refreshed)
   expect reply.json_at("draft.still_outdated") == json.encode(still_outdated)
@@ -54,13 +42,6 @@ fn has_neither_list(reply: Reply) -> Bool {
   keys_of(reply).size > 0
     and not reply.contains("refreshed")
     and not reply.contains("still_outdated")
-}
-
-fn reported() -> List<Text> {
-  page = manager().get("/outdated-clauses")
-  List.filled_by(page.int_at("items.size"), index => {
-    page.text_at("items.{index}.reference") + " " + page.text_at("items.{index}.clause")
-  })
 }
 
 const bond_is_flagged: Str = `[{"key":"bond","reason":"lost_cause","causes":[]}]`
@@ -74,18 +55,21 @@ test "one refresh brings each outdated condition up to date, and moves none" {
     _ = publish_clause("fence", 20, "Fence it well.", ["pool"])
     _ = publish_clause("fence", 90, "Fence it to 1.2 m.", ["pool"])
 
-    reply = refresh(ann)
+    reply = refresh(ann, 1)
     expect reply.status() == 200 and reply.int_at("revision") == 2
     expect reply.text_at("action") == "refresh" and reply.json_at("draft.moves") == "[]"
-    expect lines_in(reply)
-      == ["1 fence v3 Fence it to 1.2 m.", "2 filling v1 Meet condition 1.", "3 bond v2 Pay $900."]
+    expect summary_of(reply) == [
+      "1 fence v3 Fence it to 1.2 m. [pool]",
+      "2 filling v1 Meet condition 1. [pool]",
+      "3 bond v2 Pay $900. [pool]",
+    ]
     expect_lists(reply, ["fence", "bond"], [])
-    expect reported().is_empty()
+    expect reported(manager()).is_empty()
     expect ann.get("/applications/1/revisions/1").body == first.body
 
-    again = refresh(ann)
+    again = refresh(ann, 1)
     expect again.status() == 200 and again.int_at("revision") == 3
-    expect lines_in(again) == lines_in(reply)
+    expect summary_of(again) == summary_of(reply)
     expect_lists(again, [], [])
   })
 }
@@ -94,14 +78,17 @@ test "a withdrawn clause stays as it is, and doesn't stop the others" {
   with_pool(ann => {
     _ = publish_clause("fence", 20, "Fence it well.", ["pool"])
     withdraw_bond()
-    reply = refresh(ann)
-    expect lines_in(reply)
-      == ["1 fence v2 Fence it well.", "2 filling v1 Meet condition 1.", "3 bond v1 Pay the bond."]
+    reply = refresh(ann, 1)
+    expect summary_of(reply) == [
+      "1 fence v2 Fence it well. [pool]",
+      "2 filling v1 Meet condition 1. [pool]",
+      "3 bond v1 Pay the bond. [pool]",
+    ]
     expect_lists(reply, ["fence"], ["bond"])
-    expect approve(ann).text_at("code") == "clause_withdrawn"
+    expect approve(ann, 1).text_at("code") == "clause_withdrawn"
 
-    _ = keep_saying(ann, 1, "bond", "true")
-    issued = approve(ann)
+    _ = keep(ann, 1, "bond", even_if_withdrawn: "true")
+    issued = approve(ann, 1)
     expect issued.status() == 201 and has_neither_list(issued)
   })
 }
@@ -111,13 +98,13 @@ test "a refresh doesn't touch what's left out, or add a clause that's newly need
     _ = change(ann, 1, "DELETE", "conditions/bond")
     _ = publish_clause("bond", 40, "Pay $900.", ["pool"])
     _ = publish_clause("noise", 50, "Muffle the pump.", ["pool"])
-    reply = refresh(ann)
+    reply = refresh(ann, 1)
     expect_lists(reply, [], [])
     expect keys_of(reply) == ["fence", "filling"]
     expect reply.json_at("draft.left_out")
       == `[{"key":"bond","title":"Standard","wording":"Pay the bond.","reason":"removed"}]`
 
-    refused = approve(ann)
+    refused = approve(ann, 1)
     expect refused.text_at("code") == "clause_missing" and named_in(refused) == ["noise"]
   })
 }
@@ -125,36 +112,37 @@ test "a refresh doesn't touch what's left out, or add a clause that's newly need
 test "a new wording can refer to a condition that the draft lacks, which stops the approval" {
   with_pool(ann => {
     _ = publish_clause("fence", 20, "Build it with condition [[crossover]].", ["pool"])
-    expect lines_in(refresh(ann))[0] == "1 fence v2 Build it with condition [missing: crossover]."
-    expect approve(ann).text_at("code") == "broken_reference"
+    expect summary_of(refresh(ann, 1))[0]
+      == "1 fence v2 Build it with condition [missing: crossover]. [pool]"
+    expect approve(ann, 1).text_at("code") == "broken_reference"
 
-    amended = amend_as(ann, 2, ["pool", "drive"])
-    expect lines_in(amended)[1] == "2 fence v2 Build it with condition 1."
-    expect approve(ann).status() == 201
+    amended = amend_at(ann, 1, ["pool", "drive"], revision: 2)
+    expect summary_of(amended)[1] == "2 fence v2 Build it with condition 1. [pool]"
+    expect approve(ann, 1).status() == 201
   })
 }
 
 test "a condition that loses its last cause is flagged, and another refresh doesn't decide that" {
   with_pool(ann => {
     _ = publish_clause("bond", 40, "Pay the bond.", ["drive"])
-    reply = refresh(ann)
-    expect lines_in(reply)[2] == "3 bond v2 Pay the bond."
+    reply = refresh(ann, 1)
+    expect summary_of(reply)[2] == "3 bond v2 Pay the bond. [] lost_cause"
     expect reply.json_at("draft.decisions_needed") == bond_is_flagged
 
     _ = publish_clause("bond", 40, "Pay $900.", ["drive"])
-    again = refresh(ann)
-    expect lines_in(again)[2] == "3 bond v3 Pay $900."
+    again = refresh(ann, 1)
+    expect summary_of(again)[2] == "3 bond v3 Pay $900. [] lost_cause"
     expect_lists(again, ["bond"], [])
     expect again.json_at("draft.decisions_needed") == bond_is_flagged
-    expect approve(ann).text_at("code") == "decision_needed"
+    expect approve(ann, 1).text_at("code") == "decision_needed"
   })
 }
 
 test "a modification can be refreshed, and its approval can't" {
   with_pool(ann => {
-    issued = approve(ann)
+    issued = approve(ann, 1)
     _ = publish_clause("filling", 30, "Meet condition [[fence]] first.", ["pool"])
-    refused = refresh(ann)
+    refused = refresh(ann, 1)
     expect refused.status() == 409 and refused.text_at("code") == "closed"
 
     expect modify_as(ann, 1, "DA-1/A", ["pool"]).json_at("draft.changes") == "[]"
@@ -170,14 +158,14 @@ test "only its assessor refreshes an application, at its latest revision" {
     bob = add_assessor("bob")
     _ = lodge_as(bob, "DA-2", ["pool"])
     _ = publish_clause("fence", 20, "Fence it well.", ["pool"])
-    for other in [bob, manager()] { expect refresh(other).status() == 404 }
+    for other in [bob, manager()] { expect refresh(other, 1).status() == 404 }
 
     expect ann.post("/applications/1/refresh", "").status() == 400
     stale = ann.post("/applications/1/refresh?revision=2", "")
     expect stale.status() == 409 and stale.text_at("code") == "stale_revision"
 
     expect ann.post("/applications/1/refresh?revision=1", "").status() == 200
-    expect reported() == ["DA-2 fence"]
+    expect reported(manager()) == ["DA-2 fence"]
   })
 }
 
@@ -192,13 +180,13 @@ test "a refresh leaves the assessor's words, and takes a condition that they onl
     _ = publish_clause("fence", 20, "Fence it well.", ["drive"])
     _ = publish_clause("bond", 40, "Pay $900.", ["pool"])
 
-    reply = refresh(ann)
-    expect lines_in(reply)[0] == "1 bond v2 Pay $900."
+    reply = refresh(ann, 1)
+    expect summary_of(reply)[0] == "1 bond v2 Pay $900. [pool]"
     var expected = copy draft_in(edited).conditions
     expected[1].causes = []  // The pool no longer calls for the fence.
     expect draft_in(reply).conditions[1..] == expected[1..]
     expect_lists(reply, ["bond"], ["fence"])
-    expect reported() == ["DA-1 fence"]
+    expect reported(manager()) == ["DA-1 fence"]
   })
 }
 
@@ -206,19 +194,19 @@ test "a reworded condition's causes and flag follow its clause, and its words do
   with_bond(ann => {
     _ = change(ann, 1, "PATCH", "conditions/bond", `{"wording":"Pay $500."}`)
     _ = publish_bond("Pay.", ["drive"])
-    reply = refresh(ann)
+    reply = refresh(ann, 1)
     expect summary_of(reply)[1] == "2 bond v1 Pay $500. [] lost_cause"
     expect_lists(reply, [], ["bond"])
-    expect approve(ann).text_at("code") == "decision_needed"
+    expect approve(ann, 1).text_at("code") == "decision_needed"
 
     _ = publish_bond("Pay.", ["pool"])
-    expect summary_of(refresh(ann))[1] == "2 bond v1 Pay $500. [pool]"
+    expect summary_of(refresh(ann, 1))[1] == "2 bond v1 Pay $500. [pool]"
 
     _ = publish_bond("Pay.", ["drive"])
-    _ = refresh(ann)
-    _ = keep_bond(ann)
-    expect summary_of(refresh(ann))[1] == "2 bond v1 Pay $500. []"
-    expect approve(ann).status() == 201
+    _ = refresh(ann, 1)
+    _ = keep(ann, 1, "bond")
+    expect summary_of(refresh(ann, 1))[1] == "2 bond v1 Pay $500. []"
+    expect approve(ann, 1).status() == 201
   })
 }
 
@@ -226,47 +214,47 @@ test "a retitled condition that was kept with no cause follows the features once
   with_bond(ann => {
     _ = change(ann, 1, "PATCH", "conditions/bond", `{"title":"Surety"}`)
     _ = publish_bond("Pay.", ["drive"])
-    _ = keep_bond(ann)
+    _ = keep(ann, 1, "bond")
     _ = publish_bond("Pay $900.", ["pool"])
-    reply = refresh(ann)
+    reply = refresh(ann, 1)
     expect summary_of(reply)[1] == "2 bond v1 Pay. [pool]"
     expect reply.text_at("draft.conditions.1.title") == "Surety"
-    expect summary_of(amend_as(ann, 4, [])) == ["1 bond v1 Pay. [] lost_cause"]
+    expect summary_of(amend_at(ann, 1, [], revision: 4)) == ["1 bond v1 Pay. [] lost_cause"]
   })
 }
 
 test "a condition that was kept with no cause isn't flagged again, and outlasts an amendment" {
   with_pool(ann => {
     _ = publish_clause("bond", 40, "Pay the bond.", ["drive"])
-    _ = refresh(ann)
-    _ = keep_bond(ann)
+    _ = refresh(ann, 1)
+    _ = keep(ann, 1, "bond")
     _ = publish_clause("bond", 40, "Pay $900.", ["drive"])
-    expect refresh(ann).json_at("draft.decisions_needed") == "[]"
-    expect lines_in(amend_as(ann, 4, [])) == ["1 bond v3 Pay $900."]
+    expect refresh(ann, 1).json_at("draft.decisions_needed") == "[]"
+    expect summary_of(amend_at(ann, 1, [], revision: 4)) == ["1 bond v3 Pay $900. []"]
   })
 }
 
 test "a flagged or kept condition that gains a cause follows the features again" {
   with_pool(ann => {
     _ = publish_clause("bond", 40, "Pay the bond.", ["drive"])
-    _ = refresh(ann)
-    if each(false, true) { _ = keep_bond(ann) }
+    _ = refresh(ann, 1)
+    if each(false, true) { _ = keep(ann, 1, "bond") }
     _ = publish_clause("bond", 40, "Pay the bond.", ["drive", "pool"])
 
-    reply = refresh(ann)
+    reply = refresh(ann, 1)
     expect reply.json_at("draft.conditions.2.causes") == `["pool"]`
     expect reply.json_at("draft.decisions_needed") == "[]"
-    expect keys_of(amend_as(ann, reply.int_at("revision"), [])).is_empty()
+    expect keys_of(amend_at(ann, 1, [], revision: reply.int_at("revision"))).is_empty()
   })
 }
 
 test "a keep of a withdrawn clause outlasts a refresh" {
   with_pool(ann => {
     withdraw_bond()
-    _ = keep_saying(ann, 1, "bond", "true")
-    expect_lists(refresh(ann), [], ["bond"])
-    expect reported() == ["DA-1 bond"]
-    expect approve(ann).status() == 201
+    _ = keep(ann, 1, "bond", even_if_withdrawn: "true")
+    expect_lists(refresh(ann, 1), [], ["bond"])
+    expect reported(manager()) == ["DA-1 bond"]
+    expect approve(ann, 1).status() == 201
   })
 }
 
@@ -278,13 +266,13 @@ test "the lists stay with the refresh's own revision, whatever is published or c
     _ = change(ann, 1, "PATCH", "conditions/fence", `{"wording":"Use glass."}`)
     _ = publish_clause("fence", 20, "Use glass.", ["pool"])
     withdraw_bond()
-    reply = refresh(ann)
+    reply = refresh(ann, 1)
     expect_lists(reply, ["filling"], ["fence", "bond"])
 
     _ = publish_clause("filling", 30, "Fill it by hand.", ["pool"])
     expect manager().get("/applications/1/draft").body == reply.body
     _ = change(ann, 1, "POST", "conditions/fence/adopt")
-    _ = amend_as(ann, 4, ["pool"])
+    _ = amend_at(ann, 1, ["pool"], revision: 4)
     expect ann.get("/applications/1/revisions/3").body == reply.body
     for revision in [1, 2, 4, 5] {
       expect has_neither_list(ann.get("/applications/1/revisions/{revision}"))
@@ -306,8 +294,12 @@ test "of a refresh and a rewording at once, one is saved, and no saved words are
     by_status = replies.sorted_by(reply => reply.status())
     expect by_status[0].status() == 200 and by_status[1].text_at("code") == "stale_revision"
     is_refreshed = replies[refresher].status() == 200
-    expect lines_in(refresh(ann))[0]
-      == if is_refreshed { "1 fence v2 Fence it well." } else { "1 fence v1 Use glass." }
+    expect summary_of(refresh(ann, 1))[0]
+      == if is_refreshed {
+        "1 fence v2 Fence it well. [pool]"
+      } else {
+        "1 fence v1 Use glass. [pool]"
+      }
   })
 }
 
@@ -316,14 +308,14 @@ test "a refresh at the same time as a withdrawal goes wholly by the library befo
     _ = publish_clause("bond", 40, "Pay $900.", ["pool"])
     refresher = each(0, 1)
     _ = tasks.map_index(2, index => {
-      if index == refresher { expect refresh(ann).status() == 200 } else { withdraw_bond() }
+      if index == refresher { expect refresh(ann, 1).status() == 200 } else { withdraw_bond() }
     })
 
     saved = ann.get("/applications/1/draft")
-    if lines_in(saved)[2] == "3 bond v2 Pay $900." {
+    if summary_of(saved)[2] == "3 bond v2 Pay $900. [pool]" {
       expect_lists(saved, ["bond"], [])
     } else {
-      expect lines_in(saved)[2] == "3 bond v1 Pay the bond."
+      expect summary_of(saved)[2] == "3 bond v1 Pay the bond. [pool]"
       expect_lists(saved, [], ["bond"])
     }
   })

@@ -6,10 +6,12 @@ import tasks
 import server/db
 import server/scenarios { Reply, TestClient }
 import server/test_db
-import ./scenes {
-  add_assessor, amend_as, keep_saying, keys_of, lodge_as, manager, named_in, publish_clause,
-  summary_of, with_bond, with_server, withdraw_bond,
+import ./replies { expect_refusal, keys_of, summary_of }
+import ./requests {
+  add_assessor, amend, approve, change, keep, lodge_as, manager, publish_clause, refresh,
+  revision_of,
 }
+import ./scenes { with_bond, with_server, withdraw_bond }
 
 with scenarios
 with Keys, keys.KeyChecks = scenes.test_keys()
@@ -45,21 +47,6 @@ fn with_pool(scene: fn(TestClient)) {
   })
 }
 
-fn revision(ann: TestClient) -> Int { ann.get("/applications/1").int_at("revision") }
-
-fn change(ann: TestClient, method: Str, path: Str, body: Str = "") -> Reply {
-  ann.call(method, "/applications/1/{path}?revision={revision(ann)}", body)
-}
-
-fn keep(ann: TestClient, key: Str) -> Reply { change(ann, "POST", "conditions/{key}/keep") }
-fn keep_anyway(ann: TestClient, key: Str) -> Reply { keep_saying(ann, 1, key, "true") }
-fn resend_features(ann: TestClient) -> Reply { amend_as(ann, revision(ann), ["pool"]) }
-fn approve(ann: TestClient) -> Reply { change(ann, "POST", "approval") }
-
-fn expect_refusal(reply: Reply, code: Str, clauses: [Text] = []) {
-  expect reply.status() == 409 and reply.text_at("code") == code and named_in(reply) == clauses
-}
-
 fn expect_issued(reply: Reply, conditions: [Text]) {
   expect reply.status() == 201 and keys_of(reply) == conditions
 }
@@ -67,37 +54,37 @@ fn expect_issued(reply: Reply, conditions: [Text]) {
 test "a withdrawn clause stops the approval until an amendment retires it" {
   with_pool(ann => {
     withdraw(:bond)
-    expect_refusal(approve(ann), "clause_withdrawn", ["bond"])
-    expect ann.get("/applications/1").text_at("status") == "open" and revision(ann) == 1
+    expect_refusal(approve(ann, 1), "clause_withdrawn", ["bond"])
+    expect ann.get("/applications/1").text_at("status") == "open" and revision_of(1) == 1
 
-    expect resend_features(ann).text_at("draft.left_out.0.reason") == "retired"
-    expect_issued(approve(ann), ["fence"])
+    expect amend(ann, 1, ["pool"]).text_at("draft.left_out.0.reason") == "retired"
+    expect_issued(approve(ann, 1), ["fence"])
   })
 }
 
 test "a withdrawn clause that's kept has no cause, and outlasts an amendment" {
   with_pool(ann => {
     withdraw(:bond)
-    kept = keep_anyway(ann, "bond")
+    kept = keep(ann, 1, "bond", even_if_withdrawn: "true")
     expect keys_of(kept) == ["fence", "bond"] and kept.json_at("draft.conditions.1.causes") == "[]"
     expect kept.json_at("draft.decisions_needed") == "[]"
 
-    expect keys_of(resend_features(ann)) == ["fence", "bond"]
-    expect_issued(approve(ann), ["fence", "bond"])
+    expect keys_of(amend(ann, 1, ["pool"])) == ["fence", "bond"]
+    expect_issued(approve(ann, 1), ["fence", "bond"])
   })
 }
 
 test "a withdrawn clause that was reworded stops the approval too, and keeps its words" {
   with_pool(ann => {
-    _ = change(ann, "PATCH", "conditions/bond", `{"wording":"Pay $500."}`)
+    _ = change(ann, 1, "PATCH", "conditions/bond", `{"wording":"Pay $500."}`)
     withdraw(:bond)
-    expect_refusal(approve(ann), "clause_withdrawn", ["bond"])
+    expect_refusal(approve(ann, 1), "clause_withdrawn", ["bond"])
 
-    expect resend_features(ann).text_at("draft.decisions_needed.0.reason") == "lost_cause"
-    expect_refusal(approve(ann), "decision_needed")
+    expect amend(ann, 1, ["pool"]).text_at("draft.decisions_needed.0.reason") == "lost_cause"
+    expect_refusal(approve(ann, 1), "decision_needed")
 
-    _ = keep_anyway(ann, "bond")
-    issued = approve(ann)
+    _ = keep(ann, 1, "bond", even_if_withdrawn: "true")
+    issued = approve(ann, 1)
     expect_issued(issued, ["fence", "bond"])
     expect issued.text_at("draft.conditions.1.text") == "Pay $500."
   })
@@ -105,30 +92,30 @@ test "a withdrawn clause that was reworded stops the approval too, and keeps its
 
 test "adopting and keeping a clause before it's withdrawn doesn't let it into the approval" {
   with_pool(ann => {
-    _ = change(ann, "POST", "conditions/plans/adopt")
-    _ = keep(ann, "plans")
+    _ = change(ann, 1, "POST", "conditions/plans/adopt")
+    _ = keep(ann, 1, "plans")
     withdraw(:plans)
     withdraw(:bond)
-    expect_refusal(approve(ann), "clause_withdrawn", ["bond", "plans"])
+    expect_refusal(approve(ann, 1), "clause_withdrawn", ["bond", "plans"])
 
-    expect keys_of(resend_features(ann)) == ["plans", "fence"]
-    expect_refusal(approve(ann), "clause_withdrawn", ["plans"])
+    expect keys_of(amend(ann, 1, ["pool"])) == ["plans", "fence"]
+    expect_refusal(approve(ann, 1), "clause_withdrawn", ["plans"])
 
-    _ = change(ann, "DELETE", "conditions/plans")
-    expect_issued(approve(ann), ["fence"])
+    _ = change(ann, 1, "DELETE", "conditions/plans")
+    expect_issued(approve(ann, 1), ["fence"])
   })
 }
 
 test "a clause that's withdrawn a second time has to be kept again" {
   with_pool(ann => {
     withdraw(:bond)
-    _ = keep_anyway(ann, "bond")
+    _ = keep(ann, 1, "bond", even_if_withdrawn: "true")
     publish(:bond)
     withdraw(:bond)
-    expect_refusal(approve(ann), "clause_withdrawn", ["bond"])
+    expect_refusal(approve(ann, 1), "clause_withdrawn", ["bond"])
 
-    _ = keep_anyway(ann, "bond")
-    expect_issued(approve(ann), ["fence", "bond"])
+    _ = keep(ann, 1, "bond", even_if_withdrawn: "true")
+    expect_issued(approve(ann, 1), ["fence", "bond"])
   })
 }
 
@@ -136,11 +123,11 @@ test "a missing clause is refused before a withdrawn one, and an outdated one is
   with_pool(ann => {
     withdraw(:bond)
     _ = publish_clause("filter", 30, "Fit a filter.", ["pool"])
-    expect_refusal(approve(ann), "clause_missing", ["filter"])
+    expect_refusal(approve(ann, 1), "clause_missing", ["filter"])
 
     publish(:fence, wording: "Fence it well.")
-    _ = resend_features(ann)
-    issued = approve(ann)
+    _ = amend(ann, 1, ["pool"])
+    issued = approve(ann, 1)
     expect_issued(issued, ["fence", "filter"])
     expect issued.int_at("draft.conditions.0.clause_version") == 1
   })
@@ -151,14 +138,14 @@ test "a keep at the same time as the withdrawal only counts if it saw the withdr
     keeper = each(0, 1)
     _ = tasks.map_index(2, index => {
       if index == keeper {
-        expect keep_anyway(ann, "bond").status() == 200
+        expect keep(ann, 1, "bond", even_if_withdrawn: "true").status() == 200
       } else {
         withdraw(:bond)
       }
     })
 
     saw_withdrawal = ann.get("/applications/1/draft").json_at("draft.conditions.1.causes") == "[]"
-    expect approve(ann).status() == if saw_withdrawal { 201 } else { 409 }
+    expect approve(ann, 1).status() == if saw_withdrawal { 201 } else { 409 }
   })
 }
 
@@ -167,11 +154,11 @@ test "one that doesn't ask for a withdrawn clause never counts, whichever comes 
     keeper = each(0, 1)
     _ = tasks.map_index(2, index => {
       if index != keeper { return withdraw(:bond) }
-      reply = keep(ann, "bond")
+      reply = keep(ann, 1, "bond")
       if reply.status() != 200 { expect_refusal(reply, "clause_withdrawn", ["bond"]) }
     })
 
-    expect_refusal(approve(ann), "clause_withdrawn", ["bond"])
+    expect_refusal(approve(ann, 1), "clause_withdrawn", ["bond"])
   })
 }
 
@@ -188,9 +175,9 @@ const kept_long_ago: Sql = """
 
 test "a keep from before their versions were recorded doesn't count" {
   scenes.with_old_rows(23, [kept_long_ago], () => {
-    expect_refusal(approve(manager()), "clause_withdrawn", ["bond"])
-    _ = keep_anyway(manager(), "bond")
-    expect_issued(approve(manager()), ["bond"])
+    expect_refusal(approve(manager(), 1), "clause_withdrawn", ["bond"])
+    _ = keep(manager(), 1, "bond", even_if_withdrawn: "true")
+    expect_issued(approve(manager(), 1), ["bond"])
   })
 }
 
@@ -204,11 +191,11 @@ test "a refusal can name a whole library of the longest keys" {
       _ = db.execute("""
         insert into clause select unnest({longest}::text[]), 1, 'A', 'B', 1, array['pool'], false
         """)
-      expect_refusal(approve(ann), "clause_missing", longest)
+      expect_refusal(approve(ann, 1), "clause_missing", longest)
 
-      _ = resend_features(ann)
+      _ = amend(ann, 1, ["pool"])
       _ = db.execute("update clause set is_withdrawn = true")
-      expect_refusal(approve(ann), "clause_withdrawn", longest)
+      expect_refusal(approve(ann, 1), "clause_withdrawn", longest)
     }
   })
 }
@@ -217,18 +204,18 @@ test "a refusal can name a whole library of the longest keys" {
 
 test "a withdrawn clause isn't kept to mend a reference unless the request says so" {
   with_bond(ann => {
-    _ = change(ann, "POST", "conditions", `{"title":"Bond","wording":"See condition [[bond]]."}`)
-    _ = change(ann, "DELETE", "conditions/bond")
+    _ = change(ann, 1, "POST", "conditions", `{"title":"Bond","wording":"See condition [[bond]]."}`)
+    _ = change(ann, 1, "DELETE", "conditions/bond")
     _ = withdraw_bond()
-    expect_refusal(keep(ann, "bond"), "clause_withdrawn", ["bond"])
-    expect revision(ann) == 3
+    expect_refusal(keep(ann, 1, "bond"), "clause_withdrawn", ["bond"])
+    expect revision_of(1) == 3
 
     path = "/applications/1/conditions/bond/keep"
     expect add_assessor("bob").post("{path}?revision=3", "").status() == 404
     expect_refusal(ann.post("{path}?revision=2", ""), "stale_revision")
 
-    expect summary_of(keep_anyway(ann, "bond"))[1] == "2 bond v1 Pay. []"
-    issued = approve(ann)
+    expect summary_of(keep(ann, 1, "bond", even_if_withdrawn: "true"))[1] == "2 bond v1 Pay. []"
+    issued = approve(ann, 1)
     expect issued.status() == 201
     expect issued.text_at("draft.conditions.2.text") == "See condition 2."
   })
@@ -236,22 +223,22 @@ test "a withdrawn clause isn't kept to mend a reference unless the request says 
 
 test "nor is it kept to decide a flag, and asking for another condition doesn't count" {
   with_bond(ann => {
-    _ = change(ann, "PATCH", "conditions/bond", `{"wording":"Pay $500."}`)
+    _ = change(ann, 1, "PATCH", "conditions/bond", `{"wording":"Pay $500."}`)
     _ = withdraw_bond()
-    expect summary_of(change(ann, "POST", "refresh"))[1] == "2 bond v1 Pay $500. [pool]"
+    expect summary_of(refresh(ann, 1))[1] == "2 bond v1 Pay $500. [pool]"
     flagged: List<Text> = [
       "1 fence v1 Fence the water. [pool]",
       "2 bond v1 Pay $500. [] lost_cause",
     ]
-    expect summary_of(resend_features(ann)) == flagged
+    expect summary_of(amend(ann, 1, ["pool"])) == flagged
 
-    expect_refusal(keep(ann, "bond"), "clause_withdrawn", ["bond"])
-    expect_refusal(keep_saying(ann, 1, "bond", "false"), "clause_withdrawn", ["bond"])
-    expect keep_saying(ann, 1, "bond", "maybe").status() == 400
+    expect_refusal(keep(ann, 1, "bond"), "clause_withdrawn", ["bond"])
+    expect_refusal(keep(ann, 1, "bond", even_if_withdrawn: "false"), "clause_withdrawn", ["bond"])
+    expect keep(ann, 1, "bond", even_if_withdrawn: "maybe").status() == 400
 
-    expect summary_of(keep_anyway(ann, "fence")) == flagged
-    _ = keep_anyway(ann, "bond")
-    expect_issued(approve(ann), ["fence", "bond"])
+    expect summary_of(keep(ann, 1, "fence", even_if_withdrawn: "true")) == flagged
+    _ = keep(ann, 1, "bond", even_if_withdrawn: "true")
+    expect_issued(approve(ann, 1), ["fence", "bond"])
   })
 }
 
@@ -259,12 +246,12 @@ test "both refusals say how to keep it, and a refused keep doesn't use up its id
   with_bond(ann => {
     _ = withdraw_bond()
     retrying = ann.with_header("idempotency-key", "k")
-    for refused in [approve(ann), keep(retrying, "bond")] {
+    for refused in [approve(ann, 1), keep(retrying, 1, "bond")] {
       expect_refusal(refused, "clause_withdrawn", ["bond"])
       expect refused.text_at("error").contains("even_if_withdrawn=true")
     }
 
-    expect keep_anyway(retrying, "bond").status() == 200
+    expect keep(retrying, 1, "bond", even_if_withdrawn: "true").status() == 200
   })
 }
 
@@ -273,12 +260,12 @@ test "even_if_withdrawn is true or false, and nothing else" {
     _ = withdraw_bond()
     for key in ["bond", "fence"] {
       for said in ["", "1", "0", "on", "yes", "TRUE", "true%20", "false&even_if_withdrawn=true"] {
-        refused = keep_saying(ann, 1, key, said)
+        refused = keep(ann, 1, key, even_if_withdrawn: said)
         expect refused.status() == 400 and refused.text_at("field") == "even_if_withdrawn"
       }
     }
 
-    expect revision(ann) == 1
+    expect revision_of(1) == 1
   })
 }
 
@@ -287,20 +274,20 @@ test "a keep's other refusals come first, whatever it says" {
     said = each("true", "false", "maybe")
     _ = lodge_as(ann, "DA-2", [])
     _ = withdraw_bond()
-    expect keep_saying(add_assessor("bob"), 1, "bond", said).status() == 404
-    expect keep_saying(ann, 2, "bond", said).status() == 404
+    expect keep(add_assessor("bob"), 1, "bond", even_if_withdrawn: said).status() == 404
+    expect keep(ann, 2, "bond", even_if_withdrawn: said).status() == 404
 
     stale = ann.post("/applications/1/conditions/bond/keep?revision=2&even_if_withdrawn={said}", "")
     expect_refusal(stale, "stale_revision")
 
-    _ = change(ann, "POST", "withdrawal")
-    expect_refusal(keep_saying(ann, 1, "bond", said), "closed")
+    _ = change(ann, 1, "POST", "withdrawal")
+    expect_refusal(keep(ann, 1, "bond", even_if_withdrawn: said), "closed")
   })
 }
 
 test "a keep that was saved before it had to say so still counts" {
   scenes.with_old_rows(24, [kept_long_ago, "update condition set kept_at_version = 2"], () => {
-    expect_issued(approve(manager()), ["bond"])
+    expect_issued(approve(manager(), 1), ["bond"])
   })
 }
 
@@ -328,33 +315,31 @@ test "a withdrawn clause is approved only if that's asked for afterwards" (event
           if published != (is_withdrawn, is_reworded) { is_kept_since = false }
           published = (is_withdrawn, is_reworded)
         }
-        :amend(has_pool) => _ = amend_as(ann, revision(ann), if has_pool { ["pool"] } else { [] })
+        :amend(has_pool) => _ = amend(ann, 1, if has_pool { ["pool"] } else { [] })
         :reword => {
-          reply = change(ann, "PATCH", "conditions/bond", `{"wording":"Pay $500."}`)
+          reply = change(ann, 1, "PATCH", "conditions/bond", `{"wording":"Pay $500."}`)
           if reply.status() == 200 { has_own_words = true }
         }
         :remove => {
-          _ = change(ann, "DELETE", "conditions/bond")
+          _ = change(ann, 1, "DELETE", "conditions/bond")
           has_own_words = false
         }
         :keep(said) => {
-          before = revision(ann)
-          reply = if said is some(flag) {
-            keep_saying(ann, 1, "bond", "{flag}")
-          } else {
-            keep(ann, "bond")
-          }
+          before = revision_of(1)
+          reply = keep(ann, 1, "bond", even_if_withdrawn: said.map(flag => "{flag}"))
 
           if published.0 and said != true {
             expect_refusal(reply, "clause_withdrawn", ["bond"])
-            expect revision(ann) == before
+            expect revision_of(1) == before
           } else {
             expect reply.status() == 200
             is_kept_since = true
           }
         }
         :adopt => {
-          if change(ann, "POST", "conditions/bond/adopt").status() == 200 { has_own_words = false }
+          if change(ann, 1, "POST", "conditions/bond/adopt").status() == 200 {
+            has_own_words = false
+          }
         }
       }
 
@@ -364,10 +349,10 @@ test "a withdrawn clause is approved only if that's asked for afterwards" (event
       }
 
       if published.0 and keys_of(draft).has("bond") and not is_kept_since {
-        expect approve(ann).status() == 409
+        expect approve(ann, 1).status() == 409
       }
     }
 
-    if published.0 and is_kept_since { expect approve(ann).status() == 201 }
+    if published.0 and is_kept_since { expect approve(ann, 1).status() == 201 }
   })
 }
