@@ -4,7 +4,7 @@ import server/scenarios { kill, start }
 import server/test_db
 import ./replies { keys_of }
 import ./requests { add_assessor, amend_at, lodge_as, manager }
-import ./scenes { with_library }
+import ./scenes { with_library, with_rows_before, with_server }
 
 with scenarios
 with Keys, keys.KeyChecks = scenes.test_keys()
@@ -116,7 +116,7 @@ fn spellings_of(reference: Str) -> List<Text> {
 
 test "a reference is lodged once, in whichever spelling comes first" {
   set_time_limit(120s)
-  scenes.with_server(() => {
+  with_server(() => {
     assessors = [add_assessor("ann"), add_assessor("bo")]
     for index, reference in distinct_references {
       spellings = spellings_of(reference)
@@ -148,7 +148,7 @@ const old_duplicates: Sql = """
   """
 
 test "duplicates that were already saved still work, and can't be added to" {
-  scenes.with_old_rows(23, [old_duplicates], () => {
+  with_rows_before(:add_kept_at_version, [old_duplicates], () => {
     for index, reference in ["DA-1", "da-1", "DA-1 ", " Da-1", "DA-2"] {
       expect manager().get("/applications/{index + 1}").text_at("reference") == reference
       for spelling in spellings_of(reference) {

@@ -1,18 +1,17 @@
-import json
 import keys
 import server/scenarios
 import ./replies { keys_of, summary_of }
-import ./requests { add_assessor, lodge_as, manager, publish_clause }
-import ./scenes { publish_bond, with_bond, with_library, withdraw_bond }
+import ./requests { add_assessor, lodge_as, manager, put_clause }
+import ./scenes { with_fence_and_bond, with_library, withdraw_bond }
 
 with scenarios
 with Keys, keys.KeyChecks = scenes.test_keys()
 
 test "only a real change to a clause makes a new version, and the old ones are kept" {
   with_library(() => {
-    expect publish_clause("fence", 20, "Fence the water.", ["spa", "pool", "spa"]).int_at("version")
+    expect put_clause("fence", 20, "Fence the water.", ["spa", "pool", "spa"]).int_at("version")
       == 1
-    expect publish_clause("fence", 20, "Fence it well.", ["pool"]).int_at("version") == 2
+    expect put_clause("fence", 20, "Fence it well.", ["pool"]).int_at("version") == 2
 
     ann = add_assessor("ann")
     latest = ann.get("/clauses")
@@ -25,11 +24,11 @@ test "only a real change to a clause makes a new version, and the old ones are k
 
 test "a clause can only name features and clauses that exist" {
   with_library(() => {
-    misspelled = publish_clause("gate", 1, "Latch it.", ["spa", "pol"])
+    misspelled = put_clause("gate", 1, "Latch it.", ["spa", "pol"])
     expect misspelled.status() == 400 and misspelled.text_at("field") == "triggers[1]"
-    expect publish_clause("gate", 1, "See [[fense]].", []).text_at("code") == "unknown_clause"
-    expect publish_clause("gate", 1, "See condition 2.", []).contains("[[its-key]]")
-    expect publish_clause("own-1", 1, "Latch it.", []).text_at("code") == "reserved_key"
+    expect put_clause("gate", 1, "See [[fense]].", []).text_at("code") == "unknown_clause"
+    expect put_clause("gate", 1, "See condition 2.", []).contains("[[its-key]]")
+    expect put_clause("own-1", 1, "Latch it.", []).text_at("code") == "reserved_key"
     expect manager().get("/clauses").int_at("items.size") == 3
   })
 }
@@ -47,28 +46,31 @@ test "an assessor reads the library, and can't change it" {
 
 test "a clause whose key reads like a typed number can be referred to" {
   with_library(() => {
-    expect publish_clause("condition12", 1, "Latch it.", []).status() == 200
-    expect publish_clause("gate", 2, "See [[condition12]].", []).status() == 200
+    expect put_clause("condition12", 1, "Latch it.", []).status() == 200
+    expect put_clause("gate", 2, "See [[condition12]].", []).status() == 200
   })
 }
 
 // ## Withdrawing and reinstating
 
 test "correcting a withdrawn clause doesn't reinstate it" {
-  with_bond(ann => {
-    expect withdraw_bond() == 2
-    for _ in 0..2 { expect publish_bond("Pay it.", ["pool"]) == 3 }
+  with_fence_and_bond(ann => {
+    expect put_clause("bond", 20, "Pay.", ["pool"], is_withdrawn: true).int_at("version") == 2
+    for _ in 0..2 {
+      expect put_clause("bond", 20, "Pay it.", ["pool"]).int_at("version") == 3
+    }
+
     expect ann.get("/clauses/bond/versions").json_at("items.0.clause.is_withdrawn") == "true"
     expect keys_of(lodge_as(ann, "DA-2", ["pool"])) == ["fence"]
 
-    expect publish_bond("Pay it.", ["pool"], is_withdrawn: false) == 4
+    expect put_clause("bond", 20, "Pay it.", ["pool"], is_withdrawn: false).int_at("version") == 4
     expect summary_of(lodge_as(ann, "DA-3", ["pool"]))[1] == "2 bond v4 Pay it. [pool]"
   })
 }
 
 test "a null neither reinstates a clause nor passes for leaving the field out" {
-  with_bond(_ => {
-    _ = withdraw_bond()
+  with_fence_and_bond(_ => {
+    withdraw_bond()
     body = `{"title":"Bond","wording":"Pay it.","position":20,"triggers":[],"is_withdrawn":null}`
     refused = manager().put("/clauses/bond", body)
     expect refused.status() == 400 and refused.text_at("field") == "is_withdrawn"
@@ -82,7 +84,7 @@ test "a clause is withdrawn exactly when the last request to say either way said
   sent: Publications,
 ) {
   set_time_limit(5m)
-  with_bond(ann => {
+  with_fence_and_bond(ann => {
     var latest: Publication? = none, version = 0
     for index, request in sent {
       is_withdrawn = sent[..=index].filter_map(each => each.is_withdrawn).last() else false
@@ -92,14 +94,9 @@ test "a clause is withdrawn exactly when the last request to say either way said
 
       // The first request makes a new clause.
       triggers: List<Text> = if request.has_drive { ["drive", "pool"] } else { ["pool"] }
-      var body = json.object()
-        .put("title", "Gate")
-        .put("wording", if request.is_reworded { "Lock it." } else { "Latch it." })
-        .put("position", 30)
-        .put("triggers", triggers)
-
-      if request.is_withdrawn is some(said) { body = body.put("is_withdrawn", said) }
-      expect manager().put("/clauses/gate", body.finish()).int_at("version") == version
+      wording = if request.is_reworded { "Lock it." } else { "Latch it." }
+      expect put_clause("gate", 30, wording, triggers, request.is_withdrawn).int_at("version")
+        == version
       expect keys_of(lodge_as(ann, "DA-1/{index}", ["pool"])).has("gate") == not is_withdrawn
     }
   })

@@ -3,7 +3,7 @@ import keys
 import tasks
 import server/scenarios { Reply, TestClient }
 import ./replies { keys_of }
-import ./requests { add_assessor, amend_at, change, lodge_as, publish_clause }
+import ./requests { add_assessor, amend_at, change, lodge_as, publish, put_clause }
 import ./scenes { with_library }
 
 with scenarios
@@ -19,7 +19,7 @@ test "an assessor's edits outlast amendments and new versions of the clause" {
     _ = ann.patch("{fence}?revision=1", `{"wording":"Use glass."}`)
     _ = ann.delete("/applications/1/conditions/filling?revision=2")
     expect ann.post("/applications/1/conditions?revision=3", gate).status() == 201
-    _ = publish_clause("fence", 20, "Fence it well.", ["pool", "spa"])
+    publish("fence", 20, "Fence it well.", ["pool", "spa"])
 
     amended = amend_at(ann, 1, ["pool", "driveway"], revision: 4)
     expect keys_of(amended) == ["crossover", "fence", "own-1"]
@@ -88,7 +88,7 @@ test "assessors who work at the same time are all served, and each keeps their o
     for index, assessor in assessors { _ = lodge_as(assessor, "DA-{index}", ["pool"]) }
 
     replies = tasks.map_index(4, index => {
-      assessor = assessors.get(index) else return publish_clause("fence", 20, "New.", ["pool"])
+      assessor = assessors.get(index) else return put_clause("fence", 20, "New.", ["pool"])
       path = "/applications/{index + 1}"
       words = json.object().put("wording", "Try {index}.").finish()
       _ = assessor.patch("{path}/conditions/fence?revision=1", words)

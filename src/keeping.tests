@@ -2,8 +2,8 @@
 import keys
 import server/scenarios { Reply, TestClient }
 import ./replies { keys_of, summary_of }
-import ./requests { amend, approve, change, keep, modify_as }
-import ./scenes { publish_bond, with_bond, withdraw_bond }
+import ./requests { amend, approve, change, keep, modify_as, publish }
+import ./scenes { with_fence_and_bond, withdraw_bond }
 
 with scenarios
 with Keys, keys.KeyChecks = scenes.test_keys()
@@ -16,10 +16,10 @@ fn expect_both_retired(reply: Reply) {
 }
 
 test "a retired clause that's kept while a feature calls for it goes when that feature does" {
-  with_bond(ann => {
-    _ = withdraw_bond()
+  with_fence_and_bond(ann => {
+    withdraw_bond()
     expect keys_of(amend(ann, 1, ["pool"])) == ["fence"]
-    _ = publish_bond("Pay $900.", ["pool"], is_withdrawn: false)
+    publish("bond", 20, "Pay $900.", ["pool"], is_withdrawn: false)
     expect approve(ann, 1).text_at("code") == "clause_missing"
 
     expect summary_of(keep(ann, 1, "bond"))[1] == "2 bond v1 Pay. [pool]"
@@ -28,9 +28,9 @@ test "a retired clause that's kept while a feature calls for it goes when that f
 }
 
 test "it goes from a modification too" {
-  with_bond(ann => {
+  with_fence_and_bond(ann => {
     _ = amend(ann, 1, ["drive"])
-    _ = publish_bond("Pay.", ["pool", "drive"])
+    publish("bond", 20, "Pay.", ["pool", "drive"])
     expect summary_of(keep(ann, 1, "bond")) == ["1 bond v1 Pay. [drive]"]
     expect approve(ann, 1).status() == 201
 
@@ -41,9 +41,9 @@ test "it goes from a modification too" {
 }
 
 test "a clause that's kept when no feature calls for it stays, until it gains a cause and loses it" {
-  with_bond(ann => {
+  with_fence_and_bond(ann => {
     if each(true, false) { _ = change(ann, 1, "DELETE", "conditions/bond") }
-    _ = publish_bond("Pay.", ["drive"])
+    publish("bond", 20, "Pay.", ["drive"])
     expect summary_of(keep(ann, 1, "bond"))[1] == "2 bond v1 Pay. []"
     expect summary_of(amend(ann, 1, ["pool"]))[1] == "2 bond v1 Pay. []"
 

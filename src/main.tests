@@ -4,7 +4,7 @@ import keys
 import server/scenarios { Reply, TestClient }
 import ./model { Action, ClauseChange, File, Proposal, ReportLine, Shelf, Step }
 import ./replies { named_in }
-import ./requests { add_assessor, keep, lodge_as, manager, modify_as }
+import ./requests { add_assessor, keep, lodge_as, manager, modify_as, put_clause }
 import ./scenes { with_library }
 
 with scenarios
@@ -86,14 +86,8 @@ fn expect_same_as_report(refresh: Reply, id: Int) {
 
 fn Shire.publish(edit self, key: Str, change: ClauseChange) {
   sent = @shelf.changed(key, change)
-  var body = json.object()
-    .put("title", sent.title)
-    .put("wording", sent.sentence.wording())
-    .put("position", sent.position)
-    .put("triggers", sent.triggers)
-
-  if change is :set_withdrawn(is_withdrawn) { body = body.put("is_withdrawn", is_withdrawn) }
-  reply = manager().put("/clauses/{key}", body.finish())
+  said: Bool? = if change is :set_withdrawn(is_withdrawn) { is_withdrawn } else { none }
+  reply = put_clause(key, sent.position, sent.sentence.wording(), sent.triggers, said, sent.title)
   refusal = @shelf.publish(key, sent)
   expect_answer(reply, 200, refusal)
   if refusal is none { expect reply.int_at("version") == @shelf.latest[key].number }

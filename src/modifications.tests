@@ -5,28 +5,13 @@ import tasks
 import server/scenarios { Reply, TestClient, wait }
 import server/test_db
 import ./replies { draft_in, expect_refusal, keys_of }
-import ./requests { add_assessor, add_manager, approve, change, keep, lodge_as, manager, modify_as }
-import ./scenes { with_approval }
+import ./requests {
+  add_assessor, add_manager, approve, change, keep, lodge_as, manager, modify_as, publish,
+}
+import ./scenes { with_approval, with_rows_before }
 
 with scenarios
 with Keys, keys.KeyChecks = scenes.test_keys()
-
-fn publish(
-  key: Str,
-  position: Int,
-  wording: Str,
-  triggers: List<Text>,
-  is_withdrawn: Bool = false,
-) {
-  body = json.object()
-    .put("title", "Standard")
-    .put("wording", wording)
-    .put("position", position)
-    .put("triggers", triggers)
-    .put("is_withdrawn", is_withdrawn)
-
-  expect manager().put("/clauses/{key}", body.finish()).status() == 200
-}
 
 // Returns each of a draft's changes as its key, kind, `from` and `to`, with a dash for no number.
 fn changes_in(reply: Reply) -> List<Text> {
@@ -395,7 +380,7 @@ const saved_approval: Sql = """
   """
 
 test "an approval from before there were modifications can be modified" {
-  scenes.with_old_rows(25, [saved_conditions, saved_approval], () => {
+  with_rows_before(:add_modifications, [saved_conditions, saved_approval], () => {
     issued = manager().get("/applications/1/approval")
     expect keys_of(issued) == ["fence"] and not issued.contains("changes")
     expect approvals_of(manager(), 1) == [("DA-1", true)]

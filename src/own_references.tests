@@ -5,7 +5,7 @@ import sql
 import server/scenarios { Reply, TestClient }
 import ./replies { named_in }
 import ./requests { add_assessor, change, manager, modify_as, revision_of }
-import ./scenes { with_approval, with_bond }
+import ./scenes { with_approval, with_fence_and_bond, with_rows_before }
 
 with scenarios
 with Keys, keys.KeyChecks = scenes.test_keys()
@@ -28,7 +28,7 @@ fn expect_unknown(reply: Reply, unknown: [Text]) {
 }
 
 test "a wording can't refer to a key that's yet to be given out" {
-  with_bond(ann => {
+  with_fence_and_bond(ann => {
     expect_unknown(add(ann, "Meet condition [[own-2]]."), ["own-2"])
     expect_unknown(add(ann, "Meet condition [[own-1]]."), ["own-1"])
     expect revision_of(1) == 1
@@ -56,7 +56,7 @@ test "an inherited condition counts as there, and the refusal names each key tha
 }
 
 test "an edit's other refusals come first" {
-  with_bond(ann => {
+  with_fence_and_bond(ann => {
     mistyped = "See [[own-9]]."
     stale = ann.post("/applications/1/conditions?revision=2", words(mistyped))
     expect stale.text_at("code") == "stale_revision"
@@ -78,7 +78,7 @@ const saved_with_unknown_key: Sql = """
   """
 
 test "a wording that's already saved is only checked if it's sent again" {
-  scenes.with_old_rows(24, [saved_with_unknown_key], () => {
+  with_rows_before(:reference_has_one_spelling, [saved_with_unknown_key], () => {
     moved = change(manager(), 1, "PATCH", "conditions/own-1", `{"title":"Gate","position":5}`)
     expect moved.text_at("draft.conditions.0.text") == "See [missing: own-2]."
     expect_unknown(reword(manager(), "own-1", "See [[own-2]]."), ["own-2"])

@@ -5,32 +5,18 @@ import tasks
 import server/scenarios { Reply, TestClient }
 import ./replies { draft_in, keys_of, named_in, reported, summary_of }
 import ./requests {
-  add_assessor, amend_at, approve, change, keep, lodge_as, manager, modify_as, publish_clause,
+  add_assessor, amend_at, approve, change, keep, lodge_as, manager, modify_as, publish, put_clause,
   refresh,
 }
-import ./scenes { publish_bond, with_bond, with_server }
+import ./scenes { with_fence_and_bond, with_fence_filling_and_bond }
 
 with scenarios
 with Keys, keys.KeyChecks = scenes.test_keys()
 
-// Ann has lodged DA-1 with a pool, so its draft is the fence, the filling and the bond.
-fn with_pool(scene: fn(TestClient)) {
-  with_server(() => {
-    for key in ["drive", "pool"] { _ = manager().put("/features/{key}", `{"name":"A feature"}`) }
-    _ = publish_clause("crossover", 10, "Seal the crossover.", ["drive"])
-    _ = publish_clause("fence", 20, "Fence the water.", ["pool"])
-    _ = publish_clause("filling", 30, "Meet condition [[fence]].", ["pool"])
-    _ = publish_clause("bond", 40, "Pay the bond.", ["pool"])
-
-    ann = add_assessor("ann")
-    expect keys_of(lodge_as(ann, "DA-1", ["pool"])) == ["fence", "filling", "bond"]
-    scene(ann)
-  })
-}
-
-fn withdraw_bond() {
-  body = `{"title":"Bond","wording":"Void.","position":40,"triggers":["pool"],"is_withdrawn":true}`
-  expect manager().put("/clauses/bond", body).status() == 200
+// Withdraws the bond with a new title and wording, which a refresh mustn't take.
+fn void_bond() {
+  expect put_clause("bond", 40, "Void.", ["pool"], is_withdrawn: true, title: "Void").status()
+    == 200
 }
 
 fn expect_lists(reply: Reply, refreshed: List<Text>, still_outdated: List<Text>) {
@@ -49,11 +35,11 @@ const bond_is_flagged: Str = `[{"key":"bond","reason":"lost_cause","causes":[]}]
 // ## The ticket's cases
 
 test "one refresh brings each outdated condition up to date, and moves none" {
-  with_pool(ann => {
+  with_fence_filling_and_bond(ann => {
     first = ann.get("/applications/1/revisions/1")
-    _ = publish_clause("bond", 40, "Pay $900.", ["pool"])
-    _ = publish_clause("fence", 20, "Fence it well.", ["pool"])
-    _ = publish_clause("fence", 90, "Fence it to 1.2 m.", ["pool"])
+    publish("bond", 40, "Pay $900.", ["pool"])
+    publish("fence", 20, "Fence it well.", ["pool"])
+    publish("fence", 90, "Fence it to 1.2 m.", ["pool"])
 
     reply = refresh(ann, 1)
     expect reply.status() == 200 and reply.int_at("revision") == 2
@@ -75,9 +61,9 @@ test "one refresh brings each outdated condition up to date, and moves none" {
 }
 
 test "a withdrawn clause stays as it is, and doesn't stop the others" {
-  with_pool(ann => {
-    _ = publish_clause("fence", 20, "Fence it well.", ["pool"])
-    withdraw_bond()
+  with_fence_filling_and_bond(ann => {
+    publish("fence", 20, "Fence it well.", ["pool"])
+    void_bond()
     reply = refresh(ann, 1)
     expect summary_of(reply) == [
       "1 fence v2 Fence it well. [pool]",
@@ -94,10 +80,10 @@ test "a withdrawn clause stays as it is, and doesn't stop the others" {
 }
 
 test "a refresh doesn't touch what's left out, or add a clause that's newly needed" {
-  with_pool(ann => {
+  with_fence_filling_and_bond(ann => {
     _ = change(ann, 1, "DELETE", "conditions/bond")
-    _ = publish_clause("bond", 40, "Pay $900.", ["pool"])
-    _ = publish_clause("noise", 50, "Muffle the pump.", ["pool"])
+    publish("bond", 40, "Pay $900.", ["pool"])
+    publish("noise", 50, "Muffle the pump.", ["pool"])
     reply = refresh(ann, 1)
     expect_lists(reply, [], [])
     expect keys_of(reply) == ["fence", "filling"]
@@ -110,8 +96,8 @@ test "a refresh doesn't touch what's left out, or add a clause that's newly need
 }
 
 test "a new wording can refer to a condition that the draft lacks, which stops the approval" {
-  with_pool(ann => {
-    _ = publish_clause("fence", 20, "Build it with condition [[crossover]].", ["pool"])
+  with_fence_filling_and_bond(ann => {
+    publish("fence", 20, "Build it with condition [[crossover]].", ["pool"])
     expect summary_of(refresh(ann, 1))[0]
       == "1 fence v2 Build it with condition [missing: crossover]. [pool]"
     expect approve(ann, 1).text_at("code") == "broken_reference"
@@ -123,13 +109,13 @@ test "a new wording can refer to a condition that the draft lacks, which stops t
 }
 
 test "a condition that loses its last cause is flagged, and another refresh doesn't decide that" {
-  with_pool(ann => {
-    _ = publish_clause("bond", 40, "Pay the bond.", ["drive"])
+  with_fence_filling_and_bond(ann => {
+    publish("bond", 40, "Pay the bond.", ["drive"])
     reply = refresh(ann, 1)
     expect summary_of(reply)[2] == "3 bond v2 Pay the bond. [] lost_cause"
     expect reply.json_at("draft.decisions_needed") == bond_is_flagged
 
-    _ = publish_clause("bond", 40, "Pay $900.", ["drive"])
+    publish("bond", 40, "Pay $900.", ["drive"])
     again = refresh(ann, 1)
     expect summary_of(again)[2] == "3 bond v3 Pay $900. [] lost_cause"
     expect_lists(again, ["bond"], [])
@@ -139,9 +125,9 @@ test "a condition that loses its last cause is flagged, and another refresh does
 }
 
 test "a modification can be refreshed, and its approval can't" {
-  with_pool(ann => {
+  with_fence_filling_and_bond(ann => {
     issued = approve(ann, 1)
-    _ = publish_clause("filling", 30, "Meet condition [[fence]] first.", ["pool"])
+    publish("filling", 30, "Meet condition [[fence]] first.", ["pool"])
     refused = refresh(ann, 1)
     expect refused.status() == 409 and refused.text_at("code") == "closed"
 
@@ -154,10 +140,10 @@ test "a modification can be refreshed, and its approval can't" {
 }
 
 test "only its assessor refreshes an application, at its latest revision" {
-  with_pool(ann => {
+  with_fence_filling_and_bond(ann => {
     bob = add_assessor("bob")
     _ = lodge_as(bob, "DA-2", ["pool"])
-    _ = publish_clause("fence", 20, "Fence it well.", ["pool"])
+    publish("fence", 20, "Fence it well.", ["pool"])
     for other in [bob, manager()] { expect refresh(other, 1).status() == 404 }
 
     expect ann.post("/applications/1/refresh", "").status() == 400
@@ -172,13 +158,13 @@ test "only its assessor refreshes an application, at its latest revision" {
 // ## The assessor's work
 
 test "a refresh leaves the assessor's words, and takes a condition that they only moved" {
-  with_pool(ann => {
+  with_fence_filling_and_bond(ann => {
     words = each(`{"wording":"Use glass."}`, `{"title":"Glass"}`)
     _ = change(ann, 1, "PATCH", "conditions/fence", words)
     _ = change(ann, 1, "PATCH", "conditions/bond", `{"position":5}`)
     edited = change(ann, 1, "POST", "conditions", `{"title":"Trees","wording":"Keep them."}`)
-    _ = publish_clause("fence", 20, "Fence it well.", ["drive"])
-    _ = publish_clause("bond", 40, "Pay $900.", ["pool"])
+    publish("fence", 20, "Fence it well.", ["drive"])
+    publish("bond", 40, "Pay $900.", ["pool"])
 
     reply = refresh(ann, 1)
     expect summary_of(reply)[0] == "1 bond v2 Pay $900. [pool]"
@@ -191,18 +177,18 @@ test "a refresh leaves the assessor's words, and takes a condition that they onl
 }
 
 test "a reworded condition's causes and flag follow its clause, and its words don't" {
-  with_bond(ann => {
+  with_fence_and_bond(ann => {
     _ = change(ann, 1, "PATCH", "conditions/bond", `{"wording":"Pay $500."}`)
-    _ = publish_bond("Pay.", ["drive"])
+    publish("bond", 20, "Pay.", ["drive"])
     reply = refresh(ann, 1)
     expect summary_of(reply)[1] == "2 bond v1 Pay $500. [] lost_cause"
     expect_lists(reply, [], ["bond"])
     expect approve(ann, 1).text_at("code") == "decision_needed"
 
-    _ = publish_bond("Pay.", ["pool"])
+    publish("bond", 20, "Pay.", ["pool"])
     expect summary_of(refresh(ann, 1))[1] == "2 bond v1 Pay $500. [pool]"
 
-    _ = publish_bond("Pay.", ["drive"])
+    publish("bond", 20, "Pay.", ["drive"])
     _ = refresh(ann, 1)
     _ = keep(ann, 1, "bond")
     expect summary_of(refresh(ann, 1))[1] == "2 bond v1 Pay $500. []"
@@ -211,11 +197,11 @@ test "a reworded condition's causes and flag follow its clause, and its words do
 }
 
 test "a retitled condition that was kept with no cause follows the features once it has one" {
-  with_bond(ann => {
+  with_fence_and_bond(ann => {
     _ = change(ann, 1, "PATCH", "conditions/bond", `{"title":"Surety"}`)
-    _ = publish_bond("Pay.", ["drive"])
+    publish("bond", 20, "Pay.", ["drive"])
     _ = keep(ann, 1, "bond")
-    _ = publish_bond("Pay $900.", ["pool"])
+    publish("bond", 20, "Pay $900.", ["pool"])
     reply = refresh(ann, 1)
     expect summary_of(reply)[1] == "2 bond v1 Pay. [pool]"
     expect reply.text_at("draft.conditions.1.title") == "Surety"
@@ -224,22 +210,22 @@ test "a retitled condition that was kept with no cause follows the features once
 }
 
 test "a condition that was kept with no cause isn't flagged again, and outlasts an amendment" {
-  with_pool(ann => {
-    _ = publish_clause("bond", 40, "Pay the bond.", ["drive"])
+  with_fence_filling_and_bond(ann => {
+    publish("bond", 40, "Pay the bond.", ["drive"])
     _ = refresh(ann, 1)
     _ = keep(ann, 1, "bond")
-    _ = publish_clause("bond", 40, "Pay $900.", ["drive"])
+    publish("bond", 40, "Pay $900.", ["drive"])
     expect refresh(ann, 1).json_at("draft.decisions_needed") == "[]"
     expect summary_of(amend_at(ann, 1, [], revision: 4)) == ["1 bond v3 Pay $900. []"]
   })
 }
 
 test "a flagged or kept condition that gains a cause follows the features again" {
-  with_pool(ann => {
-    _ = publish_clause("bond", 40, "Pay the bond.", ["drive"])
+  with_fence_filling_and_bond(ann => {
+    publish("bond", 40, "Pay the bond.", ["drive"])
     _ = refresh(ann, 1)
     if each(false, true) { _ = keep(ann, 1, "bond") }
-    _ = publish_clause("bond", 40, "Pay the bond.", ["drive", "pool"])
+    publish("bond", 40, "Pay the bond.", ["drive", "pool"])
 
     reply = refresh(ann, 1)
     expect reply.json_at("draft.conditions.2.causes") == `["pool"]`
@@ -249,8 +235,8 @@ test "a flagged or kept condition that gains a cause follows the features again"
 }
 
 test "a keep of a withdrawn clause outlasts a refresh" {
-  with_pool(ann => {
-    withdraw_bond()
+  with_fence_filling_and_bond(ann => {
+    void_bond()
     _ = keep(ann, 1, "bond", even_if_withdrawn: "true")
     expect_lists(refresh(ann, 1), [], ["bond"])
     expect reported(manager()) == ["DA-1 bond"]
@@ -261,15 +247,15 @@ test "a keep of a withdrawn clause outlasts a refresh" {
 // ## The two lists
 
 test "the lists stay with the refresh's own revision, whatever is published or changed later" {
-  with_pool(ann => {
-    _ = publish_clause("filling", 30, "Fill it slowly.", ["pool"])
+  with_fence_filling_and_bond(ann => {
+    publish("filling", 30, "Fill it slowly.", ["pool"])
     _ = change(ann, 1, "PATCH", "conditions/fence", `{"wording":"Use glass."}`)
-    _ = publish_clause("fence", 20, "Use glass.", ["pool"])
-    withdraw_bond()
+    publish("fence", 20, "Use glass.", ["pool"])
+    void_bond()
     reply = refresh(ann, 1)
     expect_lists(reply, ["filling"], ["fence", "bond"])
 
-    _ = publish_clause("filling", 30, "Fill it by hand.", ["pool"])
+    publish("filling", 30, "Fill it by hand.", ["pool"])
     expect manager().get("/applications/1/draft").body == reply.body
     _ = change(ann, 1, "POST", "conditions/fence/adopt")
     _ = amend_at(ann, 1, ["pool"], revision: 4)
@@ -283,8 +269,8 @@ test "the lists stay with the refresh's own revision, whatever is published or c
 // ## Races
 
 test "of a refresh and a rewording at once, one is saved, and no saved words are lost" {
-  with_pool(ann => {
-    _ = publish_clause("fence", 20, "Fence it well.", ["pool"])
+  with_fence_filling_and_bond(ann => {
+    publish("fence", 20, "Fence it well.", ["pool"])
     refresher = each(0, 1)
     replies = tasks.map_index(2, index => {
       if index == refresher { return ann.post("/applications/1/refresh?revision=1", "") }
@@ -304,11 +290,11 @@ test "of a refresh and a rewording at once, one is saved, and no saved words are
 }
 
 test "a refresh at the same time as a withdrawal goes wholly by the library before it or after" {
-  with_pool(ann => {
-    _ = publish_clause("bond", 40, "Pay $900.", ["pool"])
+  with_fence_filling_and_bond(ann => {
+    publish("bond", 40, "Pay $900.", ["pool"])
     refresher = each(0, 1)
     _ = tasks.map_index(2, index => {
-      if index == refresher { expect refresh(ann, 1).status() == 200 } else { withdraw_bond() }
+      if index == refresher { expect refresh(ann, 1).status() == 200 } else { void_bond() }
     })
 
     saved = ann.get("/applications/1/draft")

@@ -22,11 +22,37 @@ fn add_account(name: Str, role: Str) -> TestClient {
   with_token(name, manager().post("/accounts/{id}/token", "").text_at("token"))
 }
 
-// ## Clauses
+// ## The library
 
-pub fn publish_clause(key: Str, position: Int, wording: Str, triggers: List<Text>) -> Reply {
-  body = json.object().put("title", "Standard").put("wording", wording).put("position", position)
+pub fn add_features(keys: [Text]) {
+  for key in keys {
+    expect manager().put("/features/{key}", `{"name":"A feature"}`).status() == 204
+  }
+}
+
+// `is_withdrawn` is only in the body if it's given.
+pub fn put_clause(
+  key: Str,
+  position: Int,
+  wording: Str,
+  triggers: List<Text>,
+  is_withdrawn: Bool? = none,
+  title: Str = "Standard",
+) -> Reply {
+  var body = json.object().put("title", title).put("wording", wording).put("position", position)
+  if is_withdrawn is some(sent) { body = body.put("is_withdrawn", sent) }
   manager().put("/clauses/{key}", body.put("triggers", triggers).finish())
+}
+
+// Puts a clause that has to be accepted.
+pub fn publish(
+  key: Str,
+  position: Int,
+  wording: Str,
+  triggers: List<Text>,
+  is_withdrawn: Bool? = none,
+) {
+  expect put_clause(key, position, wording, triggers, is_withdrawn).status() == 200
 }
 
 // ## Lodging

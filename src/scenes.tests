@@ -1,5 +1,4 @@
 // What a test can start from. Each runs the real server and a database, on a simulated network.
-import json
 import keys { FakeKeys }
 import sql
 import server/db { Schema }
@@ -8,7 +7,7 @@ import server/test_db
 import ./database
 import ./main
 import ./replies { keys_of }
-import ./requests { add_assessor, approve, change, lodge_as, manager, publish_clause }
+import ./requests { add_assessor, add_features, approve, change, lodge_as, publish }
 import ./samples
 
 // The test database accepts any client, so its password is empty.
@@ -18,51 +17,43 @@ pub fn test_keys() -> FakeKeys {
 
 pub fn with_server(scene: fn()) { test_db.run(main.main, database.Migrations.steps, scene) }
 
-// Starts the server on rows that were saved when only the first `migrations` had run.
-pub fn with_old_rows(migrations: Int, inserts: [Sql], scene: fn()) {
-  test_db.run(main.main, database.Migrations.steps[..migrations], inserts: inserts, scene)
+// Some of the migrations in database.stet, each with the number of steps that come before it.
+pub table Migration          | steps_before: Int {
+  add_kept_at_version        | 23
+  reference_has_one_spelling | 24
+  add_modifications          | 25
 }
 
-// Starts the server with the sample clauses published.
+// Starts the server on rows that were saved just before this migration, which it then runs.
+pub fn with_rows_before(migration: Migration, inserts: [Sql], scene: fn()) {
+  earlier = database.Migrations.steps[..migration.steps_before]
+  test_db.run(main.main, earlier, inserts: inserts, scene)
+}
+
+// ## The sample library
+
+// The features are driveway, pool and spa, and the clauses are those in samples.tests. Nothing has
+// been lodged.
 pub fn with_library(scene: fn()) {
   with_server(() => {
-    for key in ["driveway", "pool", "spa"] {
-      expect manager().put("/features/{key}", `{"name":"A feature"}`).status() == 204
-    }
-
+    add_features(["driveway", "pool", "spa"])
     for key, clause in samples.library {
-      expect publish_clause(key, clause.position, clause.wording, clause.triggers).status() == 200
+      publish(key, clause.position, clause.wording, clause.triggers)
     }
 
     scene()
   })
 }
 
-// Ann has approved DA-1, after rewording the fence, removing the bond and adding her own condition.
-pub fn with_approval(scene: fn(TestClient)) {
-  with_server(() => {
-    for key in ["drive", "pool"] { _ = manager().put("/features/{key}", `{"name":"A feature"}`) }
-    _ = publish_clause("crossover", 10, "Seal the crossover.", ["drive"])
-    _ = publish_clause("fence", 20, "Fence the water.", ["pool"])
-    _ = publish_clause("filling", 30, "Meet condition [[fence]].", ["pool"])
-    _ = publish_clause("bond", 40, "Pay the bond.", ["pool"])
+// ## An application of Ann's
+// In each of these the features are drive and pool, and Ann has lodged DA-1 with a pool, as
+// application 1. The scene is given her client.
 
-    ann = add_assessor("ann")
-    _ = lodge_as(ann, "DA-1", ["pool"])
-    _ = change(ann, 1, "PATCH", "conditions/fence", `{"wording":"Use glass."}`)
-    _ = change(ann, 1, "DELETE", "conditions/bond")
-    _ = change(ann, 1, "POST", "conditions", `{"title":"Trees","wording":"Keep them."}`)
-    expect keys_of(approve(ann, 1)) == ["fence", "filling", "own-1"]
-    scene(ann)
-  })
-}
-
-// Ann has lodged DA-1 with a pool, so its draft is the fence and then the bond, which reads "Pay.".
-pub fn with_bond(scene: fn(TestClient)) {
+pub fn with_fence_and_bond(scene: fn(TestClient)) {
   with_server(() => {
-    for key in ["drive", "pool"] { _ = manager().put("/features/{key}", `{"name":"A feature"}`) }
-    _ = publish_clause("fence", 10, "Fence the water.", ["pool"])
-    _ = publish_bond("Pay.", ["pool"])
+    add_features(["drive", "pool"])
+    publish("fence", 10, "Fence the water.", ["pool"])
+    publish("bond", 20, "Pay.", ["pool"])
 
     ann = add_assessor("ann")
     expect keys_of(lodge_as(ann, "DA-1", ["pool"])) == ["fence", "bond"]
@@ -70,11 +61,31 @@ pub fn with_bond(scene: fn(TestClient)) {
   })
 }
 
-// Returns the bond's version. `is_withdrawn` is only sent if it's given.
-pub fn publish_bond(wording: Str, triggers: List<Text>, is_withdrawn: Bool? = none) -> Int {
-  var body = json.object().put("title", "Bond").put("wording", wording).put("position", 20)
-  if is_withdrawn is some(sent) { body = body.put("is_withdrawn", sent) }
-  manager().put("/clauses/bond", body.put("triggers", triggers).finish()).int_at("version")
+// Withdraws the bond of `with_fence_and_bond`, and changes nothing else in it.
+pub fn withdraw_bond() { publish("bond", 20, "Pay.", ["pool"], is_withdrawn: true) }
+
+// The library also has a crossover, which a drive would put first in the draft.
+pub fn with_fence_filling_and_bond(scene: fn(TestClient)) {
+  with_server(() => {
+    add_features(["drive", "pool"])
+    publish("crossover", 10, "Seal the crossover.", ["drive"])
+    publish("fence", 20, "Fence the water.", ["pool"])
+    publish("filling", 30, "Meet condition [[fence]].", ["pool"])
+    publish("bond", 40, "Pay the bond.", ["pool"])
+
+    ann = add_assessor("ann")
+    expect keys_of(lodge_as(ann, "DA-1", ["pool"])) == ["fence", "filling", "bond"]
+    scene(ann)
+  })
 }
 
-pub fn withdraw_bond() -> Int { publish_bond("Pay.", ["pool"], is_withdrawn: true) }
+// Ann has approved DA-1, after rewording the fence, removing the bond and adding her own condition.
+pub fn with_approval(scene: fn(TestClient)) {
+  with_fence_filling_and_bond(ann => {
+    _ = change(ann, 1, "PATCH", "conditions/fence", `{"wording":"Use glass."}`)
+    _ = change(ann, 1, "DELETE", "conditions/bond")
+    _ = change(ann, 1, "POST", "conditions", `{"title":"Trees","wording":"Keep them."}`)
+    expect keys_of(approve(ann, 1)) == ["fence", "filling", "own-1"]
+    scene(ann)
+  })
+}

@@ -1,5 +1,4 @@
 // What becomes of an open application when a manager withdraws one of its clauses.
-import json
 import keys
 import sql
 import tasks
@@ -8,52 +7,21 @@ import server/scenarios { Reply, TestClient }
 import server/test_db
 import ./replies { expect_refusal, keys_of, summary_of }
 import ./requests {
-  add_assessor, amend, approve, change, keep, lodge_as, manager, publish_clause, refresh,
+  add_assessor, add_features, amend, approve, change, keep, lodge_as, manager, publish, refresh,
   revision_of,
 }
-import ./scenes { with_bond, with_server, withdraw_bond }
+import ./scenes { with_fence_and_bond, with_rows_before, with_server, withdraw_bond }
 
 with scenarios
 with Keys, keys.KeyChecks = scenes.test_keys()
-
-table Sample | position: Int | is_for_pools: Bool {
-  plans      | 5             | false
-  fence      | 10            | true
-  bond       | 20            | true
-}
-
-fn publish(clause: Sample, is_withdrawn: Bool = false, wording: Str = "Comply.") {
-  triggers: List<Text> = if clause.is_for_pools { ["pool"] } else { [] }
-  body = json.object()
-    .put("title", "Standard")
-    .put("wording", wording)
-    .put("position", clause.position)
-    .put("triggers", triggers)
-    .put("is_withdrawn", is_withdrawn)
-
-  expect manager().put("/clauses/{clause.name}", body.finish()).status() == 200
-}
-
-fn withdraw(clause: Sample) { publish(clause, is_withdrawn: true) }
-
-// Ann has lodged an application with a pool, so its draft is the fence and then the bond.
-fn with_pool(scene: fn(TestClient)) {
-  with_server(() => {
-    _ = manager().put("/features/pool", `{"name":"Swimming pool"}`)
-    for clause in Sample.all { publish(clause) }
-    ann = add_assessor("ann")
-    expect keys_of(lodge_as(ann, "DA-1", ["pool"])) == ["fence", "bond"]
-    scene(ann)
-  })
-}
 
 fn expect_issued(reply: Reply, conditions: [Text]) {
   expect reply.status() == 201 and keys_of(reply) == conditions
 }
 
 test "a withdrawn clause stops the approval until an amendment retires it" {
-  with_pool(ann => {
-    withdraw(:bond)
+  with_fence_and_bond(ann => {
+    withdraw_bond()
     expect_refusal(approve(ann, 1), "clause_withdrawn", ["bond"])
     expect ann.get("/applications/1").text_at("status") == "open" and revision_of(1) == 1
 
@@ -63,8 +31,8 @@ test "a withdrawn clause stops the approval until an amendment retires it" {
 }
 
 test "a withdrawn clause that's kept has no cause, and outlasts an amendment" {
-  with_pool(ann => {
-    withdraw(:bond)
+  with_fence_and_bond(ann => {
+    withdraw_bond()
     kept = keep(ann, 1, "bond", even_if_withdrawn: "true")
     expect keys_of(kept) == ["fence", "bond"] and kept.json_at("draft.conditions.1.causes") == "[]"
     expect kept.json_at("draft.decisions_needed") == "[]"
@@ -75,9 +43,9 @@ test "a withdrawn clause that's kept has no cause, and outlasts an amendment" {
 }
 
 test "a withdrawn clause that was reworded stops the approval too, and keeps its words" {
-  with_pool(ann => {
+  with_fence_and_bond(ann => {
     _ = change(ann, 1, "PATCH", "conditions/bond", `{"wording":"Pay $500."}`)
-    withdraw(:bond)
+    withdraw_bond()
     expect_refusal(approve(ann, 1), "clause_withdrawn", ["bond"])
 
     expect amend(ann, 1, ["pool"]).text_at("draft.decisions_needed.0.reason") == "lost_cause"
@@ -91,11 +59,12 @@ test "a withdrawn clause that was reworded stops the approval too, and keeps its
 }
 
 test "adopting and keeping a clause before it's withdrawn doesn't let it into the approval" {
-  with_pool(ann => {
+  with_fence_and_bond(ann => {
+    publish("plans", 5, "Follow the plans.", [])
     _ = change(ann, 1, "POST", "conditions/plans/adopt")
     _ = keep(ann, 1, "plans")
-    withdraw(:plans)
-    withdraw(:bond)
+    publish("plans", 5, "Follow the plans.", [], is_withdrawn: true)
+    withdraw_bond()
     expect_refusal(approve(ann, 1), "clause_withdrawn", ["bond", "plans"])
 
     expect keys_of(amend(ann, 1, ["pool"])) == ["plans", "fence"]
@@ -107,11 +76,11 @@ test "adopting and keeping a clause before it's withdrawn doesn't let it into th
 }
 
 test "a clause that's withdrawn a second time has to be kept again" {
-  with_pool(ann => {
-    withdraw(:bond)
+  with_fence_and_bond(ann => {
+    withdraw_bond()
     _ = keep(ann, 1, "bond", even_if_withdrawn: "true")
-    publish(:bond)
-    withdraw(:bond)
+    publish("bond", 20, "Pay.", ["pool"], is_withdrawn: false)
+    withdraw_bond()
     expect_refusal(approve(ann, 1), "clause_withdrawn", ["bond"])
 
     _ = keep(ann, 1, "bond", even_if_withdrawn: "true")
@@ -120,12 +89,12 @@ test "a clause that's withdrawn a second time has to be kept again" {
 }
 
 test "a missing clause is refused before a withdrawn one, and an outdated one isn't refused" {
-  with_pool(ann => {
-    withdraw(:bond)
-    _ = publish_clause("filter", 30, "Fit a filter.", ["pool"])
+  with_fence_and_bond(ann => {
+    withdraw_bond()
+    publish("filter", 30, "Fit a filter.", ["pool"])
     expect_refusal(approve(ann, 1), "clause_missing", ["filter"])
 
-    publish(:fence, wording: "Fence it well.")
+    publish("fence", 10, "Fence it well.", ["pool"])
     _ = amend(ann, 1, ["pool"])
     issued = approve(ann, 1)
     expect_issued(issued, ["fence", "filter"])
@@ -134,13 +103,13 @@ test "a missing clause is refused before a withdrawn one, and an outdated one is
 }
 
 test "a keep at the same time as the withdrawal only counts if it saw the withdrawal" {
-  with_pool(ann => {
+  with_fence_and_bond(ann => {
     keeper = each(0, 1)
     _ = tasks.map_index(2, index => {
       if index == keeper {
         expect keep(ann, 1, "bond", even_if_withdrawn: "true").status() == 200
       } else {
-        withdraw(:bond)
+        withdraw_bond()
       }
     })
 
@@ -150,10 +119,10 @@ test "a keep at the same time as the withdrawal only counts if it saw the withdr
 }
 
 test "one that doesn't ask for a withdrawn clause never counts, whichever comes first" {
-  with_pool(ann => {
+  with_fence_and_bond(ann => {
     keeper = each(0, 1)
     _ = tasks.map_index(2, index => {
-      if index != keeper { return withdraw(:bond) }
+      if index != keeper { return withdraw_bond() }
       reply = keep(ann, 1, "bond")
       if reply.status() != 200 { expect_refusal(reply, "clause_withdrawn", ["bond"]) }
     })
@@ -174,7 +143,7 @@ const kept_long_ago: Sql = """
   """
 
 test "a keep from before their versions were recorded doesn't count" {
-  scenes.with_old_rows(23, [kept_long_ago], () => {
+  with_rows_before(:add_kept_at_version, [kept_long_ago], () => {
     expect_refusal(approve(manager(), 1), "clause_withdrawn", ["bond"])
     _ = keep(manager(), 1, "bond", even_if_withdrawn: "true")
     expect_issued(approve(manager(), 1), ["bond"])
@@ -183,7 +152,7 @@ test "a keep from before their versions were recorded doesn't count" {
 
 test "a refusal can name a whole library of the longest keys" {
   with_server(() => {
-    _ = manager().put("/features/pool", `{"name":"Swimming pool"}`)
+    add_features(["pool"])
     ann = add_assessor("ann")
     _ = lodge_as(ann, "DA-1", ["pool"])
     longest = List.filled_by(1000, index => "c{index.zero_pad(39)}")
@@ -203,10 +172,10 @@ test "a refusal can name a whole library of the longest keys" {
 // ## Asking to keep one
 
 test "a withdrawn clause isn't kept to mend a reference unless the request says so" {
-  with_bond(ann => {
+  with_fence_and_bond(ann => {
     _ = change(ann, 1, "POST", "conditions", `{"title":"Bond","wording":"See condition [[bond]]."}`)
     _ = change(ann, 1, "DELETE", "conditions/bond")
-    _ = withdraw_bond()
+    withdraw_bond()
     expect_refusal(keep(ann, 1, "bond"), "clause_withdrawn", ["bond"])
     expect revision_of(1) == 3
 
@@ -222,9 +191,9 @@ test "a withdrawn clause isn't kept to mend a reference unless the request says 
 }
 
 test "nor is it kept to decide a flag, and asking for another condition doesn't count" {
-  with_bond(ann => {
+  with_fence_and_bond(ann => {
     _ = change(ann, 1, "PATCH", "conditions/bond", `{"wording":"Pay $500."}`)
-    _ = withdraw_bond()
+    withdraw_bond()
     expect summary_of(refresh(ann, 1))[1] == "2 bond v1 Pay $500. [pool]"
     flagged: List<Text> = [
       "1 fence v1 Fence the water. [pool]",
@@ -243,8 +212,8 @@ test "nor is it kept to decide a flag, and asking for another condition doesn't 
 }
 
 test "both refusals say how to keep it, and a refused keep doesn't use up its idempotency key" {
-  with_bond(ann => {
-    _ = withdraw_bond()
+  with_fence_and_bond(ann => {
+    withdraw_bond()
     retrying = ann.with_header("idempotency-key", "k")
     for refused in [approve(ann, 1), keep(retrying, 1, "bond")] {
       expect_refusal(refused, "clause_withdrawn", ["bond"])
@@ -256,8 +225,8 @@ test "both refusals say how to keep it, and a refused keep doesn't use up its id
 }
 
 test "even_if_withdrawn is true or false, and nothing else" {
-  with_bond(ann => {
-    _ = withdraw_bond()
+  with_fence_and_bond(ann => {
+    withdraw_bond()
     for key in ["bond", "fence"] {
       for said in ["", "1", "0", "on", "yes", "TRUE", "true%20", "false&even_if_withdrawn=true"] {
         refused = keep(ann, 1, key, even_if_withdrawn: said)
@@ -270,10 +239,10 @@ test "even_if_withdrawn is true or false, and nothing else" {
 }
 
 test "a keep's other refusals come first, whatever it says" {
-  with_bond(ann => {
+  with_fence_and_bond(ann => {
     said = each("true", "false", "maybe")
     _ = lodge_as(ann, "DA-2", [])
-    _ = withdraw_bond()
+    withdraw_bond()
     expect keep(add_assessor("bob"), 1, "bond", even_if_withdrawn: said).status() == 404
     expect keep(ann, 2, "bond", even_if_withdrawn: said).status() == 404
 
@@ -286,9 +255,11 @@ test "a keep's other refusals come first, whatever it says" {
 }
 
 test "a keep that was saved before it had to say so still counts" {
-  scenes.with_old_rows(24, [kept_long_ago, "update condition set kept_at_version = 2"], () => {
-    expect_issued(approve(manager(), 1), ["bond"])
-  })
+  with_rows_before(
+    :reference_has_one_spelling,
+    [kept_long_ago, "update condition set kept_at_version = 2"],
+    () => { expect_issued(approve(manager(), 1), ["bond"]) },
+  )
 }
 
 // ## Any history of one clause
@@ -306,12 +277,13 @@ type Events = List<Event> where it.size <= 16
 // This goes only by the order of the requests, and knows nothing of standings, causes or versions.
 test "a withdrawn clause is approved only if that's asked for afterwards" (events: Events) {
   set_time_limit(5m)
-  with_pool(ann => {
+  with_fence_and_bond(ann => {
     var published = (false, false), is_kept_since = false, has_own_words = false
     for event in events {
       match event {
         :publish(is_withdrawn, is_reworded) => {
-          publish(:bond, is_withdrawn, if is_reworded { "Pay more." } else { "Comply." })
+          wording = if is_reworded { "Pay more." } else { "Pay." }
+          publish("bond", 20, wording, ["pool"], is_withdrawn)
           if published != (is_withdrawn, is_reworded) { is_kept_since = false }
           published = (is_withdrawn, is_reworded)
         }
