@@ -147,7 +147,7 @@ const old_duplicates: Sql = """
     ('DA-1 ', 'A site', 1, 'open'), (' Da-1', 'A site', 1, 'open'), ('DA-2', 'A site', 1, 'open')
   """
 
-test "duplicates that were already saved still work, and can't be added to" {
+test "duplicate references that were already saved still work, and can't be added to" {
   with_rows_before(:add_kept_at_version, [old_duplicates], () => {
     for index, reference in ["DA-1", "da-1", "DA-1 ", " Da-1", "DA-2"] {
       expect manager().get("/applications/{index + 1}").text_at("reference") == reference

@@ -2,7 +2,6 @@ import json
 import keys
 import tasks
 import server/scenarios
-import server/test_db
 import ./replies { keys_of }
 import ./requests { add_assessor, amend_at, lodge_as, manager, publish }
 import ./scenes { with_library }
@@ -65,21 +64,5 @@ test "an approval and a removal at the same time aren't both saved" {
     expect replies.count(reply => reply.status() == 409) == 1
     latest = ann.get("/applications/1/draft")
     expect keys_of(latest).has("fence") == (latest.text_at("draft.status") == "approved")
-  })
-}
-
-test "the database itself refuses a broken approval, and any change to an issued one" {
-  with_library(() => {
-    ann = add_assessor("ann")
-    for reference in ["DA-1", "DA-2"] { _ = lodge_as(ann, reference, ["pool"]) }
-    _ = ann.delete("/applications/1/conditions/fence?revision=1")
-
-    with db.Pool = db.new_pool(), db.Db = test_db.of_scene() {
-      expect db.execute("update application set status = 'approved' where id = 1") fails
-      expect db.execute("update application set status = 'approved' where id = 2") == 1
-      expect db.execute("update application set status = 'open' where id = 2") fails
-      expect db.execute("update revision set draft = '[]' where application_id = 2") fails
-      expect db.execute("delete from revision where application_id = 2") fails
-    }
   })
 }

@@ -76,7 +76,7 @@ test "a reference to a removed condition stops the approval until it's mended" {
   expect assessment.status == :approved
 }
 
-test "so does one to a retired condition, or to one that never was" {
+test "a reference to a retired condition, or to one that never was, stops the approval" {
   own = Change.add("Gate", each("See [[fence]].", "See [[fense]]."), none)
   expect after([amendment(["spa"]), own, amendment([]), approval]) fails :broken_reference
 }
@@ -89,11 +89,11 @@ test "a flag stops the approval until it's decided" {
   assessment.apply(approval)
 }
 
-test "a clause that was published since the last amendment can't be missed" {
+test "a clause that was published since the last amendment stops the approval" {
   expect after([:amend(["spa"], Map()), approval]) fails :clause_missing(["fence"])
 }
 
-test "nor can a removed clause that has since been given another of the features as a trigger" {
+test "a removed clause that's given another of the features as a trigger stops the approval" {
   var library = copy samples.library
   edit crossover = library.get("crossover") else panic("it's a sample")
   crossover.triggers.push("spa")

@@ -73,6 +73,22 @@ test "an approval can't refer to a condition that's removed, retired or was neve
   })
 }
 
+test "the database itself refuses a broken approval, and any change to an issued one" {
+  with_library(() => {
+    ann = add_assessor("ann")
+    for reference in ["DA-1", "DA-2"] { _ = lodge_as(ann, reference, ["pool"]) }
+    _ = ann.delete("/applications/1/conditions/fence?revision=1")
+
+    with db.Pool = db.new_pool(), db.Db = test_db.of_scene() {
+      expect db.execute("update application set status = 'approved' where id = 1") fails
+      expect db.execute("update application set status = 'approved' where id = 2") == 1
+      expect db.execute("update application set status = 'open' where id = 2") fails
+      expect db.execute("update revision set draft = '[]' where application_id = 2") fails
+      expect db.execute("delete from revision where application_id = 2") fails
+    }
+  })
+}
+
 test "an approval is checked against the conditions that are saved after it" {
   with_library(() => {
     _ = lodge_as(add_assessor("ann"), "DA-1", ["pool"])
@@ -185,7 +201,7 @@ fn reword_fence(action: Str, author_id: Int) -> Text {
   ])
 }
 
-test "nor by an amendment, a refresh, a revision of another condition or someone else's" {
+test "an assessor's words can't be overwritten by any revision but their own of that condition" {
   with_edits(_ => {
     expect reword_fence("refresh", 2) == refusal_by("assessors_wording_is_kept")
     for (action, author_id) in [("set features", 2), ("revise own-1", 2), ("revise fence", 1)] {

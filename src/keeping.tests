@@ -27,7 +27,7 @@ test "a retired clause that's kept while a feature calls for it goes when that f
   })
 }
 
-test "it goes from a modification too" {
+test "a clause that was kept with a cause is retired by a modification that drops the cause" {
   with_fence_and_bond(ann => {
     _ = amend(ann, 1, ["drive"])
     publish("bond", 20, "Pay.", ["pool", "drive"])

@@ -1,3 +1,4 @@
+// Modifying an approval, and the line of approvals that makes up a development.
 import json
 import keys
 import sql
@@ -32,7 +33,7 @@ fn approvals_of(reader: TestClient, id: Int) -> List<(Text, Bool)> {
   })
 }
 
-// ## The ticket's cases
+// ## What a modification starts from
 
 test "a modification starts from the approval, and leaves it as it was" {
   with_approval(ann => {
@@ -125,31 +126,6 @@ test "after a modification is withdrawn, the next starts from the approval again
   })
 }
 
-test "an approval has one modification at a time, and is superseded when that's approved" {
-  with_approval(ann => {
-    expect_refusal(modify_as(ann, 1, "da-1", ["pool"]), "reference_taken")
-    expect modify_as(ann, 1, "DA-1/A", ["spa"]).status() == 400
-
-    replies = tasks.map_index(2, index => modify_as(ann, 1, "DA-1/{index}", ["pool", "drive"]))
-    by_status = replies.sorted_by(reply => reply.status())
-    expect by_status[0].status() == 201
-    expect_refusal(by_status[1], "modification_open")
-
-    id = by_status[0].int_at("application_id")
-    expect approve(ann, id).status() == 201
-    expect_refusal(modify_as(ann, 1, "DA-1/B", ["pool"]), "superseded")
-
-    next = modify_as(ann, id, "DA-1/B", ["pool"])
-    expect keys_of(next) == ["fence", "filling", "own-1"]
-    expect changes_in(next) == [
-      "crossover deleted 1 -",
-      "fence renumbered 2 1",
-      "filling renumbered 3 2",
-      "own-1 renumbered 4 3",
-    ]
-  })
-}
-
 test "a withdrawn clause that was kept stays in the next draft, and has to be kept again" {
   with_approval(ann => {
     _ = modify_as(ann, 1, "DA-1/A", ["pool"])
@@ -182,6 +158,45 @@ test "an inherited removal that gains a cause stays out, and waits for a decisio
     expect changes_in(kept).last_items(2) == ["bond added - 4", "own-1 renumbered 3 5"]
   })
 }
+
+// ## A development's approvals
+
+test "a development's list of approvals is empty until one is issued, and has no other's" {
+  with_approval(ann => {
+    _ = lodge_as(ann, "DA-2", ["pool"])
+    expect approvals_of(ann, 2).is_empty() and approvals_of(manager(), 2).is_empty()
+    expect ann.get("/applications/2/approval").text_at("error") == "It hasn't been approved."
+    expect manager().get("/applications/9/approvals").status() == 404
+
+    _ = approve(ann, 2)
+    expect approvals_of(ann, 1) == [("DA-1", true)] and approvals_of(ann, 2) == [("DA-2", true)]
+  })
+}
+
+test "a development's approvals are paged oldest first, with the time of each" {
+  with_approval(ann => {
+    for id in [1, 2] {
+      _ = modify_as(ann, id, "DA-1/{id}", ["pool"])
+      wait(1m)
+      _ = approve(ann, id + 1)
+    }
+
+    var query = "?limit=1"
+    for id in 1..=3 {
+      page = manager().get("/applications/2/approvals{query}")
+      issued = json.object()
+        .put("application_id", id)
+        .put("reference", ann.get("/applications/{id}").text_at("reference"))
+        .put("approved_at", ann.get("/applications/{id}/approval").text_at("made_at"))
+        .put("is_in_force", id == 3)
+
+      expect page.json_at("items") == "[{issued.finish()}]"
+      if id < 3 { query = "?limit=1&after={page.text_at("next")}" }
+    }
+  })
+}
+
+// ## Who sees what
 
 test "the assessors of a development share its approvals, and nothing else" {
   with_approval(ann => {
@@ -217,43 +232,6 @@ fn expect_hidden(assessor: TestClient, id: Int) {
   expect change(assessor, id, "POST", "withdrawal").status() == 404
 }
 
-// ## A development's approvals
-
-test "the list is empty until an approval is issued, and has no other development's" {
-  with_approval(ann => {
-    _ = lodge_as(ann, "DA-2", ["pool"])
-    expect approvals_of(ann, 2).is_empty() and approvals_of(manager(), 2).is_empty()
-    expect ann.get("/applications/2/approval").text_at("error") == "It hasn't been approved."
-    expect manager().get("/applications/9/approvals").status() == 404
-
-    _ = approve(ann, 2)
-    expect approvals_of(ann, 1) == [("DA-1", true)] and approvals_of(ann, 2) == [("DA-2", true)]
-  })
-}
-
-test "the list is paged oldest first, with the time of each approval" {
-  with_approval(ann => {
-    for id in [1, 2] {
-      _ = modify_as(ann, id, "DA-1/{id}", ["pool"])
-      wait(1m)
-      _ = approve(ann, id + 1)
-    }
-
-    var query = "?limit=1"
-    for id in 1..=3 {
-      page = manager().get("/applications/2/approvals{query}")
-      issued = json.object()
-        .put("application_id", id)
-        .put("reference", ann.get("/applications/{id}").text_at("reference"))
-        .put("approved_at", ann.get("/applications/{id}/approval").text_at("made_at"))
-        .put("is_in_force", id == 3)
-
-      expect page.json_at("items") == "[{issued.finish()}]"
-      if id < 3 { query = "?limit=1&after={page.text_at("next")}" }
-    }
-  })
-}
-
 test "a modification's assessor reads the approvals until it's handed on, even if it's withdrawn" {
   with_approval(ann => {
     (bob, cy) = (add_assessor("bob"), add_assessor("cy"))
@@ -276,7 +254,7 @@ test "a modification's assessor reads the approvals until it's handed on, even i
   })
 }
 
-// ## Changes
+// ## What differs from the approval
 
 test "an entry of changes has the form of a move, and only a modification has any" {
   with_approval(ann => {
@@ -319,6 +297,31 @@ test "a modification is at the same site, belongs to whoever lodged it, and show
   })
 }
 
+test "an approval has one modification at a time, and is superseded when that's approved" {
+  with_approval(ann => {
+    expect_refusal(modify_as(ann, 1, "da-1", ["pool"]), "reference_taken")
+    expect modify_as(ann, 1, "DA-1/A", ["spa"]).status() == 400
+
+    replies = tasks.map_index(2, index => modify_as(ann, 1, "DA-1/{index}", ["pool", "drive"]))
+    by_status = replies.sorted_by(reply => reply.status())
+    expect by_status[0].status() == 201
+    expect_refusal(by_status[1], "modification_open")
+
+    id = by_status[0].int_at("application_id")
+    expect approve(ann, id).status() == 201
+    expect_refusal(modify_as(ann, 1, "DA-1/B", ["pool"]), "superseded")
+
+    next = modify_as(ann, id, "DA-1/B", ["pool"])
+    expect keys_of(next) == ["fence", "filling", "own-1"]
+    expect changes_in(next) == [
+      "crossover deleted 1 -",
+      "fence renumbered 2 1",
+      "filling renumbered 3 2",
+      "own-1 renumbered 4 3",
+    ]
+  })
+}
+
 test "a modification's refusals come in order, and save nothing" {
   with_approval(ann => {
     _ = lodge_as(ann, "DA-2", [])
@@ -347,16 +350,7 @@ test "a modification that's sent again under its idempotency key is lodged once"
   })
 }
 
-test "a keep of a withdrawn clause does outlast a handover" {
-  with_approval(ann => {
-    bob = add_assessor("bob")
-    _ = modify_as(ann, 1, "DA-1/A", ["pool"])
-    publish("filling", 30, "Meet condition [[fence]].", ["pool"], is_withdrawn: true)
-    _ = keep(ann, 2, "filling", even_if_withdrawn: "true")
-    _ = manager().put("/applications/2/assessor", `{"assessor_id":3}`)
-    expect approve(bob, 2).status() == 201
-  })
-}
+// ## Older data
 
 const saved_conditions: Sql = """
   insert into feature values ('pool', 'A feature');

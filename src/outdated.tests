@@ -7,7 +7,7 @@ import ./scenes { with_library }
 with scenarios
 with Keys, keys.KeyChecks = scenes.test_keys()
 
-test "the report has the open applications whose drafts have an old version" {
+test "the report of outdated clauses has the open applications whose drafts have an old version" {
   with_library(() => {
     (ann, bo) = (add_assessor("ann"), add_assessor("bo"))
     for reference in ["plain", "reworded", "removed", "approved", "withdrawn"] {

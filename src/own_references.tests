@@ -46,7 +46,7 @@ test "a wording can't refer to a key that's yet to be given out" {
   })
 }
 
-test "an inherited condition counts as there, and the refusal names each key that isn't" {
+test "a wording can refer to an inherited condition, and its refusal names each unknown key" {
   with_approval(ann => {
     _ = modify_as(ann, 1, "DA-1/A", ["pool"])
     mistyped = "See [[own-x]], [[own-1]], [[own-01]], [[owner]], [[own-]] and [[own-x]]."
@@ -55,7 +55,7 @@ test "an inherited condition counts as there, and the refusal names each key tha
   })
 }
 
-test "an edit's other refusals come first" {
+test "unknown_condition comes after an edit's other refusals" {
   with_fence_and_bond(ann => {
     mistyped = "See [[own-9]]."
     stale = ann.post("/applications/1/conditions?revision=2", words(mistyped))

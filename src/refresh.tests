@@ -32,7 +32,7 @@ fn has_neither_list(reply: Reply) -> Bool {
 
 const bond_is_flagged: Str = `[{"key":"bond","reason":"lost_cause","causes":[]}]`
 
-// ## The ticket's cases
+// ## What a refresh changes
 
 test "one refresh brings each outdated condition up to date, and moves none" {
   with_fence_filling_and_bond(ann => {
@@ -60,7 +60,7 @@ test "one refresh brings each outdated condition up to date, and moves none" {
   })
 }
 
-test "a withdrawn clause stays as it is, and doesn't stop the others" {
+test "a refresh leaves a withdrawn clause as it is, and brings the others up to date" {
   with_fence_filling_and_bond(ann => {
     publish("fence", 20, "Fence it well.", ["pool"])
     void_bond()
@@ -95,7 +95,7 @@ test "a refresh doesn't touch what's left out, or add a clause that's newly need
   })
 }
 
-test "a new wording can refer to a condition that the draft lacks, which stops the approval" {
+test "a refreshed wording can refer to a condition that the draft lacks, which stops the approval" {
   with_fence_filling_and_bond(ann => {
     publish("fence", 20, "Build it with condition [[crossover]].", ["pool"])
     expect summary_of(refresh(ann, 1))[0]
@@ -108,7 +108,7 @@ test "a new wording can refer to a condition that the draft lacks, which stops t
   })
 }
 
-test "a condition that loses its last cause is flagged, and another refresh doesn't decide that" {
+test "a refresh flags a condition that loses its last cause, and another doesn't decide that" {
   with_fence_filling_and_bond(ann => {
     publish("bond", 40, "Pay the bond.", ["drive"])
     reply = refresh(ann, 1)
@@ -123,6 +123,119 @@ test "a condition that loses its last cause is flagged, and another refresh does
     expect approve(ann, 1).text_at("code") == "decision_needed"
   })
 }
+
+// ## The assessor's work
+
+test "a refresh leaves the assessor's words, and takes a condition that they only moved" {
+  with_fence_filling_and_bond(ann => {
+    words = each(`{"wording":"Use glass."}`, `{"title":"Glass"}`)
+    _ = change(ann, 1, "PATCH", "conditions/fence", words)
+    _ = change(ann, 1, "PATCH", "conditions/bond", `{"position":5}`)
+    edited = change(ann, 1, "POST", "conditions", `{"title":"Trees","wording":"Keep them."}`)
+    publish("fence", 20, "Fence it well.", ["drive"])
+    publish("bond", 40, "Pay $900.", ["pool"])
+
+    reply = refresh(ann, 1)
+    expect summary_of(reply)[0] == "1 bond v2 Pay $900. [pool]"
+    var expected = copy draft_in(edited).conditions
+    expected[1].causes = []  // The pool no longer calls for the fence.
+    expect draft_in(reply).conditions[1..] == expected[1..]
+    expect_lists(reply, ["bond"], ["fence"])
+    expect reported(manager()) == ["DA-1 fence"]
+  })
+}
+
+test "a refresh updates a reworded condition's causes and flag, and not its words" {
+  with_fence_and_bond(ann => {
+    _ = change(ann, 1, "PATCH", "conditions/bond", `{"wording":"Pay $500."}`)
+    publish("bond", 20, "Pay.", ["drive"])
+    reply = refresh(ann, 1)
+    expect summary_of(reply)[1] == "2 bond v1 Pay $500. [] lost_cause"
+    expect_lists(reply, [], ["bond"])
+    expect approve(ann, 1).text_at("code") == "decision_needed"
+
+    publish("bond", 20, "Pay.", ["pool"])
+    expect summary_of(refresh(ann, 1))[1] == "2 bond v1 Pay $500. [pool]"
+
+    publish("bond", 20, "Pay.", ["drive"])
+    _ = refresh(ann, 1)
+    _ = keep(ann, 1, "bond")
+    expect summary_of(refresh(ann, 1))[1] == "2 bond v1 Pay $500. []"
+    expect approve(ann, 1).status() == 201
+  })
+}
+
+test "a retitled condition that was kept follows the features once a refresh gives it a cause" {
+  with_fence_and_bond(ann => {
+    _ = change(ann, 1, "PATCH", "conditions/bond", `{"title":"Surety"}`)
+    publish("bond", 20, "Pay.", ["drive"])
+    _ = keep(ann, 1, "bond")
+    publish("bond", 20, "Pay $900.", ["pool"])
+    reply = refresh(ann, 1)
+    expect summary_of(reply)[1] == "2 bond v1 Pay. [pool]"
+    expect reply.text_at("draft.conditions.1.title") == "Surety"
+    expect summary_of(amend_at(ann, 1, [], revision: 4)) == ["1 bond v1 Pay. [] lost_cause"]
+  })
+}
+
+test "a refresh doesn't flag a condition that was kept with no cause, nor let it be retired" {
+  with_fence_filling_and_bond(ann => {
+    publish("bond", 40, "Pay the bond.", ["drive"])
+    _ = refresh(ann, 1)
+    _ = keep(ann, 1, "bond")
+    publish("bond", 40, "Pay $900.", ["drive"])
+    expect refresh(ann, 1).json_at("draft.decisions_needed") == "[]"
+    expect summary_of(amend_at(ann, 1, [], revision: 4)) == ["1 bond v3 Pay $900. []"]
+  })
+}
+
+test "a flagged or kept condition that gains a cause in a refresh follows the features again" {
+  with_fence_filling_and_bond(ann => {
+    publish("bond", 40, "Pay the bond.", ["drive"])
+    _ = refresh(ann, 1)
+    if each(false, true) { _ = keep(ann, 1, "bond") }
+    publish("bond", 40, "Pay the bond.", ["drive", "pool"])
+
+    reply = refresh(ann, 1)
+    expect reply.json_at("draft.conditions.2.causes") == `["pool"]`
+    expect reply.json_at("draft.decisions_needed") == "[]"
+    expect keys_of(amend_at(ann, 1, [], revision: reply.int_at("revision"))).is_empty()
+  })
+}
+
+test "a keep of a withdrawn clause outlasts a refresh" {
+  with_fence_filling_and_bond(ann => {
+    void_bond()
+    _ = keep(ann, 1, "bond", even_if_withdrawn: "true")
+    expect_lists(refresh(ann, 1), [], ["bond"])
+    expect reported(manager()) == ["DA-1 bond"]
+    expect approve(ann, 1).status() == 201
+  })
+}
+
+// ## The two lists
+
+test "a refresh's two lists stay with its own revision, whatever is published or changed later" {
+  with_fence_filling_and_bond(ann => {
+    publish("filling", 30, "Fill it slowly.", ["pool"])
+    _ = change(ann, 1, "PATCH", "conditions/fence", `{"wording":"Use glass."}`)
+    publish("fence", 20, "Use glass.", ["pool"])
+    void_bond()
+    reply = refresh(ann, 1)
+    expect_lists(reply, ["filling"], ["fence", "bond"])
+
+    publish("filling", 30, "Fill it by hand.", ["pool"])
+    expect manager().get("/applications/1/draft").body == reply.body
+    _ = change(ann, 1, "POST", "conditions/fence/adopt")
+    _ = amend_at(ann, 1, ["pool"], revision: 4)
+    expect ann.get("/applications/1/revisions/3").body == reply.body
+    for revision in [1, 2, 4, 5] {
+      expect has_neither_list(ann.get("/applications/1/revisions/{revision}"))
+    }
+  })
+}
+
+// ## Who may refresh, and when
 
 test "a modification can be refreshed, and its approval can't" {
   with_fence_filling_and_bond(ann => {
@@ -152,117 +265,6 @@ test "only its assessor refreshes an application, at its latest revision" {
 
     expect ann.post("/applications/1/refresh?revision=1", "").status() == 200
     expect reported(manager()) == ["DA-2 fence"]
-  })
-}
-
-// ## The assessor's work
-
-test "a refresh leaves the assessor's words, and takes a condition that they only moved" {
-  with_fence_filling_and_bond(ann => {
-    words = each(`{"wording":"Use glass."}`, `{"title":"Glass"}`)
-    _ = change(ann, 1, "PATCH", "conditions/fence", words)
-    _ = change(ann, 1, "PATCH", "conditions/bond", `{"position":5}`)
-    edited = change(ann, 1, "POST", "conditions", `{"title":"Trees","wording":"Keep them."}`)
-    publish("fence", 20, "Fence it well.", ["drive"])
-    publish("bond", 40, "Pay $900.", ["pool"])
-
-    reply = refresh(ann, 1)
-    expect summary_of(reply)[0] == "1 bond v2 Pay $900. [pool]"
-    var expected = copy draft_in(edited).conditions
-    expected[1].causes = []  // The pool no longer calls for the fence.
-    expect draft_in(reply).conditions[1..] == expected[1..]
-    expect_lists(reply, ["bond"], ["fence"])
-    expect reported(manager()) == ["DA-1 fence"]
-  })
-}
-
-test "a reworded condition's causes and flag follow its clause, and its words don't" {
-  with_fence_and_bond(ann => {
-    _ = change(ann, 1, "PATCH", "conditions/bond", `{"wording":"Pay $500."}`)
-    publish("bond", 20, "Pay.", ["drive"])
-    reply = refresh(ann, 1)
-    expect summary_of(reply)[1] == "2 bond v1 Pay $500. [] lost_cause"
-    expect_lists(reply, [], ["bond"])
-    expect approve(ann, 1).text_at("code") == "decision_needed"
-
-    publish("bond", 20, "Pay.", ["pool"])
-    expect summary_of(refresh(ann, 1))[1] == "2 bond v1 Pay $500. [pool]"
-
-    publish("bond", 20, "Pay.", ["drive"])
-    _ = refresh(ann, 1)
-    _ = keep(ann, 1, "bond")
-    expect summary_of(refresh(ann, 1))[1] == "2 bond v1 Pay $500. []"
-    expect approve(ann, 1).status() == 201
-  })
-}
-
-test "a retitled condition that was kept with no cause follows the features once it has one" {
-  with_fence_and_bond(ann => {
-    _ = change(ann, 1, "PATCH", "conditions/bond", `{"title":"Surety"}`)
-    publish("bond", 20, "Pay.", ["drive"])
-    _ = keep(ann, 1, "bond")
-    publish("bond", 20, "Pay $900.", ["pool"])
-    reply = refresh(ann, 1)
-    expect summary_of(reply)[1] == "2 bond v1 Pay. [pool]"
-    expect reply.text_at("draft.conditions.1.title") == "Surety"
-    expect summary_of(amend_at(ann, 1, [], revision: 4)) == ["1 bond v1 Pay. [] lost_cause"]
-  })
-}
-
-test "a condition that was kept with no cause isn't flagged again, and outlasts an amendment" {
-  with_fence_filling_and_bond(ann => {
-    publish("bond", 40, "Pay the bond.", ["drive"])
-    _ = refresh(ann, 1)
-    _ = keep(ann, 1, "bond")
-    publish("bond", 40, "Pay $900.", ["drive"])
-    expect refresh(ann, 1).json_at("draft.decisions_needed") == "[]"
-    expect summary_of(amend_at(ann, 1, [], revision: 4)) == ["1 bond v3 Pay $900. []"]
-  })
-}
-
-test "a flagged or kept condition that gains a cause follows the features again" {
-  with_fence_filling_and_bond(ann => {
-    publish("bond", 40, "Pay the bond.", ["drive"])
-    _ = refresh(ann, 1)
-    if each(false, true) { _ = keep(ann, 1, "bond") }
-    publish("bond", 40, "Pay the bond.", ["drive", "pool"])
-
-    reply = refresh(ann, 1)
-    expect reply.json_at("draft.conditions.2.causes") == `["pool"]`
-    expect reply.json_at("draft.decisions_needed") == "[]"
-    expect keys_of(amend_at(ann, 1, [], revision: reply.int_at("revision"))).is_empty()
-  })
-}
-
-test "a keep of a withdrawn clause outlasts a refresh" {
-  with_fence_filling_and_bond(ann => {
-    void_bond()
-    _ = keep(ann, 1, "bond", even_if_withdrawn: "true")
-    expect_lists(refresh(ann, 1), [], ["bond"])
-    expect reported(manager()) == ["DA-1 bond"]
-    expect approve(ann, 1).status() == 201
-  })
-}
-
-// ## The two lists
-
-test "the lists stay with the refresh's own revision, whatever is published or changed later" {
-  with_fence_filling_and_bond(ann => {
-    publish("filling", 30, "Fill it slowly.", ["pool"])
-    _ = change(ann, 1, "PATCH", "conditions/fence", `{"wording":"Use glass."}`)
-    publish("fence", 20, "Use glass.", ["pool"])
-    void_bond()
-    reply = refresh(ann, 1)
-    expect_lists(reply, ["filling"], ["fence", "bond"])
-
-    publish("filling", 30, "Fill it by hand.", ["pool"])
-    expect manager().get("/applications/1/draft").body == reply.body
-    _ = change(ann, 1, "POST", "conditions/fence/adopt")
-    _ = amend_at(ann, 1, ["pool"], revision: 4)
-    expect ann.get("/applications/1/revisions/3").body == reply.body
-    for revision in [1, 2, 4, 5] {
-      expect has_neither_list(ann.get("/applications/1/revisions/{revision}"))
-    }
   })
 }
 

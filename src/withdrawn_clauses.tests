@@ -7,10 +7,10 @@ import server/scenarios { Reply, TestClient }
 import server/test_db
 import ./replies { expect_refusal, keys_of, summary_of }
 import ./requests {
-  add_assessor, add_features, amend, approve, change, keep, lodge_as, manager, publish, refresh,
-  revision_of,
+  add_assessor, add_features, amend, approve, change, keep, lodge_as, manager, modify_as, publish,
+  refresh, revision_of,
 }
-import ./scenes { with_fence_and_bond, with_rows_before, with_server, withdraw_bond }
+import ./scenes { with_approval, with_fence_and_bond, with_rows_before, with_server, withdraw_bond }
 
 with scenarios
 with Keys, keys.KeyChecks = scenes.test_keys()
@@ -18,6 +18,8 @@ with Keys, keys.KeyChecks = scenes.test_keys()
 fn expect_issued(reply: Reply, conditions: [Text]) {
   expect reply.status() == 201 and keys_of(reply) == conditions
 }
+
+// ## The approval
 
 test "a withdrawn clause stops the approval until an amendment retires it" {
   with_fence_and_bond(ann => {
@@ -42,7 +44,7 @@ test "a withdrawn clause that's kept has no cause, and outlasts an amendment" {
   })
 }
 
-test "a withdrawn clause that was reworded stops the approval too, and keeps its words" {
+test "a withdrawn clause that was reworded stops the approval, and its words stay" {
   with_fence_and_bond(ann => {
     _ = change(ann, 1, "PATCH", "conditions/bond", `{"wording":"Pay $500."}`)
     withdraw_bond()
@@ -88,6 +90,17 @@ test "a clause that's withdrawn a second time has to be kept again" {
   })
 }
 
+test "a keep of a withdrawn clause outlasts a handover" {
+  with_approval(ann => {
+    bob = add_assessor("bob")
+    _ = modify_as(ann, 1, "DA-1/A", ["pool"])
+    publish("filling", 30, "Meet condition [[fence]].", ["pool"], is_withdrawn: true)
+    _ = keep(ann, 2, "filling", even_if_withdrawn: "true")
+    _ = manager().put("/applications/2/assessor", `{"assessor_id":3}`)
+    expect approve(bob, 2).status() == 201
+  })
+}
+
 test "a missing clause is refused before a withdrawn one, and an outdated one isn't refused" {
   with_fence_and_bond(ann => {
     withdraw_bond()
@@ -99,54 +112,6 @@ test "a missing clause is refused before a withdrawn one, and an outdated one is
     issued = approve(ann, 1)
     expect_issued(issued, ["fence", "filter"])
     expect issued.int_at("draft.conditions.0.clause_version") == 1
-  })
-}
-
-test "a keep at the same time as the withdrawal only counts if it saw the withdrawal" {
-  with_fence_and_bond(ann => {
-    keeper = each(0, 1)
-    _ = tasks.map_index(2, index => {
-      if index == keeper {
-        expect keep(ann, 1, "bond", even_if_withdrawn: "true").status() == 200
-      } else {
-        withdraw_bond()
-      }
-    })
-
-    saw_withdrawal = ann.get("/applications/1/draft").json_at("draft.conditions.1.causes") == "[]"
-    expect approve(ann, 1).status() == if saw_withdrawal { 201 } else { 409 }
-  })
-}
-
-test "one that doesn't ask for a withdrawn clause never counts, whichever comes first" {
-  with_fence_and_bond(ann => {
-    keeper = each(0, 1)
-    _ = tasks.map_index(2, index => {
-      if index != keeper { return withdraw_bond() }
-      reply = keep(ann, 1, "bond")
-      if reply.status() != 200 { expect_refusal(reply, "clause_withdrawn", ["bond"]) }
-    })
-
-    expect_refusal(approve(ann, 1), "clause_withdrawn", ["bond"])
-  })
-}
-
-const kept_long_ago: Sql = """
-  insert into clause values
-    ('bond', 1, 'Bond', 'Pay.', 20, array['pool'], false, false),
-    ('bond', 2, 'Bond', 'Pay.', 20, array['pool'], true, true);
-  insert into application (reference, site, assessor_id, revision) values ('DA-1', 'A site', 1, 1);
-  insert into condition
-  values (1, 'bond', 'Bond', 'Pay.', 20, 1, false, 'kept', array[]::text[], array[]::text[]);
-  insert into revision (application_id, revision, action, author_id, draft)
-  values (1, 1, 'keep bond', 1, jsonb_build_object('status', 'open'))
-  """
-
-test "a keep from before their versions were recorded doesn't count" {
-  with_rows_before(:add_kept_at_version, [kept_long_ago], () => {
-    expect_refusal(approve(manager(), 1), "clause_withdrawn", ["bond"])
-    _ = keep(manager(), 1, "bond", even_if_withdrawn: "true")
-    expect_issued(approve(manager(), 1), ["bond"])
   })
 }
 
@@ -190,7 +155,7 @@ test "a withdrawn clause isn't kept to mend a reference unless the request says 
   })
 }
 
-test "nor is it kept to decide a flag, and asking for another condition doesn't count" {
+test "a withdrawn clause isn't kept to decide a flag unless the request for that clause says so" {
   with_fence_and_bond(ann => {
     _ = change(ann, 1, "PATCH", "conditions/bond", `{"wording":"Pay $500."}`)
     withdraw_bond()
@@ -211,7 +176,7 @@ test "nor is it kept to decide a flag, and asking for another condition doesn't 
   })
 }
 
-test "both refusals say how to keep it, and a refused keep doesn't use up its idempotency key" {
+test "a withdrawn clause's refusals say how to keep it, and don't use up an idempotency key" {
   with_fence_and_bond(ann => {
     withdraw_bond()
     retrying = ann.with_header("idempotency-key", "k")
@@ -238,7 +203,7 @@ test "even_if_withdrawn is true or false, and nothing else" {
   })
 }
 
-test "a keep's other refusals come first, whatever it says" {
+test "a keep is refused as not found, stale or closed, whatever even_if_withdrawn says" {
   with_fence_and_bond(ann => {
     said = each("true", "false", "maybe")
     _ = lodge_as(ann, "DA-2", [])
@@ -254,7 +219,59 @@ test "a keep's other refusals come first, whatever it says" {
   })
 }
 
-test "a keep that was saved before it had to say so still counts" {
+// ## Races
+
+test "a keep that races its clause's withdrawal only counts if it saw the withdrawal" {
+  with_fence_and_bond(ann => {
+    keeper = each(0, 1)
+    _ = tasks.map_index(2, index => {
+      if index == keeper {
+        expect keep(ann, 1, "bond", even_if_withdrawn: "true").status() == 200
+      } else {
+        withdraw_bond()
+      }
+    })
+
+    saw_withdrawal = ann.get("/applications/1/draft").json_at("draft.conditions.1.causes") == "[]"
+    expect approve(ann, 1).status() == if saw_withdrawal { 201 } else { 409 }
+  })
+}
+
+test "a keep without even_if_withdrawn that races its clause's withdrawal never counts" {
+  with_fence_and_bond(ann => {
+    keeper = each(0, 1)
+    _ = tasks.map_index(2, index => {
+      if index != keeper { return withdraw_bond() }
+      reply = keep(ann, 1, "bond")
+      if reply.status() != 200 { expect_refusal(reply, "clause_withdrawn", ["bond"]) }
+    })
+
+    expect_refusal(approve(ann, 1), "clause_withdrawn", ["bond"])
+  })
+}
+
+// ## Older data
+
+const kept_long_ago: Sql = """
+  insert into clause values
+    ('bond', 1, 'Bond', 'Pay.', 20, array['pool'], false, false),
+    ('bond', 2, 'Bond', 'Pay.', 20, array['pool'], true, true);
+  insert into application (reference, site, assessor_id, revision) values ('DA-1', 'A site', 1, 1);
+  insert into condition
+  values (1, 'bond', 'Bond', 'Pay.', 20, 1, false, 'kept', array[]::text[], array[]::text[]);
+  insert into revision (application_id, revision, action, author_id, draft)
+  values (1, 1, 'keep bond', 1, jsonb_build_object('status', 'open'))
+  """
+
+test "a keep that was saved without its clause's version doesn't count" {
+  with_rows_before(:add_kept_at_version, [kept_long_ago], () => {
+    expect_refusal(approve(manager(), 1), "clause_withdrawn", ["bond"])
+    _ = keep(manager(), 1, "bond", even_if_withdrawn: "true")
+    expect_issued(approve(manager(), 1), ["bond"])
+  })
+}
+
+test "a keep that was saved before it had to say even_if_withdrawn still counts" {
   with_rows_before(
     :reference_has_one_spelling,
     [kept_long_ago, "update condition set kept_at_version = 2"],

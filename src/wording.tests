@@ -33,7 +33,7 @@ test "a condition's number can't be typed in" {
   expect Wording.of("See {text}.") is none
 }
 
-test "other numbers can" {
+test "a number that isn't a condition's can be typed in" {
   text = each(
     "Keep it in good condition. 2 gates.",
     "Air conditioning 2 m away.",
