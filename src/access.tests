@@ -2,7 +2,7 @@ import json
 import server/access_test { Customer }
 import server/scenarios { anonymous }
 import server/two_worlds
-import ./requests { add_assessor, amend_at, lodge_as, manager, modify_as, publish }
+import ./requests { add_assessor, amend_at, lodge_as, manager, modify_as, publish_clause }
 import ./scenes { with_library }
 
 with scenarios
@@ -42,12 +42,12 @@ fn set_up_assessor(name: Str) -> Customer {
 
   // This clause is for one assessor alone, so that its new version can't change the other's report.
   clause = "clause{paths[0].replace("/", "-")}"
-  publish(clause, 1, "Seal it.", [])
+  publish_clause(clause, 1, "Seal it.", [])
   for path in paths[..2] {
     _ = assessor.post("{path}/conditions/{clause}/adopt?revision=2", "")
   }
 
-  publish(clause, 1, "Seal it well.", [])
+  publish_clause(clause, 1, "Seal it well.", [])
 
   Customer {
     people: [assessor],
@@ -78,7 +78,7 @@ test "no reply to an assessor depends on what another has done" {
     _ = lodge_as(ann, "DA-1", ["pool"])
     _ = lodge_as(ann, "DA-2", ["pool"])
     _ = lodge_as(bo, "DA-3", ["pool"])
-    publish("fence", 20, "Fence it well.", ["pool", "spa"])
+    publish_clause("fence", 20, "Fence it well.", ["pool", "spa"])
 
     words = `{"title":"Gate","wording":"Use glass."}`
     _ = worlds.secretly(owner: ann, outsiders: [bo, anonymous()], () => {

@@ -34,6 +34,7 @@ test "a refused request saves nothing" {
     ann = add_assessor("ann")
     first = lodge_as(ann, "DA-1", ["pool"])
     expect lodge_as(ann, "DA-1", []).text_at("code") == "reference_taken"
+    expect lodge_as(ann, "DA-1", ["pol"]).text_at("code") == "reference_taken"
     expect lodge_as(ann, "DA-2", ["pol"]).text_at("code") == "unknown_feature"
     expect amend_at(ann, 1, ["pol"], revision: 1).text_at("code") == "unknown_feature"
     expect amend_at(ann, 1, [], revision: 2).text_at("code") == "stale_revision"

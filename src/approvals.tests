@@ -3,7 +3,7 @@ import keys
 import tasks
 import server/scenarios
 import ./replies { keys_of }
-import ./requests { add_assessor, amend_at, lodge_as, manager, publish }
+import ./requests { add_assessor, amend_at, lodge_as, manager, publish_clause }
 import ./scenes { with_library }
 
 with scenarios
@@ -21,7 +21,7 @@ test "an approval waits for a broken reference to be mended, and then never chan
     issued = ann.post("/applications/1/approval?revision=3", "")
     expect issued.status() == 201 and keys_of(issued) == ["fence", "filling"]
 
-    publish("fence", 99, "Fence it well.", ["spa"])
+    publish_clause("fence", 99, "Fence it well.", ["spa"])
     expect amend_at(ann, 1, [], revision: 4).text_at("code") == "closed"
     expect ann.post("/applications/1/withdrawal?revision=4", "").text_at("code") == "closed"
     expect manager().get("/applications/1/approval").body == issued.body

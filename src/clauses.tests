@@ -1,7 +1,7 @@
 import keys
 import server/scenarios
 import ./replies { keys_of, summary_of }
-import ./requests { add_assessor, lodge_as, manager, put_clause }
+import ./requests { add_assessor, amend, change, lodge_as, manager, publish_clause, put_clause }
 import ./scenes { with_fence_and_bond, with_library, withdraw_bond }
 
 with scenarios
@@ -48,6 +48,19 @@ test "a clause whose key reads like a typed number can be referred to" {
   with_library(() => {
     expect put_clause("condition12", 1, "Latch it.", []).status() == 200
     expect put_clause("gate", 2, "See [[condition12]].", []).status() == 200
+  })
+}
+
+test "a new clause can cite itself, and may come after the assessor's own condition" {
+  with_fence_and_bond(ann => {
+    added = change(ann, 1, "POST", "conditions", `{"title":"Trees","wording":"Plant trees."}`)
+    expect added.text_at("draft.conditions.2.key") == "own-1"
+    expect added.int_at("draft.conditions.2.position") == 30
+
+    publish_clause("noise", 40, "This is condition [[noise]].", ["pool"])
+    amended = amend(ann, 1, ["pool"])
+    expect keys_of(amended) == ["fence", "bond", "own-1", "noise"]
+    expect amended.text_at("draft.conditions.3.text") == "This is condition 4."
   })
 }
 

@@ -2,9 +2,12 @@ import json
 import keys
 import tasks
 import server/scenarios { Reply, TestClient }
-import ./replies { keys_of }
-import ./requests { add_assessor, amend_at, change, lodge_as, publish, put_clause }
-import ./scenes { with_library }
+import ./draft { LeftOut }
+import ./replies { draft_in, expect_refusal, keys_of }
+import ./requests {
+  add_assessor, amend, amend_at, approve, change, lodge_as, publish_clause, put_clause,
+}
+import ./scenes { with_fence_and_bond, with_library }
 
 with scenarios
 with Keys, keys.KeyChecks = scenes.test_keys()
@@ -19,7 +22,7 @@ test "an assessor's edits outlast amendments and new versions of the clause" {
     _ = ann.patch("{fence}?revision=1", `{"wording":"Use glass."}`)
     _ = ann.delete("/applications/1/conditions/filling?revision=2")
     expect ann.post("/applications/1/conditions?revision=3", gate).status() == 201
-    publish("fence", 20, "Fence it well.", ["pool", "spa"])
+    publish_clause("fence", 20, "Fence it well.", ["pool", "spa"])
 
     amended = amend_at(ann, 1, ["pool", "driveway"], revision: 4)
     expect keys_of(amended) == ["crossover", "fence", "own-1"]
@@ -46,6 +49,24 @@ test "a removed clause with a new cause stays out, and asks for a decision" {
     expect keys_of(amended) == ["filling"]
     expect amended.text_at("draft.decisions_needed.0.reason") == "new_cause"
     expect ann.delete("{fence}?revision=3").json_at("draft.decisions_needed") == "[]"
+  })
+}
+
+test "a retired clause that's removed stays out when its feature returns, and asks for a decision" {
+  with_fence_and_bond(ann => {
+    expect draft_in(amend(ann, 1, [])).left_out.map(entry => entry.reason) == [:retired, :retired]
+    removed = change(ann, 1, "DELETE", "conditions/bond")
+    expect draft_in(removed).left_out[1] is LeftOut { key: "bond", reason: :removed, .. }
+
+    amended = amend(ann, 1, ["pool"])
+    expect keys_of(amended) == ["fence"]
+    expect amended.json_at("draft.decisions_needed")
+      == `[{"key":"bond","reason":"new_cause","causes":["pool"]}]`
+    expect_refusal(approve(ann, 1), "decision_needed")
+
+    _ = change(ann, 1, "DELETE", "conditions/bond")
+    issued = approve(ann, 1)
+    expect issued.status() == 201 and keys_of(issued) == ["fence"]
   })
 }
 
@@ -140,6 +161,14 @@ test "a position that was chosen past the limit can be sent back, and no other c
     expect move_to(ann, "own-2", 3, 1_000_000_010).status() == 200
     expect move_to(ann, "own-2", 4, 1_000_000_011).status() == 400
     expect move_to(ann, "own-1", 4, 1_000_000_010).status() == 400
+  })
+}
+
+test "a position past the limit gets the same refusal in a PATCH as in a new condition" {
+  with_fence_and_bond(ann => {
+    position = each(-1, 1_000_000_001)
+    refused = move_to(ann, "bond", 1, position)
+    expect refused.status() == 400 and refused.body == add_at(ann, 1, position).body
   })
 }
 

@@ -2,7 +2,7 @@
 import keys
 import server/scenarios { Reply, TestClient }
 import ./replies { keys_of, summary_of }
-import ./requests { amend, approve, change, keep, modify_as, publish }
+import ./requests { amend, approve, change, keep, modify_as, publish_clause }
 import ./scenes { with_fence_and_bond, withdraw_bond }
 
 with scenarios
@@ -19,7 +19,7 @@ test "a retired clause that's kept while a feature calls for it goes when that f
   with_fence_and_bond(ann => {
     withdraw_bond()
     expect keys_of(amend(ann, 1, ["pool"])) == ["fence"]
-    publish("bond", 20, "Pay $900.", ["pool"], is_withdrawn: false)
+    publish_clause("bond", 20, "Pay $900.", ["pool"], is_withdrawn: false)
     expect approve(ann, 1).text_at("code") == "clause_missing"
 
     expect summary_of(keep(ann, 1, "bond"))[1] == "2 bond v1 Pay. [pool]"
@@ -30,7 +30,7 @@ test "a retired clause that's kept while a feature calls for it goes when that f
 test "a clause that was kept with a cause is retired by a modification that drops the cause" {
   with_fence_and_bond(ann => {
     _ = amend(ann, 1, ["drive"])
-    publish("bond", 20, "Pay.", ["pool", "drive"])
+    publish_clause("bond", 20, "Pay.", ["pool", "drive"])
     expect summary_of(keep(ann, 1, "bond")) == ["1 bond v1 Pay. [drive]"]
     expect approve(ann, 1).status() == 201
 
@@ -43,7 +43,7 @@ test "a clause that was kept with a cause is retired by a modification that drop
 test "a clause that's kept when no feature calls for it stays, until it gains a cause and loses it" {
   with_fence_and_bond(ann => {
     if each(true, false) { _ = change(ann, 1, "DELETE", "conditions/bond") }
-    publish("bond", 20, "Pay.", ["drive"])
+    publish_clause("bond", 20, "Pay.", ["drive"])
     expect summary_of(keep(ann, 1, "bond"))[1] == "2 bond v1 Pay. []"
     expect summary_of(amend(ann, 1, ["pool"]))[1] == "2 bond v1 Pay. []"
 

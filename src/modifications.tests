@@ -7,9 +7,9 @@ import server/scenarios { Reply, TestClient, wait }
 import server/test_db
 import ./replies { draft_in, expect_refusal, keys_of }
 import ./requests {
-  add_assessor, add_manager, approve, change, keep, lodge_as, manager, modify_as, publish,
+  add_assessor, add_manager, approve, change, keep, lodge_as, manager, modify_as, publish_clause,
 }
-import ./scenes { with_approval, with_rows_before }
+import ./scenes { with_approval, with_fence_and_bond, with_rows_before }
 
 with scenarios
 with Keys, keys.KeyChecks = scenes.test_keys()
@@ -67,7 +67,7 @@ test "a modification starts from the approval, and leaves it as it was" {
 
 test "a modification keeps the versions of its clauses, and the keys of its own conditions" {
   with_approval(ann => {
-    publish("filling", 30, "Meet condition [[fence]] first.", ["pool"])
+    publish_clause("filling", 30, "Meet condition [[fence]] first.", ["pool"])
     lodged = modify_as(ann, 1, "DA-1/A", ["pool"])
     expect lodged.int_at("draft.conditions.1.clause_version") == 1
     expect lodged.json_at("draft.moves") == "[]" and lodged.json_at("draft.changes") == "[]"
@@ -129,7 +129,7 @@ test "after a modification is withdrawn, the next starts from the approval again
 test "a withdrawn clause that was kept stays in the next draft, and has to be kept again" {
   with_approval(ann => {
     _ = modify_as(ann, 1, "DA-1/A", ["pool"])
-    publish("filling", 30, "Meet condition [[fence]].", ["pool"], is_withdrawn: true)
+    publish_clause("filling", 30, "Meet condition [[fence]].", ["pool"], is_withdrawn: true)
     _ = keep(ann, 2, "filling", even_if_withdrawn: "true")
     expect approve(ann, 2).status() == 201
 
@@ -145,7 +145,7 @@ test "a withdrawn clause that was kept stays in the next draft, and has to be ke
 
 test "an inherited removal that gains a cause stays out, and waits for a decision" {
   with_approval(ann => {
-    publish("bond", 40, "Pay the bond.", ["pool", "drive"])
+    publish_clause("bond", 40, "Pay the bond.", ["pool", "drive"])
     lodged = modify_as(ann, 1, "DA-1/A", ["pool", "drive"])
     expect keys_of(lodged) == ["crossover", "fence", "filling", "own-1"]
     expect lodged.json_at("draft.decisions_needed")
@@ -269,7 +269,7 @@ test "an entry of changes has the form of a move, and only a modification has an
 
 test "a new title is a rewording, but a new position, version or cause isn't a change by itself" {
   with_approval(ann => {
-    publish("filling", 35, "Meet condition [[fence]].", ["drive", "pool"])
+    publish_clause("filling", 35, "Meet condition [[fence]].", ["drive", "pool"])
     _ = modify_as(ann, 1, "DA-1/A", ["drive", "pool"])
     _ = change(ann, 2, "DELETE", "conditions/crossover")
     _ = change(ann, 2, "PATCH", "conditions/fence", `{"position":21}`)
@@ -338,6 +338,23 @@ test "a modification's refusals come in order, and save nothing" {
     }
 
     expect test_db.rows("select * from application order by id") == saved
+  })
+}
+
+test "a withdrawn modification can't be handed over, and its reference stays taken" {
+  with_fence_and_bond(ann => {
+    _ = add_assessor("bob")
+    _ = approve(ann, 1)
+    _ = modify_as(ann, 1, "DA-1/A", ["pool"])
+    expect change(ann, 2, "POST", "withdrawal").status() == 200
+    for id in [1, 2] {
+      expect manager().put("/applications/{id}/assessor", `{"assessor_id":3}`).status() == 404
+    }
+
+    expect_refusal(lodge_as(ann, "DA-1/A", ["pool"]), "reference_taken")
+    expect_refusal(modify_as(ann, 1, "da-1/a", ["pool"]), "reference_taken")
+    again = modify_as(ann, 1, "DA-1/B", ["pool"])
+    expect again.status() == 201 and keys_of(again) == ["fence", "bond"]
   })
 }
 

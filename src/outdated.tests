@@ -1,7 +1,7 @@
 import keys
 import server/scenarios { TestClient }
 import ./replies { keys_of, reported }
-import ./requests { add_assessor, amend_at, lodge_as, manager, publish }
+import ./requests { add_assessor, amend_at, lodge_as, manager, publish_clause }
 import ./scenes { with_library }
 
 with scenarios
@@ -21,7 +21,7 @@ test "the report of outdated clauses has the open applications whose drafts have
     _ = lodge_as(bo, "bo's", ["pool"])
     expect reported(manager()).is_empty()
 
-    publish("fence", 20, "Fence it well.", ["pool", "spa"])
+    publish_clause("fence", 20, "Fence it well.", ["pool", "spa"])
     _ = lodge_as(ann, "later", ["spa"])
     expect reported(manager()) == ["plain fence", "reworded fence", "bo's fence"]
     expect reported(manager(), "?clause=filling").is_empty()
@@ -39,7 +39,7 @@ test "a withdrawn clause is reported until the next amendment retires it" {
   with_library(() => {
     ann = add_assessor("ann")
     _ = lodge_as(ann, "DA-1", ["spa"])
-    publish("fence", 1, "Void.", ["spa"], is_withdrawn: true)
+    publish_clause("fence", 1, "Void.", ["spa"], is_withdrawn: true)
     expect manager().get("/outdated-clauses").json_at("items.0.is_withdrawn") == "true"
 
     adoption = ann.post("/applications/1/conditions/fence/adopt?revision=1", "")
@@ -53,7 +53,7 @@ test "bringing a clause up to date doesn't save it from being retired" {
   with_library(() => {
     ann = add_assessor("ann")
     _ = lodge_as(ann, "DA-1", ["pool"])
-    publish("filling", 30, "Fill the spa by hand.", ["spa"])
+    publish_clause("filling", 30, "Fill the spa by hand.", ["spa"])
     expect reported(ann) == ["DA-1 filling"]
 
     adopted = ann.post("/applications/1/conditions/filling/adopt?revision=1", "")

@@ -5,8 +5,8 @@ import tasks
 import server/scenarios { Reply, TestClient }
 import ./replies { draft_in, keys_of, named_in, reported, summary_of }
 import ./requests {
-  add_assessor, amend_at, approve, change, keep, lodge_as, manager, modify_as, publish, put_clause,
-  refresh,
+  add_assessor, amend_at, approve, change, keep, lodge_as, manager, modify_as, publish_clause,
+  put_clause, refresh,
 }
 import ./scenes { with_fence_and_bond, with_fence_filling_and_bond }
 
@@ -37,9 +37,9 @@ const bond_is_flagged: Str = `[{"key":"bond","reason":"lost_cause","causes":[]}]
 test "one refresh brings each outdated condition up to date, and moves none" {
   with_fence_filling_and_bond(ann => {
     first = ann.get("/applications/1/revisions/1")
-    publish("bond", 40, "Pay $900.", ["pool"])
-    publish("fence", 20, "Fence it well.", ["pool"])
-    publish("fence", 90, "Fence it to 1.2 m.", ["pool"])
+    publish_clause("bond", 40, "Pay $900.", ["pool"])
+    publish_clause("fence", 20, "Fence it well.", ["pool"])
+    publish_clause("fence", 90, "Fence it to 1.2 m.", ["pool"])
 
     reply = refresh(ann, 1)
     expect reply.status() == 200 and reply.int_at("revision") == 2
@@ -62,7 +62,7 @@ test "one refresh brings each outdated condition up to date, and moves none" {
 
 test "a refresh leaves a withdrawn clause as it is, and brings the others up to date" {
   with_fence_filling_and_bond(ann => {
-    publish("fence", 20, "Fence it well.", ["pool"])
+    publish_clause("fence", 20, "Fence it well.", ["pool"])
     void_bond()
     reply = refresh(ann, 1)
     expect summary_of(reply) == [
@@ -82,8 +82,8 @@ test "a refresh leaves a withdrawn clause as it is, and brings the others up to 
 test "a refresh doesn't touch what's left out, or add a clause that's newly needed" {
   with_fence_filling_and_bond(ann => {
     _ = change(ann, 1, "DELETE", "conditions/bond")
-    publish("bond", 40, "Pay $900.", ["pool"])
-    publish("noise", 50, "Muffle the pump.", ["pool"])
+    publish_clause("bond", 40, "Pay $900.", ["pool"])
+    publish_clause("noise", 50, "Muffle the pump.", ["pool"])
     reply = refresh(ann, 1)
     expect_lists(reply, [], [])
     expect keys_of(reply) == ["fence", "filling"]
@@ -97,7 +97,7 @@ test "a refresh doesn't touch what's left out, or add a clause that's newly need
 
 test "a refreshed wording can refer to a condition that the draft lacks, which stops the approval" {
   with_fence_filling_and_bond(ann => {
-    publish("fence", 20, "Build it with condition [[crossover]].", ["pool"])
+    publish_clause("fence", 20, "Build it with condition [[crossover]].", ["pool"])
     expect summary_of(refresh(ann, 1))[0]
       == "1 fence v2 Build it with condition [missing: crossover]. [pool]"
     expect approve(ann, 1).text_at("code") == "broken_reference"
@@ -110,12 +110,12 @@ test "a refreshed wording can refer to a condition that the draft lacks, which s
 
 test "a refresh flags a condition that loses its last cause, and another doesn't decide that" {
   with_fence_filling_and_bond(ann => {
-    publish("bond", 40, "Pay the bond.", ["drive"])
+    publish_clause("bond", 40, "Pay the bond.", ["drive"])
     reply = refresh(ann, 1)
     expect summary_of(reply)[2] == "3 bond v2 Pay the bond. [] lost_cause"
     expect reply.json_at("draft.decisions_needed") == bond_is_flagged
 
-    publish("bond", 40, "Pay $900.", ["drive"])
+    publish_clause("bond", 40, "Pay $900.", ["drive"])
     again = refresh(ann, 1)
     expect summary_of(again)[2] == "3 bond v3 Pay $900. [] lost_cause"
     expect_lists(again, ["bond"], [])
@@ -132,8 +132,8 @@ test "a refresh leaves the assessor's words, and takes a condition that they onl
     _ = change(ann, 1, "PATCH", "conditions/fence", words)
     _ = change(ann, 1, "PATCH", "conditions/bond", `{"position":5}`)
     edited = change(ann, 1, "POST", "conditions", `{"title":"Trees","wording":"Keep them."}`)
-    publish("fence", 20, "Fence it well.", ["drive"])
-    publish("bond", 40, "Pay $900.", ["pool"])
+    publish_clause("fence", 20, "Fence it well.", ["drive"])
+    publish_clause("bond", 40, "Pay $900.", ["pool"])
 
     reply = refresh(ann, 1)
     expect summary_of(reply)[0] == "1 bond v2 Pay $900. [pool]"
@@ -148,16 +148,16 @@ test "a refresh leaves the assessor's words, and takes a condition that they onl
 test "a refresh updates a reworded condition's causes and flag, and not its words" {
   with_fence_and_bond(ann => {
     _ = change(ann, 1, "PATCH", "conditions/bond", `{"wording":"Pay $500."}`)
-    publish("bond", 20, "Pay.", ["drive"])
+    publish_clause("bond", 20, "Pay.", ["drive"])
     reply = refresh(ann, 1)
     expect summary_of(reply)[1] == "2 bond v1 Pay $500. [] lost_cause"
     expect_lists(reply, [], ["bond"])
     expect approve(ann, 1).text_at("code") == "decision_needed"
 
-    publish("bond", 20, "Pay.", ["pool"])
+    publish_clause("bond", 20, "Pay.", ["pool"])
     expect summary_of(refresh(ann, 1))[1] == "2 bond v1 Pay $500. [pool]"
 
-    publish("bond", 20, "Pay.", ["drive"])
+    publish_clause("bond", 20, "Pay.", ["drive"])
     _ = refresh(ann, 1)
     _ = keep(ann, 1, "bond")
     expect summary_of(refresh(ann, 1))[1] == "2 bond v1 Pay $500. []"
@@ -168,9 +168,9 @@ test "a refresh updates a reworded condition's causes and flag, and not its word
 test "a retitled condition that was kept follows the features once a refresh gives it a cause" {
   with_fence_and_bond(ann => {
     _ = change(ann, 1, "PATCH", "conditions/bond", `{"title":"Surety"}`)
-    publish("bond", 20, "Pay.", ["drive"])
+    publish_clause("bond", 20, "Pay.", ["drive"])
     _ = keep(ann, 1, "bond")
-    publish("bond", 20, "Pay $900.", ["pool"])
+    publish_clause("bond", 20, "Pay $900.", ["pool"])
     reply = refresh(ann, 1)
     expect summary_of(reply)[1] == "2 bond v1 Pay. [pool]"
     expect reply.text_at("draft.conditions.1.title") == "Surety"
@@ -180,10 +180,10 @@ test "a retitled condition that was kept follows the features once a refresh giv
 
 test "a refresh doesn't flag a condition that was kept with no cause, nor let it be retired" {
   with_fence_filling_and_bond(ann => {
-    publish("bond", 40, "Pay the bond.", ["drive"])
+    publish_clause("bond", 40, "Pay the bond.", ["drive"])
     _ = refresh(ann, 1)
     _ = keep(ann, 1, "bond")
-    publish("bond", 40, "Pay $900.", ["drive"])
+    publish_clause("bond", 40, "Pay $900.", ["drive"])
     expect refresh(ann, 1).json_at("draft.decisions_needed") == "[]"
     expect summary_of(amend_at(ann, 1, [], revision: 4)) == ["1 bond v3 Pay $900. []"]
   })
@@ -191,10 +191,10 @@ test "a refresh doesn't flag a condition that was kept with no cause, nor let it
 
 test "a flagged or kept condition that gains a cause in a refresh follows the features again" {
   with_fence_filling_and_bond(ann => {
-    publish("bond", 40, "Pay the bond.", ["drive"])
+    publish_clause("bond", 40, "Pay the bond.", ["drive"])
     _ = refresh(ann, 1)
     if each(false, true) { _ = keep(ann, 1, "bond") }
-    publish("bond", 40, "Pay the bond.", ["drive", "pool"])
+    publish_clause("bond", 40, "Pay the bond.", ["drive", "pool"])
 
     reply = refresh(ann, 1)
     expect reply.json_at("draft.conditions.2.causes") == `["pool"]`
@@ -217,14 +217,14 @@ test "a keep of a withdrawn clause outlasts a refresh" {
 
 test "a refresh's two lists stay with its own revision, whatever is published or changed later" {
   with_fence_filling_and_bond(ann => {
-    publish("filling", 30, "Fill it slowly.", ["pool"])
+    publish_clause("filling", 30, "Fill it slowly.", ["pool"])
     _ = change(ann, 1, "PATCH", "conditions/fence", `{"wording":"Use glass."}`)
-    publish("fence", 20, "Use glass.", ["pool"])
+    publish_clause("fence", 20, "Use glass.", ["pool"])
     void_bond()
     reply = refresh(ann, 1)
     expect_lists(reply, ["filling"], ["fence", "bond"])
 
-    publish("filling", 30, "Fill it by hand.", ["pool"])
+    publish_clause("filling", 30, "Fill it by hand.", ["pool"])
     expect manager().get("/applications/1/draft").body == reply.body
     _ = change(ann, 1, "POST", "conditions/fence/adopt")
     _ = amend_at(ann, 1, ["pool"], revision: 4)
@@ -240,7 +240,7 @@ test "a refresh's two lists stay with its own revision, whatever is published or
 test "a modification can be refreshed, and its approval can't" {
   with_fence_filling_and_bond(ann => {
     issued = approve(ann, 1)
-    publish("filling", 30, "Meet condition [[fence]] first.", ["pool"])
+    publish_clause("filling", 30, "Meet condition [[fence]] first.", ["pool"])
     refused = refresh(ann, 1)
     expect refused.status() == 409 and refused.text_at("code") == "closed"
 
@@ -256,7 +256,7 @@ test "only its assessor refreshes an application, at its latest revision" {
   with_fence_filling_and_bond(ann => {
     bob = add_assessor("bob")
     _ = lodge_as(bob, "DA-2", ["pool"])
-    publish("fence", 20, "Fence it well.", ["pool"])
+    publish_clause("fence", 20, "Fence it well.", ["pool"])
     for other in [bob, manager()] { expect refresh(other, 1).status() == 404 }
 
     expect ann.post("/applications/1/refresh", "").status() == 400
@@ -272,7 +272,7 @@ test "only its assessor refreshes an application, at its latest revision" {
 
 test "of a refresh and a rewording at once, one is saved, and no saved words are lost" {
   with_fence_filling_and_bond(ann => {
-    publish("fence", 20, "Fence it well.", ["pool"])
+    publish_clause("fence", 20, "Fence it well.", ["pool"])
     refresher = each(0, 1)
     replies = tasks.map_index(2, index => {
       if index == refresher { return ann.post("/applications/1/refresh?revision=1", "") }
@@ -293,7 +293,7 @@ test "of a refresh and a rewording at once, one is saved, and no saved words are
 
 test "a refresh at the same time as a withdrawal goes wholly by the library before it or after" {
   with_fence_filling_and_bond(ann => {
-    publish("bond", 40, "Pay $900.", ["pool"])
+    publish_clause("bond", 40, "Pay $900.", ["pool"])
     refresher = each(0, 1)
     _ = tasks.map_index(2, index => {
       if index == refresher { expect refresh(ann, 1).status() == 200 } else { void_bond() }

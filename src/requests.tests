@@ -45,7 +45,7 @@ pub fn put_clause(
 }
 
 // Puts a clause that has to be accepted.
-pub fn publish(
+pub fn publish_clause(
   key: Str,
   position: Int,
   wording: Str,

@@ -7,7 +7,7 @@ import server/test_db
 import ./database
 import ./main
 import ./replies { keys_of }
-import ./requests { add_assessor, add_features, approve, change, lodge_as, publish }
+import ./requests { add_assessor, add_features, approve, change, lodge_as, publish_clause }
 import ./samples
 
 // The test database accepts any client, so its password is empty.
@@ -38,7 +38,7 @@ pub fn with_library(scene: fn()) {
   with_server(() => {
     add_features(["driveway", "pool", "spa"])
     for key, clause in samples.library {
-      publish(key, clause.position, clause.wording, clause.triggers)
+      publish_clause(key, clause.position, clause.wording, clause.triggers)
     }
 
     scene()
@@ -52,8 +52,8 @@ pub fn with_library(scene: fn()) {
 pub fn with_fence_and_bond(scene: fn(TestClient)) {
   with_server(() => {
     add_features(["drive", "pool"])
-    publish("fence", 10, "Fence the water.", ["pool"])
-    publish("bond", 20, "Pay.", ["pool"])
+    publish_clause("fence", 10, "Fence the water.", ["pool"])
+    publish_clause("bond", 20, "Pay.", ["pool"])
 
     ann = add_assessor("ann")
     expect keys_of(lodge_as(ann, "DA-1", ["pool"])) == ["fence", "bond"]
@@ -62,16 +62,18 @@ pub fn with_fence_and_bond(scene: fn(TestClient)) {
 }
 
 // Withdraws the bond of `with_fence_and_bond`, and changes nothing else in it.
-pub fn withdraw_bond() { publish("bond", 20, "Pay.", ["pool"], is_withdrawn: true) }
+pub fn withdraw_bond() {
+  publish_clause("bond", 20, "Pay.", ["pool"], is_withdrawn: true)
+}
 
 // The library also has a crossover, which a drive would put first in the draft.
 pub fn with_fence_filling_and_bond(scene: fn(TestClient)) {
   with_server(() => {
     add_features(["drive", "pool"])
-    publish("crossover", 10, "Seal the crossover.", ["drive"])
-    publish("fence", 20, "Fence the water.", ["pool"])
-    publish("filling", 30, "Meet condition [[fence]].", ["pool"])
-    publish("bond", 40, "Pay the bond.", ["pool"])
+    publish_clause("crossover", 10, "Seal the crossover.", ["drive"])
+    publish_clause("fence", 20, "Fence the water.", ["pool"])
+    publish_clause("filling", 30, "Meet condition [[fence]].", ["pool"])
+    publish_clause("bond", 40, "Pay the bond.", ["pool"])
 
     ann = add_assessor("ann")
     expect keys_of(lodge_as(ann, "DA-1", ["pool"])) == ["fence", "filling", "bond"]

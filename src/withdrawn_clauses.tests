@@ -7,8 +7,8 @@ import server/scenarios { Reply, TestClient }
 import server/test_db
 import ./replies { expect_refusal, keys_of, summary_of }
 import ./requests {
-  add_assessor, add_features, amend, approve, change, keep, lodge_as, manager, modify_as, publish,
-  refresh, revision_of,
+  add_assessor, add_features, amend, approve, change, keep, lodge_as, manager, modify_as,
+  publish_clause, refresh, revision_of,
 }
 import ./scenes { with_approval, with_fence_and_bond, with_rows_before, with_server, withdraw_bond }
 
@@ -62,10 +62,10 @@ test "a withdrawn clause that was reworded stops the approval, and its words sta
 
 test "adopting and keeping a clause before it's withdrawn doesn't let it into the approval" {
   with_fence_and_bond(ann => {
-    publish("plans", 5, "Follow the plans.", [])
+    publish_clause("plans", 5, "Follow the plans.", [])
     _ = change(ann, 1, "POST", "conditions/plans/adopt")
     _ = keep(ann, 1, "plans")
-    publish("plans", 5, "Follow the plans.", [], is_withdrawn: true)
+    publish_clause("plans", 5, "Follow the plans.", [], is_withdrawn: true)
     withdraw_bond()
     expect_refusal(approve(ann, 1), "clause_withdrawn", ["bond", "plans"])
 
@@ -81,7 +81,7 @@ test "a clause that's withdrawn a second time has to be kept again" {
   with_fence_and_bond(ann => {
     withdraw_bond()
     _ = keep(ann, 1, "bond", even_if_withdrawn: "true")
-    publish("bond", 20, "Pay.", ["pool"], is_withdrawn: false)
+    publish_clause("bond", 20, "Pay.", ["pool"], is_withdrawn: false)
     withdraw_bond()
     expect_refusal(approve(ann, 1), "clause_withdrawn", ["bond"])
 
@@ -94,7 +94,7 @@ test "a keep of a withdrawn clause outlasts a handover" {
   with_approval(ann => {
     bob = add_assessor("bob")
     _ = modify_as(ann, 1, "DA-1/A", ["pool"])
-    publish("filling", 30, "Meet condition [[fence]].", ["pool"], is_withdrawn: true)
+    publish_clause("filling", 30, "Meet condition [[fence]].", ["pool"], is_withdrawn: true)
     _ = keep(ann, 2, "filling", even_if_withdrawn: "true")
     _ = manager().put("/applications/2/assessor", `{"assessor_id":3}`)
     expect approve(bob, 2).status() == 201
@@ -104,14 +104,36 @@ test "a keep of a withdrawn clause outlasts a handover" {
 test "a missing clause is refused before a withdrawn one, and an outdated one isn't refused" {
   with_fence_and_bond(ann => {
     withdraw_bond()
-    publish("filter", 30, "Fit a filter.", ["pool"])
+    publish_clause("filter", 30, "Fit a filter.", ["pool"])
     expect_refusal(approve(ann, 1), "clause_missing", ["filter"])
 
-    publish("fence", 10, "Fence it well.", ["pool"])
+    publish_clause("fence", 10, "Fence it well.", ["pool"])
     _ = amend(ann, 1, ["pool"])
     issued = approve(ann, 1)
     expect_issued(issued, ["fence", "filter"])
     expect issued.int_at("draft.conditions.0.clause_version") == 1
+  })
+}
+
+test "a clause that cites a withdrawn one stops a new application until it's republished" {
+  with_fence_and_bond(ann => {
+    publish_clause("filling", 30, "Meet condition [[bond]].", ["pool"])
+    withdraw_bond()
+    expect summary_of(lodge_as(ann, "DA-2", ["pool"])) == [
+      "1 fence v1 Fence the water. [pool]",
+      "2 filling v1 Meet condition [missing: bond]. [pool]",
+    ]
+    expect_refusal(approve(ann, 2), "broken_reference")
+
+    expect keep(ann, 2, "bond").status() == 404
+    expect keep(ann, 2, "bond", even_if_withdrawn: "true").status() == 404
+    expect_refusal(change(ann, 2, "POST", "conditions/bond/adopt"), "clause_withdrawn")
+
+    publish_clause("filling", 30, "Fill it.", ["pool"])
+    _ = refresh(ann, 2)
+    issued = approve(ann, 2)
+    expect_issued(issued, ["fence", "filling"])
+    expect summary_of(issued)[1] == "2 filling v2 Fill it. [pool]"
   })
 }
 
@@ -173,6 +195,27 @@ test "a withdrawn clause isn't kept to decide a flag unless the request for that
     expect summary_of(keep(ann, 1, "fence", even_if_withdrawn: "true")) == flagged
     _ = keep(ann, 1, "bond", even_if_withdrawn: "true")
     expect_issued(approve(ann, 1), ["fence", "bond"])
+  })
+}
+
+test "adopting, keeping and approving a withdrawn clause each have their own message" {
+  with_fence_and_bond(ann => {
+    withdraw_bond()
+    replies = [
+      change(ann, 1, "POST", "conditions/bond/adopt"),
+      keep(ann, 1, "bond"),
+      approve(ann, 1),
+    ]
+    for reply in replies {
+      expect reply.status() == 409 and reply.text_at("code") == "clause_withdrawn"
+    }
+
+    expect replies.map(reply => reply.text_at("error")) == [
+      "That clause has been withdrawn.",
+      "Add even_if_withdrawn=true to the query to keep this clause, which has been withdrawn: bond",
+      "Remove each withdrawn clause in the draft, or keep it with even_if_withdrawn=true: bond",
+    ]
+    expect revision_of(1) == 1
   })
 }
 
@@ -300,7 +343,7 @@ test "a withdrawn clause is approved only if that's asked for afterwards" (event
       match event {
         :publish(is_withdrawn, is_reworded) => {
           wording = if is_reworded { "Pay more." } else { "Pay." }
-          publish("bond", 20, wording, ["pool"], is_withdrawn)
+          publish_clause("bond", 20, wording, ["pool"], is_withdrawn)
           if published != (is_withdrawn, is_reworded) { is_kept_since = false }
           published = (is_withdrawn, is_reworded)
         }
