@@ -41,18 +41,21 @@ pub type Change =
   | approve(library: Library)
   | withdraw
 
+// Why a change wasn't made. errors.stet has each one's status, code and message.
 pub type Refusal =
   | closed
-  | no_such_condition
+  // These refuse one of the assessor's edits.
+  | condition_not_found
   | not_in_draft
   | too_many_conditions
-  | unknown_condition(keys: List<Text>)
-  | clause_withdrawn
-  | withdrawn_not_asked_for(key: Text)
+  | cites_unknown_own_keys(keys: List<Text>)
+  | adopts_withdrawn_clause
+  | keeps_withdrawn_clause(key: Text)
+  // These refuse an approval.
   | broken_reference
   | decision_needed
   | clause_missing(keys: List<Text>)
-  | withdrawn_in_draft(keys: List<Text>)
+  | approves_withdrawn_clauses(keys: List<Text>)
 
 // Whether the assessor asks for this condition's words to be replaced.
 spec fn rewords(change: Change, key: Text) -> Bool {
@@ -524,7 +527,7 @@ spec fn Assessment.has_added_own(
 }
 
 fn Assessment.condition(self, key: Str) -> edit Condition fails Refusal {
-  @conditions.get(key) else fail Refusal.no_such_condition
+  @conditions.get(key) else fail Refusal.condition_not_found
 }
 
 fn Assessment.add(edit self, title: Str, wording: Str, position: Int?) {
@@ -548,7 +551,7 @@ fn Assessment.check_own_references(self, wording: Str) {
 
   unknown =
     references(wording).filter(key => key.starts_with(own_prefix) and not @conditions.has(key))
-  if not unknown.is_empty() { fail Refusal.unknown_condition(unknown.sorted()) }
+  if not unknown.is_empty() { fail Refusal.cites_unknown_own_keys(unknown.sorted()) }
 }
 
 fn Assessment.unused_own_key(self) -> Text? {
@@ -585,7 +588,7 @@ fn Assessment.revise(edit self, key: Str, parts: Edit) {
 fn Assessment.keep(edit self, key: Str, clause: Clause?, even_if_withdrawn: Bool) {
   edit condition = @condition(key)
   if clause?.is_withdrawn == true and not even_if_withdrawn {
-    fail Refusal.withdrawn_not_asked_for(key)
+    fail Refusal.keeps_withdrawn_clause(key)
   }
 
   // The draft's causes may be from an older version of the clause.
@@ -596,7 +599,7 @@ fn Assessment.keep(edit self, key: Str, clause: Clause?, even_if_withdrawn: Bool
 
 // Puts the clause's latest version in the draft, in place of any wording that it has there.
 fn Assessment.adopt(edit self, key: Str, clause: Clause) {
-  if clause.is_withdrawn { fail Refusal.clause_withdrawn }
+  if clause.is_withdrawn { fail Refusal.adopts_withdrawn_clause }
 
   var adopted = Condition.standard(clause, clause.causes(@features))
   var had_cause = false
@@ -754,7 +757,7 @@ fn Assessment.lacks(self, key: Str, clause: Clause) -> Bool {
   not @is_in_draft(key) and not causes.is_empty()
 }
 
-fn Assessment.has_unkept_withdrawal(self, key: Str, clause: Clause) -> Bool {
+fn Assessment.has_unkept_withdrawn_clause(self, key: Str, clause: Clause) -> Bool {
   condition = @conditions.get(key) else return false
   clause.is_withdrawn
     and condition.standing.is_in_draft
@@ -780,8 +783,8 @@ fn Assessment.approve(edit self, library: Library) {
   missing = library.keys().filter(key => @lacks(key, library[key]))
   if not missing.is_empty() { fail Refusal.clause_missing(missing.sorted()) }
 
-  withdrawn = library.keys().filter(key => @has_unkept_withdrawal(key, library[key]))
-  if not withdrawn.is_empty() { fail Refusal.withdrawn_in_draft(withdrawn.sorted()) }
+  withdrawn = library.keys().filter(key => @has_unkept_withdrawn_clause(key, library[key]))
+  if not withdrawn.is_empty() { fail Refusal.approves_withdrawn_clauses(withdrawn.sorted()) }
 
   @status = :approved
 }

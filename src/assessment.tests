@@ -63,7 +63,7 @@ test "an application has room for 200 conditions of the assessor's own" {
   expect assessment.apply(:add("Gate", "See [[own-201]].", none)) fails :too_many_conditions
 }
 
-expect after([:remove("fence")]) fails :no_such_condition
+expect after([:remove("fence")]) fails :condition_not_found
 
 const approval = Change.approve(samples.library)
 

@@ -82,10 +82,11 @@ fn change_for(action: Action, library: Library) -> Change? {
 fn refusal_of(edit current: Assessment, change: Change) -> Text? {
   current.apply(change) catch refusal {
     return match refusal {
-      :no_such_condition => "not_found"
-      :unknown_condition(_) => "unknown_condition"
+      :condition_not_found => "not_found"
+      :cites_unknown_own_keys(_) => "unknown_condition"
       :clause_missing(_) => "clause_missing"
-      :withdrawn_in_draft(_) | :withdrawn_not_asked_for(_) => "clause_withdrawn"
+      :adopts_withdrawn_clause | :keeps_withdrawn_clause(_) | :approves_withdrawn_clauses(_) =>
+        "clause_withdrawn"
       else => "{refusal}"
     }
   }

@@ -7,7 +7,7 @@ import server/db { Tx }
 import server/http { MaybeStaff, SignedIn }
 import server/row
 import ./access { Conditions }
-import ./assessment { Assessment, Change, Refusal, Status }
+import ./assessment { Assessment, Change, Status }
 import ./conditions { Condition }
 import ./draft { Draft }
 import ./errors
@@ -28,7 +28,7 @@ pub fn make(edit tx: Tx, assessor: SignedIn<Text>, id: Int, seen: Seen, change: 
   header = header_as_seen(edit tx, assessor, id, seen)
   before = load(edit tx, access.own_conditions(assessor), header)
   var after = copy before
-  after.apply(change) catch refusal { fail error_for(refusal) }
+  after.apply(change) catch refusal { fail errors.for_refusal(refusal) }
 
   revision = header.revision + 1
   tx.save(access.own_applications(assessor), header, Header {
@@ -53,7 +53,7 @@ pub fn make(edit tx: Tx, assessor: SignedIn<Text>, id: Int, seen: Seen, change: 
 pub fn check(edit tx: Tx, assessor: SignedIn<Text>, id: Int, seen: Seen, change: Change) {
   header = header_as_seen(edit tx, assessor, id, seen)
   var tried = load(edit tx, access.own_conditions(assessor), header)
-  tried.apply(change) catch refusal { fail error_for(refusal) }
+  tried.apply(change) catch refusal { fail errors.for_refusal(refusal) }
 }
 
 fn header_as_seen(edit tx: Tx, assessor: SignedIn<Text>, id: Int, seen: Seen) -> Header {
@@ -126,49 +126,5 @@ fn describe(change: Change) -> Text {
     :refresh(_) => "refresh"
     :approve(_) => "approve"
     :withdraw => "withdraw"
-  }
-}
-
-fn error_for(refusal: Refusal) -> error.Error {
-  match refusal {
-    :no_such_condition => error.not_found("The application has no such condition.")
-    :closed => error.conflict("The application is no longer open.", code: "closed")
-    :not_in_draft =>
-      error.conflict("Keep the condition before you revise it.", code: "not_in_draft")
-    :too_many_conditions =>
-      error.conflict("There's no room for another condition.", code: "too_many_conditions")
-    :unknown_condition(keys) => errors.naming(
-      keys,
-      error.bad_request(
-        "The wording refers to conditions that the application doesn't have:",
-        code: "unknown_condition",
-      ),
-    )
-    :clause_withdrawn => error.conflict("That clause has been withdrawn.", code: "clause_withdrawn")
-    :withdrawn_not_asked_for(key) => errors.naming(
-      [key],
-      error.conflict(
-        "Add even_if_withdrawn=true to the query to keep this clause, which has been withdrawn:",
-        code: "clause_withdrawn",
-      ),
-    )
-    :broken_reference =>
-      error.conflict("A condition refers to one that isn't in the draft.", code: "broken_reference")
-    :decision_needed =>
-      error.conflict("A condition is waiting for a decision.", code: "decision_needed")
-    :clause_missing(keys) => errors.naming(
-      keys,
-      error.conflict(
-        "Send the features again as an amendment. They now call for clauses that the draft lacks:",
-        code: "clause_missing",
-      ),
-    )
-    :withdrawn_in_draft(keys) => errors.naming(
-      keys,
-      error.conflict(
-        "Remove each withdrawn clause in the draft, or keep it with even_if_withdrawn=true:",
-        code: "clause_withdrawn",
-      ),
-    )
   }
 }
