@@ -220,7 +220,7 @@ pub fn Assessment.apply(edit self, change: Change) {
     @status == old @status
   }
 
-  if @status != :open { fail Refusal.closed }
+  @check_open()
   match change {
     :amend(features, library) => @amend(features, library)
     :add(title, wording, position) => @add(title, wording, position)
@@ -524,6 +524,18 @@ spec fn Assessment.has_added_own(
           }
       }
     }
+}
+
+// Fails unless the application is open and has this condition, in the draft or left out.
+pub fn Assessment.check_open_with(self, key: Str) {
+  claim succeeds == (@status == :open and @conditions.has(key))
+
+  @check_open()
+  _ = @condition(key)
+}
+
+fn Assessment.check_open(self) {
+  if @status != :open { fail Refusal.closed }
 }
 
 fn Assessment.condition(self, key: Str) -> edit Condition fails Refusal {

@@ -19,7 +19,8 @@ pub fn add_routes(edit router: http.Router<Text>) {
 
 const max_clauses = 1000
 
-pub type Position = Int where 0 <= it <= 1_000_000_000
+pub const max_position = 1_000_000_000
+pub type Position = Int where 0 <= it <= max_position
 
 fn list(_: SignedIn<Text>, paging: owned.Wanted<100>) -> Page<KeyedClause> {
   db.page<KeyedClause>(access.latest_clauses(), "key", paging.page())

@@ -6,7 +6,8 @@ import server/http { SignedIn }
 import server/verbs { Verbs }
 import ./access
 import ./assessment { Edit }
-import ./clauses { Position }
+import ./clauses { Position, max_position }
+import ./errors
 import ./history
 import ./revisions { Saved, Seen }
 import ./wording { Key, Title, Wording }
@@ -44,12 +45,13 @@ fn revise(
 // A position that was chosen for the assessor can be past the limit, and they may send that back.
 fn check_position(assessor: SignedIn<Text>, edit tx: Tx, id: Int, key: Key, position: Int) {
   if Position.of(position) is not none { return }
-  unmoved = tx.one<Int>("""
-    select position from {access.own_conditions(assessor)}
-    where application_id = {id} and key = {key} and position = {position}
+  current = tx.one<Int>("""
+    select position from {access.own_conditions(assessor)} where application_id = {id} and key = {key}
     """)
 
-  _ = error.check_field("position", unmoved, "must be 0 to 1000000000")
+  if position != current {
+    fail error.with_field(error.bad_request("must be 0 to {max_position}"), "position")
+  }
 }
 
 fn remove(assessor: SignedIn<Text>, edit tx: Tx, id: Int, key: Key, seen: Seen) -> Saved {
@@ -69,19 +71,12 @@ fn keep(
   query: http.Later<Keeping>,
 ) -> Saved {
   clause = clauses.find(edit tx, key)
-  keeping = query.read() catch unreadable {
-    // The refusals that don't depend on this parameter come first.
-    revisions.check(edit tx, assessor, id, seen, :keep(key, clause, even_if_withdrawn: true))
-    fail unreadable
-  }
+  latest = revisions.load_as_seen(edit tx, assessor, id, seen)
+  latest.assessment.check_open_with(key) catch refusal { fail errors.for_refusal(refusal) }
 
-  revisions.make(
-    edit tx,
-    assessor,
-    id,
-    seen,
-    :keep(key, clause, keeping.even_if_withdrawn == "true"),
-  )
+  // The query is read last, so that its 400 comes after the refusals above.
+  even_if_withdrawn = query.read().even_if_withdrawn == "true"
+  revisions.make_next(edit tx, assessor, latest, :keep(key, clause, even_if_withdrawn))
 }
 
 fn adopt(assessor: SignedIn<Text>, edit tx: Tx, id: Int, key: Key, seen: Seen) -> Saved {

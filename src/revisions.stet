@@ -24,13 +24,30 @@ pub data Seen is http.Query { revision: Int }
 data Header is Row { id: Int, status: Status, features: List<Text>, revision: Int, modifies: Int? }
 data ConditionRow is Row { key: Text, condition: Condition }
 
+// An application at its latest revision, locked until the transaction ends.
+pub type Latest { header: Header, pub readonly assessment: Assessment }
+
 pub fn make(edit tx: Tx, assessor: SignedIn<Text>, id: Int, seen: Seen, change: Change) -> Saved {
-  header = header_as_seen(edit tx, assessor, id, seen)
-  before = load(edit tx, access.own_conditions(assessor), header)
+  make_next(edit tx, assessor, load_as_seen(edit tx, assessor, id, seen), change)
+}
+
+// This and `make_next` are the two halves of `make`, for a route with a check that goes in between.
+pub fn load_as_seen(edit tx: Tx, assessor: SignedIn<Text>, id: Int, seen: Seen) -> Latest {
+  header = lock(edit tx, assessor, id)
+  if header.revision != seen.revision {
+    fail error.conflict("That isn't the application's latest revision.", code: "stale_revision")
+  }
+
+  Latest { assessment: load(edit tx, access.own_conditions(assessor), header), header }
+}
+
+pub fn make_next(edit tx: Tx, assessor: SignedIn<Text>, latest: Latest, change: Change) -> Saved {
+  header = latest.header
+  before = latest.assessment
   var after = copy before
   after.apply(change) catch refusal { fail errors.for_refusal(refusal) }
 
-  revision = header.revision + 1
+  (id, revision) = (header.id, header.revision + 1)
   tx.save(access.own_applications(assessor), header, Header {
     ..copy header,
     status: after.status,
@@ -49,27 +66,15 @@ pub fn make(edit tx: Tx, assessor: SignedIn<Text>, id: Int, seen: Seen, change: 
   http.Noted { note: (), reply: RevisionId { application_id: id, revision } }
 }
 
-// Fails if `make` would refuse this change, and saves nothing.
-pub fn check(edit tx: Tx, assessor: SignedIn<Text>, id: Int, seen: Seen, change: Change) {
-  header = header_as_seen(edit tx, assessor, id, seen)
-  var tried = load(edit tx, access.own_conditions(assessor), header)
-  tried.apply(change) catch refusal { fail errors.for_refusal(refusal) }
-}
-
-fn header_as_seen(edit tx: Tx, assessor: SignedIn<Text>, id: Int, seen: Seen) -> Header {
-  header = error.found(tx.find_for_update<Header>(access.own_applications(assessor), id))
-  if header.revision != seen.revision {
-    fail error.conflict("That isn't the application's latest revision.", code: "stale_revision")
-  }
-
-  header
-}
-
 // Copies an approved application's conditions to its new modification, before that has a revision.
 pub fn inherit(edit tx: Tx, user: MaybeStaff<Text>, id: Int, approved_id: Int) {
   header = error.found(tx.find<Header>(access.visible_applications(user), approved_id))
   approved = load(edit tx, access.visible_conditions(user), header)
   save_conditions(edit tx, user.caller, id, Assessment {}, approved.for_modification())
+}
+
+fn lock(edit tx: Tx, assessor: SignedIn<Text>, id: Int) -> Header {
+  error.found(tx.find_for_update<Header>(access.own_applications(assessor), id))
 }
 
 fn load(edit tx: Tx, conditions: sql.Rows<Conditions>, header: Header) -> Assessment {
