@@ -1,7 +1,7 @@
 // The numbered draft of an application's conditions. One is saved for each revision, and the last
 // of an approved application is its approval.
 import json { Json }
-import ./assessment { Assessment, Library, Status }
+import ./assessment { Assessment, Change, Library, Status }
 import ./conditions { Condition, Flag, Standing }
 import ./wording { render }
 
@@ -47,9 +47,14 @@ pub type Kind = added | deleted | reworded | renumbered
 pub data Decision { key: Text, reason: Flag, causes: List<Text> }
 pub data BrokenReferences { key: Text, missing: List<Text> }
 
-// `previous` is the assessment as it was at the revision before. For a modification, `approval` is
-// the one that it modifies.
-pub fn Draft.new(current: Assessment, previous: Assessment, approval: Draft? = none) -> Draft {
+// The draft of the revision in which `change` made `current` out of `previous`. For a modification,
+// `approval` is the one that it modifies.
+pub fn Draft.new(
+  current: Assessment,
+  previous: Assessment,
+  change: Change,
+  approval: Draft? = none,
+) -> Draft {
   // A modification inherits each of the approval's conditions, and never deletes one.
   require if approval is some(issued) {
     every line in issued.conditions { current.conditions.has(line.key) }
@@ -79,7 +84,14 @@ pub fn Draft.new(current: Assessment, previous: Assessment, approval: Draft? = n
       == (condition.standing.is_in_draft and not current.broken_references(condition).is_empty())
   }
 
-  claim result.refreshed is none and result.still_outdated is none
+  claim if change is :refresh(library) {
+    result.refreshed is some(refreshed)
+      and result.still_outdated is some(outdated)
+      and names_new_versions(refreshed, result.conditions, previous)
+      and names_old_versions(outdated, result.conditions, library)
+  } else {
+    result.refreshed is none and result.still_outdated is none
+  }
 
   claim (result.changes is none) == (approval is none)
   claim if approval is some(issued) and result.changes is some(changes) {
@@ -99,6 +111,18 @@ pub fn Draft.new(current: Assessment, previous: Assessment, approval: Draft? = n
   keys = sorted_keys(current)
   lines = numbered(current)
   changes = approval.map(issued => differences(keys, issued.conditions, lines))
+  refreshed: List<Text>? = if change is :refresh(_) {
+    refreshed_keys(lines, previous)
+  } else {
+    none
+  }
+
+  still_outdated: List<Text>? = if change is :refresh(library) {
+    outdated_keys(lines, library)
+  } else {
+    none
+  }
+
   Draft {
     status: current.status,
     features: current.features,
@@ -108,42 +132,9 @@ pub fn Draft.new(current: Assessment, previous: Assessment, approval: Draft? = n
     decisions_needed: keys.filter_map(key => decision(key, current.conditions[key])),
     broken_references: keys.filter_map(key => broken(key, current)),
     changes,
+    refreshed,
+    still_outdated,
   }
-}
-
-// Adds the lists that say what a refresh did to `previous`, and what it couldn't.
-pub fn Draft.show_refresh(edit self, previous: Assessment, library: Library) {
-  claim identical(self, Draft {
-    ..old self,
-    refreshed: @refreshed,
-    still_outdated: @still_outdated,
-  })
-
-  claim @refreshed is some(keys) and every key: Text {
-    keys.has(key) == any line in @conditions {
-      line.key == key and line.clause_version != previous.conditions.get(key)?.clause_version
-    }
-  }
-
-  claim @still_outdated is some(keys) and every key: Text {
-    keys.has(key) == any line in @conditions {
-      line.key == key
-        and line.clause_version is some(used)
-        and library.get(key) is some(latest)
-        and used < latest.version
-    }
-  }
-
-  @refreshed = @conditions
-    .filter(line => line.clause_version != previous.conditions.get(line.key)?.clause_version)
-    .map(line => line.key)
-  @still_outdated = @conditions.filter(line => line.is_outdated(library)).map(line => line.key)
-}
-
-fn Numbered.is_outdated(self, library: Library) -> Bool {
-  @clause_version is some(version)
-    and library.get(@key) is some(clause)
-    and version < clause.version
 }
 
 // The list has each condition that's in the draft once, and no others, numbered from 1.
@@ -253,6 +244,25 @@ spec fn has_no_false_alarm(
   }
 }
 
+spec fn names_new_versions(keys: [Text], listed: [Numbered], previous: Assessment) -> Bool {
+  every key: Text {
+    keys.has(key) == any line in listed {
+      line.key == key and line.clause_version != previous.conditions.get(key)?.clause_version
+    }
+  }
+}
+
+spec fn names_old_versions(keys: [Text], listed: [Numbered], library: Library) -> Bool {
+  every key: Text {
+    keys.has(key) == any line in listed {
+      line.key == key
+        and line.clause_version is some(used)
+        and library.get(key) is some(latest)
+        and used < latest.version
+    }
+  }
+}
+
 fn sorted_keys(current: Assessment) -> List<Text> {
   current.conditions.keys().sorted_by(key => (current.conditions[key].position, key[..]))
 }
@@ -334,6 +344,26 @@ fn kind_of_change(approved: read Numbered?, drafted: read Numbered?) -> Kind? {
   now = drafted else return :deleted
   if now.title != was.title or now.wording != was.wording { return :reworded }
   if now.number != was.number or now.text != was.text { :renumbered } else { none }
+}
+
+fn refreshed_keys(lines: [Numbered], previous: Assessment) -> List<Text> {
+  claim names_new_versions(result, lines, previous)
+
+  lines
+    .filter(line => line.clause_version != previous.conditions.get(line.key)?.clause_version)
+    .map(line => line.key)
+}
+
+fn outdated_keys(lines: [Numbered], library: Library) -> List<Text> {
+  claim names_old_versions(result, lines, library)
+
+  lines.filter(line => line.is_outdated(library)).map(line => line.key)
+}
+
+fn Numbered.is_outdated(self, library: Library) -> Bool {
+  @clause_version is some(version)
+    and library.get(@key) is some(clause)
+    and version < clause.version
 }
 
 fn decision(key: Str, condition: Condition) -> Decision? {

@@ -3,10 +3,15 @@ import ./conditions { Clause }
 import ./model { Action, File, Proposal, Shelf, Step }
 import ./samples { after, amendment, rewording }
 
+// Returns the draft that the last of these changes makes.
+fn draft_after(changes: [Change]) -> Draft {
+  last = changes.size - 1
+  Draft(after(changes), after(changes[..last]), changes[last])
+}
+
 test "a new clause renumbers those after it, and the references to them" {
   own = Change.add("Gate", "Conditions [[fence]] and [[filling]] apply.", none)
-  previous = after([amendment(["pool"]), own])
-  draft = Draft(after([amendment(["pool"]), own, amendment(["pool", "driveway"])]), previous)
+  draft = draft_after([amendment(["pool"]), own, amendment(["pool", "driveway"])])
 
   expect draft.conditions.map(line => "{line.number}. {line.text}") == [
     "1. Seal the crossover.",
@@ -20,7 +25,7 @@ test "a new clause renumbers those after it, and the references to them" {
 }
 
 test "a reference to a removed condition never shows another's number" {
-  draft = Draft(after([amendment(["pool"]), :remove("fence")]), after([amendment(["pool"])]))
+  draft = draft_after([amendment(["pool"]), :remove("fence")])
   expect draft.conditions.map(line => line.text)
     == ["Meet condition [missing: fence] before filling."]
   expect draft.broken_references == [BrokenReferences { key: "filling", missing: ["fence"] }]
@@ -29,22 +34,21 @@ test "a reference to a removed condition never shows another's number" {
 }
 
 test "conditions at the same position are ordered by key" {
-  current = after([
+  draft = draft_after([
     amendment(["spa"]),
     amendment(["spa", "driveway"]),
     :revise("fence", Edit { position: 10 }),
+    amendment(["spa", "driveway"]),
   ])
-  draft = Draft(current, current)
   expect draft.conditions.map(line => line.key) == ["crossover", "fence"] and draft.moves.is_empty()
 }
 
 test "a draft lists the decisions that it's waiting for" {
-  current = after([amendment(["spa"]), rewording("fence", "Use glass."), amendment([])])
-  expect Draft(current, current).decisions_needed
-    == [Decision { key: "fence", reason: :lost_cause, causes: [] }]
+  draft = draft_after([amendment(["spa"]), rewording("fence", "Use glass."), amendment([])])
+  expect draft.decisions_needed == [Decision { key: "fence", reason: :lost_cause, causes: [] }]
 }
 
-expect Draft(Assessment {}, Assessment {}).conditions.is_empty()
+expect draft_after([amendment([])]).conditions.is_empty()
 
 // ## Against the plain model
 // With no server, this can try many more histories than main.tests does.
@@ -105,11 +109,9 @@ fn expect_action(
   change = change_for(action, library_of(shelf)) else return
   previous = copy current
   expect refusal_of(edit current, change) == refusal
-  if refusal is not none { return }
-
-  var draft = Draft(current, previous, approval)
-  if change is :refresh(library) { draft.show_refresh(previous, library) }
-  expect draft == file.draft()
+  if refusal is none {
+    expect Draft(current, previous, change, approval) == file.draft()
+  }
 }
 
 test "drafts and refusals agree with a plain model" (first: Proposal, steps: List<Step>) {
@@ -125,12 +127,13 @@ test "drafts and refusals agree with a plain model" (first: Proposal, steps: Lis
         expect_action(edit current, edit file, :refresh, shelf, approval)
       }
       :modify(proposal) => if refusal_of(edit current, :approve(library_of(shelf))) is none {
-        approval = Draft(current, current)
+        approval = Draft(current, current, :approve(library_of(shelf)))
         inherited = current.for_modification()
         current = copy inherited
-        current.apply(:amend(proposal.names(), library_of(shelf)))
+        first_change = Change.amend(proposal.names(), library_of(shelf))
+        current.apply(first_change)
         file = file.modified(proposal, shelf)
-        expect Draft(current, inherited, approval) == file.draft()
+        expect Draft(current, inherited, first_change, approval) == file.draft()
       }
     }
 

@@ -56,8 +56,7 @@ pub fn make_next(edit tx: Tx, assessor: SignedIn<Text>, latest: Latest, change: 
   })
 
   save_conditions(edit tx, assessor, id, before, after)
-  var draft = Draft(after, before, modified_approval(edit tx, assessor, header))
-  if change is :refresh(library) { draft.show_refresh(before, library) }
+  draft = Draft(after, before, change, modified_approval(edit tx, assessor, header))
   tx.execute("""
     insert into {access.revisions_to_edit(assessor).under_parent(id)} (revision, action, draft)
     values ({revision}, {describe(change)}, {json.AsText(draft)})
