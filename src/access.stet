@@ -1,10 +1,12 @@
 // Who is calling, and which rows they may reach. A statement takes each table from one of these
 // functions, and the library adds the owner's condition, so a handler can't forget it.
 
+import error
 import json { Json }
 import keys
 import sql { Row }
 import server/auth
+import server/db { Tx }
 import server/http { MaybeStaff, SignedIn, Staff }
 import server/tables
 import ./assessment { Status }
@@ -111,13 +113,19 @@ pub fn visible_applications(user: MaybeStaff<Text>) -> sql.Rows<Applications> {
   seen_by(user).read_only()
 }
 
-// An application and its modifications are one development, and can have different assessors.
+// Fails with 404 unless the user may see this application.
+pub fn check_visible(user: MaybeStaff<Text>, edit tx: Tx, id: Int) {
+  _ = error.found(tx.one<Int>("select id from {visible_applications(user)} where id = {id}"))
+}
+
+// An application and its modifications are one development, which goes by the first one's id.
+// database.stet has an index on this expression.
+pub const development_id: Sql = "coalesce(original_id, id)"
+
+// The applications in a development can have different assessors.
 fn in_own_developments(assessor: SignedIn<Text>) -> sql.Writable<Applications, sql.Everyone> {
-  Applications.rows().where("""
-    exists (
-      select 1 from {own_applications(assessor)} own
-      where coalesce(own.original_id, own.id) = coalesce(application.original_id, application.id))
-    """)
+  Applications.rows()
+    .where("{development_id} in (select {development_id} from {own_applications(assessor)})")
 }
 
 fn in_visible_developments(user: MaybeStaff<Text>) -> sql.Writable<Applications, sql.Everyone> {
@@ -135,7 +143,7 @@ pub data Member is Row {
 
 pub fn development_members(user: MaybeStaff<Text>) -> sql.Rows<Member> {
   """
-    select id, coalesce(original_id, id) as development_id, reference, modifies, status
+    select id, {development_id} as development_id, reference, modifies, status
     from {in_visible_developments(user)}
     """
 }

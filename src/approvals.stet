@@ -25,7 +25,7 @@ fn approve(assessor: SignedIn<Text>, edit tx: Tx, id: Int, seen: Seen) -> Saved 
 
 fn show(user: MaybeStaff<Text>, edit tx: Tx, id: Int) -> Revision {
   history.find_approval(user, edit tx, id) else {
-    _ = history.latest_revision(user, edit tx, id)  // Another's application gets the plain 404.
+    access.check_visible(user, edit tx, id)  // Another's application gets the plain 404.
     fail error.not_found("It hasn't been approved.")
   }
 }

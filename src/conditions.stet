@@ -25,6 +25,9 @@ pub fn Clause.causes(self, features: [Text]) -> List<Text> {
   @triggers.filter(trigger => not @is_withdrawn and features.has(trigger))
 }
 
+// Whether a condition in that version is outdated. One of the assessor's own has none, so never is.
+pub fn Clause.outdates(self, version: Int?) -> Bool { version is some(used) and used < @version }
+
 // `triggered` and `retired` follow from the features. `kept` and `removed` are the assessor's
 // choice, and a condition of their own is always one of those.
 pub table Standing | is_in_draft: Bool {
@@ -126,8 +129,7 @@ table next_standing(standing: Standing, has_cause: Bool, is_edited: Bool) -> Sta
 }
 
 pub fn Condition.can_be_refreshed(self, clause: Clause) -> Bool {
-  is_outdated = @clause_version is some(version) and version < clause.version
-  is_outdated and @standing.is_in_draft and not clause.is_withdrawn
+  clause.outdates(@clause_version) and @standing.is_in_draft and not clause.is_withdrawn
 }
 
 // Returns this condition brought up to its clause's latest version. Unlike adopting, that decides

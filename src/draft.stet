@@ -357,13 +357,9 @@ fn refreshed_keys(lines: [Numbered], previous: Assessment) -> List<Text> {
 fn outdated_keys(lines: [Numbered], library: Library) -> List<Text> {
   claim names_old_versions(result, lines, library)
 
-  lines.filter(line => line.is_outdated(library)).map(line => line.key)
-}
-
-fn Numbered.is_outdated(self, library: Library) -> Bool {
-  @clause_version is some(version)
-    and library.get(@key) is some(clause)
-    and version < clause.version
+  lines
+    .filter(line => library.get(line.key) is some(clause) and clause.outdates(line.clause_version))
+    .map(line => line.key)
 }
 
 fn decision(key: Str, condition: Condition) -> Decision? {

@@ -55,14 +55,9 @@ pub fn reply_created(assessor: SignedIn<Text>, edit tx: Tx, id: RevisionId) -> C
   Created(try reply(assessor, edit tx, id))
 }
 
-pub fn latest_revision(user: MaybeStaff<Text>, edit tx: Tx, id: Int) -> Int {
-  error.found(
-    tx.one<Int>("select revision from {access.visible_applications(user)} where id = {id}")
-  )
-}
-
 fn show_latest(user: MaybeStaff<Text>, edit tx: Tx, id: Int) -> Revision {
-  revision = latest_revision(user, edit tx, id)
+  applications = access.visible_applications(user)
+  revision = error.found(tx.one<Int>("select revision from {applications} where id = {id}"))
   show(user, edit tx, id, revision)
 }
 
@@ -74,7 +69,8 @@ fn show(user: MaybeStaff<Text>, edit tx: Tx, id: Int, revision: Int) -> Revision
 }
 
 fn list(user: MaybeStaff<Text>, edit tx: Tx, id: Int, paging: owned.Wanted<100>) -> Page<Summary> {
-  _ = latest_revision(user, edit tx, id)  // An unknown application gets 404, and not an empty page.
+  // An unknown application gets 404, and not an empty page.
+  access.check_visible(user, edit tx, id)
   rows = access.visible_revisions(user).where("application_id = {id}")
   tx.page<Summary>(rows, "revision desc", paging.page())
 }

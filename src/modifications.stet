@@ -22,7 +22,7 @@ data Modified is Row { id: Int, site: Text, status: Status, development_id: Int 
 
 fn lodge(user: MaybeStaff<Text>, edit tx: Tx, id: Int, new: NewModification) -> Saved {
   modified = error.found(tx.one<Modified>("""
-    select id, site, status, coalesce(original_id, id) as development_id
+    select id, site, status, {access.development_id} as development_id
     from {access.visible_applications(user)} where id = {id}
     """))
 
