@@ -50,21 +50,30 @@ pub type Label = Text
 
 data NewApplication is Json { reference: Label, site: Label, features: FeatureKeys }
 
-// The first draft is made by amending a proposal that has no features. The insert conflicts if the
-// reference is already lodged in any spelling.
 fn lodge(assessor: SignedIn<Text>, edit tx: Tx, new: NewApplication) -> Saved {
-  id = tx.execute_one<Int>("""
-    insert into {access.own_applications(assessor)} (reference, site, assessor_id)
-    values ({new.reference}, {new.site}, {assessor.id}::bigint)
-    on conflict do nothing returning id
-    """)
-    else fail reference_taken()
-
-  amend(assessor, edit tx, id, Seen { revision: 0 }, Amendment { features: new.features })
+  id = insert(assessor, edit tx, new.reference, new.site)
+  revisions.make_first(edit tx, assessor, id, features.checked(edit tx, "features", new.features))
 }
 
-pub fn reference_taken() -> error.Error {
-  error.conflict("That reference is already lodged.", code: "reference_taken")
+// The application that a modification modifies, and the development that they're both in.
+pub data Origin { modifies: Int, development_id: Int }
+
+// Adds an application that has no revision yet, and returns its id.
+pub fn insert(
+  assessor: SignedIn<Text>,
+  edit tx: Tx,
+  reference: Str,
+  site: Str,
+  origin: Origin? = none,
+) -> Int {
+  // It conflicts if the reference is already lodged in any spelling. Nothing else can: if another
+  // modification wins a race to this insert, the transaction is run again and sees that one first.
+  tx.execute_one<Int>("""
+    insert into {access.own_applications(assessor)} (reference, site, assessor_id, modifies, original_id)
+    values ({reference}, {site}, {assessor.id}::bigint, {origin?.modifies}, {origin?.development_id})
+    on conflict do nothing returning id
+    """)
+    else fail error.conflict("That reference is already lodged.", code: "reference_taken")
 }
 
 // All of the proposal's features, as it now stands.

@@ -6,12 +6,11 @@ import server/db { Tx }
 import server/http { Created, MaybeStaff }
 import server/verbs { Verbs }
 import ./access
-import ./applications { Label }
+import ./applications { Label, Origin }
 import ./assessment { Status }
-import ./clauses
 import ./features { FeatureKeys }
 import ./history { Revision }
-import ./revisions { RevisionId, Saved, Seen }
+import ./revisions { RevisionId, Saved }
 
 pub fn add_routes(edit router: http.Router<Text>) {
   router.change_then("POST /applications/:id/modifications", lodge, reply)
@@ -29,19 +28,10 @@ fn lodge(user: MaybeStaff<Text>, edit tx: Tx, id: Int, new: NewModification) -> 
   proposed = features.checked(edit tx, "features", new.features)
   check_can_be_modified(user, edit tx, modified)
 
-  // If another modification wins a race to this insert, the transaction is run again and sees it.
-  // So only the reference can conflict.
-  assessor = user.caller
-  lodged = tx.execute_one<Int>("""
-    insert into {access.own_applications(assessor)} (reference, site, assessor_id, modifies, original_id)
-    values ({new.reference}, {modified.site}, {assessor.id}::bigint, {id}, {modified.development_id})
-    on conflict do nothing returning id
-    """)
-    else fail applications.reference_taken()
-
+  origin = Origin { modifies: id, development_id: modified.development_id }
+  lodged = applications.insert(user.caller, edit tx, new.reference, modified.site, origin)
   revisions.inherit(edit tx, user, lodged, id)
-  library = clauses.library(edit tx)
-  revisions.make(edit tx, assessor, lodged, Seen { revision: 0 }, :amend(proposed, library))
+  revisions.make_first(edit tx, user.caller, lodged, proposed)
 }
 
 fn check_can_be_modified(user: MaybeStaff<Text>, edit tx: Tx, modified: Modified) {

@@ -8,6 +8,7 @@ import server/http { MaybeStaff, SignedIn }
 import server/row
 import ./access { Conditions }
 import ./assessment { Assessment, Change, Status }
+import ./clauses
 import ./conditions { Condition }
 import ./draft { Draft }
 import ./errors
@@ -63,6 +64,14 @@ pub fn make_next(edit tx: Tx, assessor: SignedIn<Text>, latest: Latest, change: 
     """)
 
   http.Noted { note: (), reply: RevisionId { application_id: id, revision } }
+}
+
+// An application that has just been inserted has no features, so its first draft is an amendment.
+pub fn make_first(edit tx: Tx, assessor: SignedIn<Text>, id: Int, features: [Text]) -> Saved {
+  library = clauses.library(edit tx)
+  header = lock(edit tx, assessor, id)
+  inserted = Latest { assessment: load(edit tx, access.own_conditions(assessor), header), header }
+  make_next(edit tx, assessor, inserted, :amend(features, library))
 }
 
 // Copies an approved application's conditions to its new modification, before that has a revision.
