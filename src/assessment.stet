@@ -1,4 +1,7 @@
-// An application's features and conditions, and every way in which they change.
+// An application's features and conditions, and every way in which they change. The spec functions
+// that its claims name are in specs/, with a file for each kind of change.
+part specs/any_change, specs/amendments, specs/edits, specs/refreshes, specs/approval
+
 import json { Json }
 import sql { Row }
 import ./conditions { Clause, Condition }
@@ -56,29 +59,6 @@ pub type Refusal =
   | decision_needed
   | clause_missing(keys: List<Text>)
   | approves_withdrawn_clauses(keys: List<Text>)
-
-// Whether the assessor asks for this condition's words to be replaced.
-spec fn rewords(change: Change, key: Text) -> Bool {
-  match change {
-    :revise(named, parts) => named == key and (parts.title is not none or parts.wording is not none)
-    :adopt(named, _) => named == key
-    else => false
-  }
-}
-
-// Whether the assessor chooses to have this condition, though no feature calls for it.
-spec fn wants_without_cause(change: Change, key: Text, features: [Text]) -> Bool {
-  match change {
-    :keep(named, none, _) => named == key
-    :keep(named, some(clause), _) | :adopt(named, clause) =>
-      named == key and not is_needed(clause, features)
-    else => false
-  }
-}
-
-spec fn keeps_unneeded(change: Change, key: Text, features: [Text]) -> Bool {
-  change is :keep(named, some(clause), _) and named == key and not is_needed(clause, features)
-}
 
 // Every change comes through here, so these claims also cover a kind that's added later.
 pub fn Assessment.apply(edit self, change: Change) {
@@ -236,110 +216,6 @@ pub fn Assessment.apply(edit self, change: Change) {
 
 // ## Amendments
 
-spec fn is_needed(clause: Clause, features: [Text]) -> Bool {
-  not clause.is_withdrawn and any feature in features { clause.triggers.has(feature) }
-}
-
-// While any feature calls for a clause, it's in the draft, unless the assessor had removed it.
-spec fn Assessment.has_needed_clauses(self, before: Assessment, library: Library) -> Bool {
-  every key, clause in library {
-    if is_needed(clause, @features) {
-      @conditions.get(key)?.standing == :triggered
-        or before.conditions.get(key)?.standing == :removed
-    }
-  }
-}
-
-// When the last of those is gone, it's retired, or flagged if the assessor edited it.
-spec fn Assessment.has_retired_unneeded(self, before: Assessment, library: Library) -> Bool {
-  every key, was in before.conditions {
-    if was.standing == :triggered
-        and library.get(key) is some(clause)
-        and not is_needed(clause, @features) {
-      @conditions.get(key) is some(now)
-        and if was.is_edited { now.flag() == :lost_cause } else { now.standing == :retired }
-    }
-  }
-}
-
-// Nothing enters the draft without a cause, or in an old version.
-spec fn Assessment.has_added_only_needed(self, before: Assessment, library: Library) -> Bool {
-  every key, now in @conditions {
-    if now.standing.is_in_draft and not before.is_in_draft(key) {
-      library.get(key) is some(clause)
-        and is_needed(clause, @features)
-        and (before.conditions.get(key)?.is_edited == true or is_standard(now, clause))
-    }
-  }
-}
-
-spec fn is_standard(condition: Condition, clause: Clause) -> Bool {
-  not condition.is_edited
-    and condition.clause_version == clause.version
-    and condition.title == clause.title
-    and condition.wording == clause.wording
-}
-
-// The assessor is asked again about a clause that they removed, if it gains a cause.
-spec fn Assessment.has_flagged_new_causes(self, before: Assessment, library: Library) -> Bool {
-  every key, was in before.conditions {
-    if was.standing == :removed
-        and library.get(key) is some(clause)
-        and has_new_cause(was, clause, @features) {
-      @conditions.get(key) is some(now) and now.flag() == :new_cause
-    }
-  }
-}
-
-spec fn has_new_cause(condition: Condition, clause: Clause, features: [Text]) -> Bool {
-  not clause.is_withdrawn and any feature in features {
-    clause.triggers.has(feature) and not condition.causes.has(feature)
-  }
-}
-
-// A flag that's waiting isn't dropped, and none is raised without a reason.
-spec fn Assessment.has_right_flags(self, before: Assessment, library: Library) -> Bool {
-  every key, now in @conditions {
-    was = before.conditions.get(key)
-    if library.get(key) is some(clause) {
-      has_right_flag(was, now, clause, @features)
-    } else {
-      was == now
-    }
-  }
-}
-
-spec fn has_right_flag(
-  before: Condition?,
-  now: Condition,
-  clause: Clause,
-  features: [Text],
-) -> Bool {
-  if not has_exact_causes(now, clause, features) { return false }
-  was = before else return now.flag() is none
-  if was.standing == :removed {
-    // It's flagged for each cause, except those that it has had ever since it was removed.
-    return now.standing == :removed and every cause in now.causes {
-      now.waived_causes.has(cause) == (was.waived_causes.has(cause) and was.causes.has(cause))
-    }
-  }
-
-  is_undecided = was.standing == :triggered and was.is_edited and not is_needed(clause, features)
-  if is_undecided { now.flag() == :lost_cause } else { now.flag() is none }
-}
-
-spec fn has_exact_causes(condition: Condition, clause: Clause, features: [Text]) -> Bool {
-  every feature: Text {
-    condition.causes.has(feature)
-      == (not clause.is_withdrawn and clause.triggers.has(feature) and features.has(feature))
-  }
-}
-
-// The assessor loses none of their work.
-spec fn Assessment.has_kept_work(self, before: Assessment) -> Bool {
-  every key, was in before.conditions { @conditions.get(key) is some(now) and keeps_work(was, now) }
-}
-
 fn Assessment.amend(edit self, features: [Text], library: Library) {
   claim @features == features
   claim @has_needed_clauses(old self, library)
@@ -372,159 +248,7 @@ fn Assessment.amend(edit self, features: [Text], library: Library) {
   }
 }
 
-// What `amend` claims, for one clause.
-spec fn is_regenerated(
-  before: Condition?,
-  after: Condition?,
-  clause: Clause,
-  features: [Text],
-) -> Bool {
-  is_called_for = is_needed(clause, features)
-  now = after else return before is none and not is_called_for
-  if not has_right_flag(before, now, clause, features) { return false }
-  if not records_no_keep(before, now) { return false }
-  was = before else return is_called_for and now.standing == :triggered and is_standard(now, clause)
-  if not keeps_work(was, now) or has_new_cause(now, clause, features) { return false }
-  if was.standing == :removed and has_new_cause(was, clause, features) {
-    return now.flag() == :new_cause
-  }
-
-  if is_called_for and was.standing == :retired and not was.is_edited {
-    return now.standing == :triggered and is_standard(now, clause)
-  }
-
-  if is_called_for {
-    return now.standing == :triggered or was.standing == :removed
-  }
-
-  if was.standing != :triggered { return now.standing == was.standing }
-  if was.is_edited { now.flag() == :lost_cause } else { now.standing == :retired }
-}
-
-spec fn records_no_keep(before: Condition?, now: Condition) -> Bool {
-  now.kept_at_version is none or now.kept_at_version == before?.kept_at_version
-}
-
-spec fn has_same_words(was: Condition, now: Condition) -> Bool {
-  now.title == was.title
-    and now.wording == was.wording
-    and now.is_edited == was.is_edited
-    and now.clause_version == was.clause_version
-}
-
-spec fn keeps_wording(was: Condition, now: Condition) -> Bool {
-  not was.is_edited or has_same_words(was, now)
-}
-
-spec fn keeps_work(was: Condition, now: Condition) -> Bool {
-  is_theirs = was.standing == :kept or (was.is_edited and was.standing.is_in_draft)
-  keeps_wording(was, now)
-    and (was.standing == :retired
-      or (has_same_words(was, now) and now.kept_at_version == was.kept_at_version))
-    and now.position == was.position
-    and (not is_theirs or now.standing.is_in_draft)
-    and (was.standing != :removed or now.standing == :removed)
-}
-
 // ## The assessor's edits
-
-spec fn edited_key(change: Change) -> Text? {
-  match change {
-    :revise(key, _) | :remove(key) | :keep(key, _, _) | :adopt(key, _) => key
-    :amend(_, _) | :add(_, _, _) | :refresh(_) | :approve(_) | :withdraw => none
-  }
-}
-
-spec fn can_edit(condition: Condition?, change: Change) -> Bool {
-  match change {
-    :adopt(_, clause) => not clause.is_withdrawn
-    :keep(_, some(clause), false) => condition is not none and not clause.is_withdrawn
-    :revise(_, _) => condition?.standing.is_in_draft == true
-    else => condition is not none
-  }
-}
-
-spec fn Assessment.sends_unknown_key(self, change: Change) -> Bool {
-  change is :add(_, wording, _) | :revise(_, Edit { wording: some(wording), .. })
-    and @has_unknown_key(wording)
-}
-
-spec fn Assessment.has_unknown_key(self, wording: Str) -> Bool {
-  any target in references(wording) { target.starts_with("own-") and not @conditions.has(target) }
-}
-
-spec fn is_shown_with_cause(condition: Condition) -> Bool {
-  condition.standing == :triggered and not condition.causes.is_empty()
-}
-
-spec fn is_edited_as_asked(before: Condition?, now: Condition, change: Change) -> Bool {
-  is_settled = now.flag() is none
-  if change is :adopt(_, clause) {
-    loses_cause = now.causes.is_empty() and before is some(was) and is_shown_with_cause(was)
-    return is_standard(now, clause)
-      and now.standing.is_in_draft
-      and is_settled != loses_cause
-      and now.position == (before?.position else clause.position)
-  }
-
-  was = before else return false
-  is_same_otherwise = has_same_words(was, now) and now.position == was.position
-
-  match change {
-    :revise(_, parts) => is_revised(was, now, parts)
-    :remove(_) =>
-      now.standing == :removed and is_settled and is_same_otherwise and now.causes == was.causes
-    :keep(_, clause, _) => is_kept(was, now, clause) and is_settled and is_same_otherwise
-    else => false
-  }
-}
-
-spec fn is_kept(was: Condition, now: Condition, clause: Clause?) -> Bool {
-  now.kept_at_version == clause?.version
-    and now.standing == (if now.causes.is_empty() { :kept } else { :triggered })
-    and (clause is not none or now.causes == was.causes)
-}
-
-// New words are marked as the assessor's, which is what protects them from then on.
-spec fn is_revised(was: Condition, now: Condition, parts: Edit) -> Bool {
-  now.is_edited == (was.is_edited or now.title != was.title or now.wording != was.wording)
-    and now == Condition {
-      ..was,
-      title: parts.title else was.title,
-      wording: parts.wording else was.wording,
-      position: parts.position else was.position,
-      is_edited: now.is_edited,
-    }
-}
-
-spec fn Assessment.has_room_for_own(self) -> Bool {
-  any number in 1..=200 { not @conditions.has("own-{number}") }
-}
-
-spec fn Assessment.has_added_own(
-  self,
-  before: Assessment,
-  title: Text,
-  wording: Text,
-  position: Int?,
-) -> Bool {
-  @conditions.size == before.conditions.size + 1
-    and (every key, was in before.conditions { @conditions.get(key) == was })
-    and every key, now in @conditions {
-      if not before.conditions.has(key) {
-        key.starts_with(own_prefix)
-          and now.is_edited
-          and now.standing == :kept
-          and now.title == title
-          and now.wording == wording
-          and if position is some(asked) {
-            now.position == asked
-          } else {
-            every _, other in before.conditions { other.position < now.position }
-          }
-      }
-    }
-}
 
 // Fails unless the application is open and has this condition, in the draft or left out.
 pub fn Assessment.check_open_with(self, key: Str) {
@@ -627,70 +351,6 @@ fn Assessment.adopt(edit self, key: Str, clause: Clause) {
 
 // ## Refreshes
 
-spec fn Assessment.has_refreshed(self, before: Assessment, library: Library) -> Bool {
-  every key: Text {
-    (was, now) = (before.conditions.get(key), @conditions.get(key))
-    if library.get(key) is some(clause) {
-      is_refreshed(was, now, clause, @features)
-    } else {
-      now == was
-    }
-  }
-}
-
-spec fn is_due_for_refresh(condition: Condition, clause: Clause) -> Bool {
-  is_old = condition.clause_version is some(version) and version < clause.version
-  is_old and condition.standing is :triggered | :kept and not clause.is_withdrawn
-}
-
-// An outdated condition in the draft takes the latest version's causes, unless that's withdrawn. A
-// standard wording takes its words too. Nothing else changes at all.
-spec fn is_refreshed(
-  before: Condition?,
-  after: Condition?,
-  clause: Clause,
-  features: [Text],
-) -> Bool {
-  was = before else return after is none
-  now = after else return false
-  if not is_due_for_refresh(was, clause) { return now == was }
-
-  stays_kept = was.standing == :kept and not is_needed(clause, features)
-  has_right_words = if was.is_edited {
-    has_same_words(was, now) and now.kept_at_version == was.kept_at_version
-  } else {
-    is_standard(now, clause) and now.kept_at_version is none
-  }
-
-  has_right_words
-    and has_exact_causes(now, clause, features)
-    and now.position == was.position
-    and now.standing == if stays_kept { :kept } else { :triggered }
-}
-
-pub spec fn Assessment.has_same_places(self, before: Assessment) -> Bool {
-  every key: Text {
-    @is_in_draft(key) == before.is_in_draft(key)
-      and @conditions.get(key)?.position == before.conditions.get(key)?.position
-  }
-}
-
-// A condition with no cause is flagged unless they had kept it, and a flagged removal stays so.
-spec fn is_still_asked(was: Condition, now: Condition) -> Bool {
-  if was.standing == :triggered and now.causes.is_empty() { return now.flag() == :lost_cause }
-  (now.flag() == :new_cause) == (was.flag() == :new_cause)
-}
-
-spec fn Assessment.has_no_false_cause(self, before: Assessment, library: Library) -> Bool {
-  every key, clause in library {
-    if before.conditions.get(key) is some(was) and is_due_for_refresh(was, clause) {
-      @conditions.get(key) is some(now)
-        and has_exact_causes(now, clause, @features)
-        and (now.flag() is none) == (is_needed(clause, @features) or was.standing == :kept)
-    }
-  }
-}
-
 fn Assessment.refresh(edit self, library: Library) {
   claim @has_refreshed(old self, library)
   claim @has_no_false_cause(old self, library)
@@ -712,45 +372,6 @@ fn Assessment.refresh(edit self, library: Library) {
 }
 
 // ## Approval
-
-spec fn Assessment.is_ready(self, library: Library) -> Bool {
-  @has_sound_references()
-    and @is_decided()
-    and @is_complete(library)
-    and @has_kept_withdrawn(library)
-}
-
-spec fn Assessment.has_sound_references(self) -> Bool {
-  every _, condition in @conditions {
-    not condition.standing.is_in_draft
-      or every target in references(condition.wording) { @is_in_draft(target) }
-  }
-}
-
-spec fn Assessment.is_decided(self) -> Bool {
-  every _, condition in @conditions { condition.flag() is none }
-}
-
-// Each clause that a feature calls for is in the draft, unless the assessor removed it and it has
-// gained no cause since the latest amendment.
-spec fn Assessment.is_complete(self, library: Library) -> Bool {
-  every key, clause in library {
-    not is_needed(clause, @features)
-      or @is_in_draft(key)
-      or (@conditions.get(key) is some(condition)
-        and condition.standing == :removed
-        and not has_new_cause(condition, clause, @features))
-  }
-}
-
-// Each withdrawn clause in the draft has been kept since its latest version was published.
-spec fn Assessment.has_kept_withdrawn(self, library: Library) -> Bool {
-  every key, clause in library {
-    if clause.is_withdrawn and @is_in_draft(key) {
-      @conditions.get(key)?.kept_at_version == clause.version
-    }
-  }
-}
 
 // Returns the keys that this condition refers to, and that aren't in the draft.
 pub fn Assessment.broken_references(self, condition: Condition) -> List<Text> {
