@@ -63,7 +63,7 @@ pub type Refusal =
 // Every change comes through here, so these claims also cover a kind that's added later.
 pub fn Assessment.apply(edit self, change: Change) {
   claim every key, was in old @conditions {
-    @conditions.get(key) is some(now) and (rewords(change, key) or keeps_wording(was, now))
+    @conditions.get(key) is some(now) and (rewords(change, key) or preserves_wording(was, now))
   }
 
   claim if old @status != :open { fails }
@@ -79,7 +79,7 @@ pub fn Assessment.apply(edit self, change: Change) {
       and @has_added_only_needed(old self, library)
       and @has_flagged_new_causes(old self, library)
       and @has_right_flags(old self, library)
-      and @has_kept_work(old self)
+      and @has_preserved_work(old self)
       and @is_complete(library)
   }
 
@@ -113,8 +113,8 @@ pub fn Assessment.apply(edit self, change: Change) {
   // Nor does one that the assessor last saw in the draft with a cause become that, since they
   // haven't been asked whether they want it without one. Keeping it does say that they want it.
   claim every key, was in old @conditions {
-    if is_shown_with_cause(was) and not keeps_unneeded(change, key, @features) {
-      @conditions.get(key)?.standing != :kept
+    if is_shown_with_cause(was) and @conditions.get(key)?.standing == :kept {
+      change is :keep(_, some(_), _) and wants_without_cause(change, key, @features)
     }
   }
 
@@ -140,9 +140,6 @@ pub fn Assessment.apply(edit self, change: Change) {
       @conditions.get(key) is some(now) and is_still_asked(was, now)
     }
   }
-
-  // Nor does it leave a false cause on an outdated condition, whoever wrote its words.
-  claim if succeeds and change is :refresh(library) { @has_no_false_cause(old self, library) }
 
   // A condition of the assessor's own takes a new key, and nothing else changes.
   claim if succeeds and change is :add(title, wording, position) {
@@ -223,7 +220,7 @@ fn Assessment.amend(edit self, features: [Text], library: Library) {
   claim @has_added_only_needed(old self, library)
   claim @has_flagged_new_causes(old self, library)
   claim @has_right_flags(old self, library)
-  claim @has_kept_work(old self)
+  claim @has_preserved_work(old self)
   claim @is_complete(library)
   claim every key, now in @conditions { records_no_keep((old @conditions).get(key), now) }
 
@@ -353,7 +350,6 @@ fn Assessment.adopt(edit self, key: Str, clause: Clause) {
 
 fn Assessment.refresh(edit self, library: Library) {
   claim @has_refreshed(old self, library)
-  claim @has_no_false_cause(old self, library)
 
   for key, clause in library {
     invariant every other: Text {

@@ -83,13 +83,15 @@ spec fn has_right_flag(
 }
 
 // The assessor loses none of their work.
-spec fn Assessment.has_kept_work(self, before: Assessment) -> Bool {
-  every key, was in before.conditions { @conditions.get(key) is some(now) and keeps_work(was, now) }
+spec fn Assessment.has_preserved_work(self, before: Assessment) -> Bool {
+  every key, was in before.conditions {
+    @conditions.get(key) is some(now) and preserves_work(was, now)
+  }
 }
 
-spec fn keeps_work(was: Condition, now: Condition) -> Bool {
+spec fn preserves_work(was: Condition, now: Condition) -> Bool {
   is_theirs = was.standing == :kept or (was.is_edited and was.standing.is_in_draft)
-  keeps_wording(was, now)
+  preserves_wording(was, now)
     and (was.standing == :retired
       or (has_same_words(was, now) and now.kept_at_version == was.kept_at_version))
     and now.position == was.position
@@ -109,7 +111,7 @@ spec fn is_regenerated(
   if not has_right_flag(before, now, clause, features) { return false }
   if not records_no_keep(before, now) { return false }
   was = before else return is_called_for and now.standing == :triggered and is_standard(now, clause)
-  if not keeps_work(was, now) or has_new_cause(now, clause, features) { return false }
+  if not preserves_work(was, now) or has_new_cause(now, clause, features) { return false }
   if was.standing == :removed and has_new_cause(was, clause, features) {
     return now.flag() == :new_cause
   }

@@ -39,7 +39,7 @@ spec fn rewords(change: Change, key: Text) -> Bool {
   }
 }
 
-spec fn keeps_wording(was: Condition, now: Condition) -> Bool {
+spec fn preserves_wording(was: Condition, now: Condition) -> Bool {
   not was.is_edited or has_same_words(was, now)
 }
 
@@ -51,10 +51,6 @@ spec fn wants_without_cause(change: Change, key: Text, features: [Text]) -> Bool
       named == key and not is_needed(clause, features)
     else => false
   }
-}
-
-spec fn keeps_unneeded(change: Change, key: Text, features: [Text]) -> Bool {
-  change is :keep(named, some(clause), _) and named == key and not is_needed(clause, features)
 }
 
 spec fn records_no_keep(before: Condition?, now: Condition) -> Bool {

@@ -5,7 +5,7 @@ spec fn Assessment.is_ready(self, library: Library) -> Bool {
   @has_sound_references()
     and @is_decided()
     and @is_complete(library)
-    and @has_kept_withdrawn(library)
+    and @has_keep_for_each_withdrawn(library)
 }
 
 spec fn Assessment.has_sound_references(self) -> Bool {
@@ -32,7 +32,7 @@ spec fn Assessment.is_complete(self, library: Library) -> Bool {
 }
 
 // Each withdrawn clause in the draft has been kept since its latest version was published.
-spec fn Assessment.has_kept_withdrawn(self, library: Library) -> Bool {
+spec fn Assessment.has_keep_for_each_withdrawn(self, library: Library) -> Bool {
   every key, clause in library {
     if clause.is_withdrawn and @is_in_draft(key) {
       @conditions.get(key)?.kept_at_version == clause.version

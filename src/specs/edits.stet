@@ -40,22 +40,22 @@ spec fn is_edited_as_asked(before: Condition?, now: Condition, change: Change) -
   is_same_otherwise = has_same_words(was, now) and now.position == was.position
 
   match change {
-    :revise(_, parts) => is_revised(was, now, parts)
+    :revise(_, parts) => is_revised_as_asked(was, now, parts)
     :remove(_) =>
       now.standing == :removed and is_settled and is_same_otherwise and now.causes == was.causes
-    :keep(_, clause, _) => is_kept(was, now, clause) and is_settled and is_same_otherwise
+    :keep(_, clause, _) => is_kept_as_asked(was, now, clause) and is_settled and is_same_otherwise
     else => false
   }
 }
 
-spec fn is_kept(was: Condition, now: Condition, clause: Clause?) -> Bool {
+spec fn is_kept_as_asked(was: Condition, now: Condition, clause: Clause?) -> Bool {
   now.kept_at_version == clause?.version
     and now.standing == (if now.causes.is_empty() { :kept } else { :triggered })
     and (clause is not none or now.causes == was.causes)
 }
 
 // New words are marked as the assessor's, which is what protects them from then on.
-spec fn is_revised(was: Condition, now: Condition, parts: Edit) -> Bool {
+spec fn is_revised_as_asked(was: Condition, now: Condition, parts: Edit) -> Bool {
   now.is_edited == (was.is_edited or now.title != was.title or now.wording != was.wording)
     and now == Condition {
       ..was,

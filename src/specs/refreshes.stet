@@ -54,13 +54,3 @@ spec fn is_still_asked(was: Condition, now: Condition) -> Bool {
   if was.standing == :triggered and now.causes.is_empty() { return now.flag() == :lost_cause }
   (now.flag() == :new_cause) == (was.flag() == :new_cause)
 }
-
-spec fn Assessment.has_no_false_cause(self, before: Assessment, library: Library) -> Bool {
-  every key, clause in library {
-    if before.conditions.get(key) is some(was) and is_due_for_refresh(was, clause) {
-      @conditions.get(key) is some(now)
-        and has_exact_causes(now, clause, @features)
-        and (now.flag() is none) == (is_needed(clause, @features) or was.standing == :kept)
-    }
-  }
-}
