@@ -60,37 +60,46 @@ pub type Refusal =
   | clause_missing(keys: List<Text>)
   | approves_withdrawn_clauses(keys: List<Text>)
 
-// Every change comes through here, so these claims also cover a kind that's added later.
+// Every change comes through here, so the first group of claims also covers a kind that's added
+// later. Each of the other groups is about one kind.
 pub fn Assessment.apply(edit self, change: Change) {
-  claim every key, was in old @conditions {
-    @conditions.get(key) is some(now) and (rewords(change, key) or preserves_wording(was, now))
-  }
+  // ### Every change
 
   claim if old @status != :open { fails }
   claim if fails { identical(self, old self) }
+  claim @has_preserved_wordings(old self, change)
+  claim @has_exempted_only_as_asked(old self, change)
+  claim @has_recorded_only_asked_keeps(old self, change)
+  claim @has_cited_only_known_own_keys(old self)
 
-  // An open application can always be amended.
+  // Only an approval or a withdrawal closes the application, with the conditions as they were.
+  claim if change is :approve(_) | :withdraw {
+    identical(self, Assessment { ..old self, status: @status })
+  } else {
+    @status == old @status
+  }
+
+  // ### Amending
+
   claim if old @status == :open and change is :amend(features, library) {
-    succeeds
-      and @status == :open
-      and @features == features
-      and @has_needed_clauses(old self, library)
-      and @has_retired_unneeded(old self, library)
-      and @has_added_only_needed(old self, library)
-      and @has_flagged_new_causes(old self, library)
-      and @has_right_flags(old self, library)
-      and @has_preserved_work(old self)
-      and @is_complete(library)
+    succeeds and @status == :open and @features == features and @has_amended(old self, library)
   }
 
-  // An edit to one condition leaves the features, and all of every other condition, as they were.
-  claim if edited_key(change) is some(key) {
-    @features == old @features and every other: Text {
-      other == key or @conditions.get(other) == (old @conditions).get(other)
-    }
+  // ### Adding a condition of the assessor's own
+
+  claim if old @status == :open and change is :add(_, _, _) {
+    succeeds == ((old self).has_room_for_own() and not (old self).sends_unknown_key(change))
   }
 
-  // It does what was asked, and is refused only if that can't be done.
+  claim if succeeds and change is :add(title, wording, position) {
+    @features == old @features and @has_added_own(old self, title, wording, position)
+  }
+
+  // ### Revising, removing, keeping or adopting one condition
+
+  claim if edited_key(change) is some(key) { @has_changed_only(old self, key) }
+
+  // An edit does what was asked, and is refused only if that can't be done.
   claim if old @status == :open and edited_key(change) is some(key) {
     was = (old @conditions).get(key)
     succeeds == (can_edit(was, change) and not (old self).sends_unknown_key(change))
@@ -98,37 +107,11 @@ pub fn Assessment.apply(edit self, change: Change) {
   }
 
   claim if succeeds and change is :adopt(key, clause) | :keep(key, some(clause), _) {
-    @conditions.get(key) is some(now)
-      and has_exact_causes(now, clause, @features)
-      and (now.causes.is_empty() or now.standing == :triggered)
+    @conditions.get(key) is some(now) and follows_features(now, clause, @features)
   }
 
-  // Amendments never retire a `kept` condition, so no change makes it that while it has a cause.
-  claim every key, now in @conditions {
-    if now.standing == :kept and (old @conditions).get(key)?.standing != :kept {
-      wants_without_cause(change, key, @features) or change is :add(_, _, _)
-    }
-  }
+  // ### Refreshing
 
-  // Nor does one that the assessor last saw in the draft with a cause become that, since they
-  // haven't been asked whether they want it without one. Keeping it does say that they want it.
-  claim every key, was in old @conditions {
-    if is_shown_with_cause(was) and @conditions.get(key)?.standing == :kept {
-      change is :keep(_, some(_), _) and wants_without_cause(change, key, @features)
-    }
-  }
-
-  // Only the assessor's request to keep that very condition is recorded as one. If its clause is
-  // withdrawn, the request has to say so.
-  claim every key, now in @conditions {
-    records_no_keep((old @conditions).get(key), now)
-      or (change is :keep(named, clause, even_if_withdrawn)
-        and named == key
-        and (even_if_withdrawn or clause?.is_withdrawn != true)
-        and now.kept_at_version == clause?.version)
-  }
-
-  // An open application can always be refreshed.
   claim if old @status == :open and change is :refresh(library) {
     succeeds and @features == old @features and @has_refreshed(old self, library)
   }
@@ -141,61 +124,23 @@ pub fn Assessment.apply(edit self, change: Change) {
     }
   }
 
-  // A condition of the assessor's own takes a new key, and nothing else changes.
-  claim if succeeds and change is :add(title, wording, position) {
-    @features == old @features and @has_added_own(old self, title, wording, position)
-  }
+  // ### Approving
 
-  claim if old @status == :open and change is :add(_, _, _) {
-    succeeds == ((old self).has_room_for_own() and not (old self).sends_unknown_key(change))
-  }
-
-  // So a condition that's added later never takes over a reference in words that the assessor
-  // wrote.
-  claim every key, now in @conditions {
-    if now.is_edited and now.wording != (old @conditions).get(key)?.wording {
-      not is_well_formed(now.wording) or every target: Text {
-        if cites(now.wording, target) and target.starts_with("own-") {
-          (old @conditions).has(target)
-        }
-      }
-    }
-  }
-
-  // An approval that's asked for is issued, unless one of these stands in its way.
   claim if old @status == :open and change is :approve(library) {
     (@status == :approved) == @is_ready(library) and succeeds == (@status == :approved)
   }
 
   // Whatever the rule above says, an applicant is never sent to a condition that isn't there.
+  claim if old @status == :open and @status == :approved { @cites_only_what_is_imposed() }
+
+  // Whatever `is_ready` says, a withdrawn clause is only imposed if the assessor then chose that.
   claim if old @status == :open and @status == :approved {
-    every _, source in @conditions {
-      if source.standing is :triggered | :kept and is_well_formed(source.wording) {
-        every key: Text {
-          not cites(source.wording, key)
-            or @conditions.get(key)?.standing is some(:triggered | :kept)
-        }
-      }
-    }
+    change is :approve(library) and @imposes_withdrawn_only_by_choice(library)
   }
 
-  // Nor is a clause imposed once the shire has withdrawn it, unless the assessor then chose to.
-  claim if old @status == :open and @status == :approved {
-    change is :approve(library) and every key, condition in @conditions {
-      if condition.standing is :triggered | :kept and library.get(key) is some(clause) {
-        not clause.is_withdrawn or condition.kept_at_version == clause.version
-      }
-    }
-  }
+  // ### Withdrawing the application
 
   claim if old @status == :open and change is :withdraw { succeeds and @status == :withdrawn }
-
-  // Nothing else closes it, and it's closed with the conditions that the assessor last saw.
-  claim if change is :approve(_) | :withdraw {
-    identical(self, Assessment { ..old self, status: @status })
-  } else {
-    @status == old @status
-  }
 
   @check_open()
   match change {
@@ -214,14 +159,7 @@ pub fn Assessment.apply(edit self, change: Change) {
 // ## Amendments
 
 fn Assessment.amend(edit self, features: [Text], library: Library) {
-  claim @features == features
-  claim @has_needed_clauses(old self, library)
-  claim @has_retired_unneeded(old self, library)
-  claim @has_added_only_needed(old self, library)
-  claim @has_flagged_new_causes(old self, library)
-  claim @has_right_flags(old self, library)
-  claim @has_preserved_work(old self)
-  claim @is_complete(library)
+  claim @features == features and @has_amended(old self, library)
   claim every key, now in @conditions { records_no_keep((old @conditions).get(key), now) }
 
   @features = features

@@ -1,6 +1,16 @@
 // The terms in the claims about an amendment.
 part of assessment
 
+spec fn Assessment.has_amended(self, before: Assessment, library: Library) -> Bool {
+  @has_needed_clauses(before, library)
+    and @has_retired_unneeded(before, library)
+    and @has_added_only_needed(before, library)
+    and @has_flagged_new_causes(before, library)
+    and @has_right_flags(before, library)
+    and @has_preserved_work(before)
+    and @is_complete(library)
+}
+
 // While any feature calls for a clause, it's in the draft, unless the assessor had removed it.
 spec fn Assessment.has_needed_clauses(self, before: Assessment, library: Library) -> Bool {
   every key, clause in library {
@@ -11,7 +21,7 @@ spec fn Assessment.has_needed_clauses(self, before: Assessment, library: Library
   }
 }
 
-// When the last of those is gone, it's retired, or flagged if the assessor edited it.
+// A condition whose last cause is gone is retired, or flagged if the assessor edited it.
 spec fn Assessment.has_retired_unneeded(self, before: Assessment, library: Library) -> Bool {
   every key, was in before.conditions {
     if was.standing == :triggered

@@ -39,3 +39,25 @@ spec fn Assessment.has_keep_for_each_withdrawn(self, library: Library) -> Bool {
     }
   }
 }
+
+// ## Backstops
+// These say what must never be in an approval. They overlap `is_ready` on purpose, and use none of
+// its terms.
+
+spec fn Assessment.cites_only_what_is_imposed(self) -> Bool {
+  every _, source in @conditions {
+    if source.standing is :triggered | :kept and is_well_formed(source.wording) {
+      every key: Text {
+        not cites(source.wording, key) or @conditions.get(key)?.standing is some(:triggered | :kept)
+      }
+    }
+  }
+}
+
+spec fn Assessment.imposes_withdrawn_only_by_choice(self, library: Library) -> Bool {
+  every key, condition in @conditions {
+    if condition.standing is :triggered | :kept and library.get(key) is some(clause) {
+      not clause.is_withdrawn or condition.kept_at_version == clause.version
+    }
+  }
+}

@@ -8,6 +8,13 @@ spec fn edited_key(change: Change) -> Text? {
   }
 }
 
+// The features, and all of every other condition, are as they were.
+spec fn Assessment.has_changed_only(self, before: Assessment, key: Text) -> Bool {
+  @features == before.features and every other: Text {
+    other == key or @conditions.get(other) == before.conditions.get(other)
+  }
+}
+
 spec fn can_edit(condition: Condition?, change: Change) -> Bool {
   match change {
     :adopt(_, clause) => not clause.is_withdrawn
@@ -66,10 +73,17 @@ spec fn is_revised_as_asked(was: Condition, now: Condition, parts: Edit) -> Bool
     }
 }
 
+// It has the causes that the features give now, and if there are any, it goes when they do.
+spec fn follows_features(condition: Condition, clause: Clause, features: [Text]) -> Bool {
+  has_exact_causes(condition, clause, features)
+    and (condition.causes.is_empty() or condition.standing == :triggered)
+}
+
 spec fn Assessment.has_room_for_own(self) -> Bool {
   any number in 1..=200 { not @conditions.has("own-{number}") }
 }
 
+// The new condition takes a new key, and the others are as they were.
 spec fn Assessment.has_added_own(
   self,
   before: Assessment,
