@@ -1,33 +1,80 @@
 # Conditions
 
-A planning service that regenerates a development's approval conditions after amendments. It keeps
-the assessor's own edits, renumbers the draft, and repairs the references between conditions. It's
-an HTTP API on Postgres 14 or later.
+A shire's assessors attach conditions to building approvals. Most come from a library of standard
+clauses, which are called for by a proposal's features, such as a pool or a new driveway. Assessors
+reword some, remove others and add their own.
 
-## Running it
+When the applicant amends the proposal, this service works out the conditions again without losing
+that work. It adds the clauses that are now needed, retires those that aren't, and flags the edited
+ones for a decision. It then renumbers the draft and repairs the references between conditions. It's
+an HTTP API that keeps its data in Postgres.
 
-    stet build
-    export ADMIN_TOKEN=$(openssl rand -hex 16)
-    tmp/main
+## Trying it
 
-Set DATABASE_URL first, to the URL of an empty database. The server makes its own tables, and listens
-on HOST and PORT, which are 127.0.0.1 and 8080 by default. ADMIN_TOKEN signs in the first manager.
-With that token in another shell, try this:
+You need Stet, Postgres 14 or later, curl, jq and openssl. Run all of these commands in one shell,
+from the top of the project. The first ones start the server on a new, temporary database.
 
-    api() { curl -s -X "$1" "127.0.0.1:8080$2" -H "Authorization: Bearer $ADMIN_TOKEN" ${3:+--json "$3"}; echo; }
+```sh
+stet build
+export ADMIN_TOKEN=$(openssl rand -hex 16)
+DATA=$(mktemp -d) kit/bin/with-database tmp/main 2> server.log &
+curl -s --retry 30 --retry-delay 1 --retry-connrefused -o /dev/null 127.0.0.1:8080/healthz
 
-    api PUT /features/pool '{"name": "Swimming pool"}'
-    api PUT /features/driveway '{"name": "New driveway"}'
-    api PUT /clauses/crossover '{"title": "Crossover", "wording": "Seal the crossover.", "position": 10, "triggers": ["driveway"]}'
-    api PUT /clauses/fence '{"title": "Fence", "wording": "Fence the pool.", "position": 20, "triggers": ["pool"]}'
+api() { curl -s -X "$1" "127.0.0.1:8080$2" -H "Authorization: Bearer $ADMIN_TOKEN" -H "Content-Type: application/json" -d "${3-}"; }
+show() { jq -r '.error // (.draft | .status, (.conditions[] | "\(.number). \(.text)"), (.decisions_needed[] | "Decide on \(.key): \(.reason)"))'; }
+```
 
-    api POST /applications '{"reference": "DA-1", "site": "4 Wattle St", "features": ["pool"]}'
-    api POST '/applications/1/conditions?revision=1' '{"title": "Filling", "wording": "Meet condition [[fence]] first."}'
-    api POST '/applications/1/amendments?revision=2' '{"features": ["pool", "driveway"]}'
-    api POST '/applications/1/approval?revision=3'
+ADMIN_TOKEN signs in the first manager, who also acts as the assessor here. List two features, and
+publish a clause for each.
 
-The assessor's condition reads "Meet condition 1 first." until the amendment, and then "Meet
-condition 2 first."
+```sh
+api PUT /features/pool '{"name": "Swimming pool"}'
+api PUT /features/driveway '{"name": "New driveway"}'
+api PUT /clauses/crossover '{"title": "Crossover", "wording": "Seal the crossover.", "position": 10, "triggers": ["driveway"]}' > /dev/null
+api PUT /clauses/fence '{"title": "Fence", "wording": "Fence the pool.", "position": 20, "triggers": ["pool"]}' > /dev/null
+```
+
+Lodge an application with a pool. Reword its fence, and add a condition that refers to that one.
+
+```sh
+api POST /applications '{"reference": "DA-1", "site": "4 Wattle St", "features": ["pool"]}' > /dev/null
+api PATCH '/applications/1/conditions/fence?revision=1' '{"wording": "Fence the yard in glass."}' > /dev/null
+api POST '/applications/1/conditions?revision=2' '{"title": "Gate", "wording": "Put a gate in the fence of condition [[fence]]."}' | show
+# open
+# 1. Fence the yard in glass.
+# 2. Put a gate in the fence of condition 1.
+```
+
+Now the applicant drops the pool, and adds a driveway. The amendment brings in the crossover, and
+the gate's reference follows the fence to its new number. A standard fence would have been retired,
+but the reworded one survives and is flagged.
+
+```sh
+api POST '/applications/1/amendments?revision=3' '{"features": ["driveway"]}' | show
+# open
+# 1. Seal the crossover.
+# 2. Fence the yard in glass.
+# 3. Put a gate in the fence of condition 2.
+# Decide on fence: lost_cause
+```
+
+The approval waits for that decision. Keep the fence, ask again, and then stop the server.
+
+```sh
+api POST '/applications/1/approval?revision=4' | show
+# A condition is waiting for a decision.
+api POST '/applications/1/conditions/fence/keep?revision=4' > /dev/null
+api POST '/applications/1/approval?revision=5' | show
+# approved
+# 1. Seal the crossover.
+# 2. Fence the yard in glass.
+# 3. Put a gate in the fence of condition 2.
+kill $!
+```
+
+To use a database of your own, set DATABASE_URL to the URL of an empty one, set ADMIN_TOKEN to a
+secret of at least 16 bytes, and then run `tmp/main`. The server makes its own tables. It listens on
+HOST and PORT, which are 127.0.0.1 and 8080 by default.
 
 ## How it works
 
@@ -41,10 +88,12 @@ Adding or rewording gets 400 `unknown_condition` if the wording refers to a key 
 `own-` and that the application doesn't already have. Removed and inherited conditions count as there.
 
 Only `[[key]]` is renumbered and checked at the approval. "Clause 3" or "condition three" is taken
-for plain words. The check for typed numbers also misses some, such as "Condition: 3" and "condition
-(2a)", and refuses some plain words, such as "Recondition 2 bores".
+for plain words. The check for typed numbers also misses some, such as "Condition: 3", "Condition
+No.: 3", "condition (2a)" and "conditions [[fence]](a) and 2". It refuses some plain words, such as
+"Recondition 2 bores", or a line that ends "in good condition" before one that begins "(2)".
 
-**Amendments.** An amendment lists all of the proposal's features as they now are.
+**Amendments.** An amendment lists all of the proposal's features as they now are. A condition's
+*causes* are those of the features that call for its clause.
 
 | The condition | If a feature calls for its clause | If none does |
 |-|-|-|
@@ -70,7 +119,9 @@ the features. With none, it's kept with no cause. Its words, version and positio
 **Withdrawn clauses.** A manager withdraws a clause by publishing it with `"is_withdrawn": true`, and
 only `"is_withdrawn": false` reinstates it. Leaving that field out leaves the clause as it was, and a
 new one starts in use. A clause that another cites can be withdrawn, with no warning. Republish the
-other without the reference first, or each new draft that has it will have a broken reference.
+other without the reference first, or each new draft that has it will have a broken reference. Such
+a draft isn't in the report of outdated clauses, and its assessor can't keep or adopt the withdrawn
+clause, so they have to reword or remove the other.
 
 While the draft has a withdrawn clause, reworded or not, the approval gets 409 `clause_withdrawn`,
 which names each one. The way is clear once the condition is removed, or retired by an amendment, or
@@ -153,122 +204,73 @@ A change can be retried safely under an `Idempotency-Key` header.
 
 ## What's proved, and what's tested
 
+`stet prove` checks the proofs, and `stet test --scripts` runs the tests.
+
 ### Proved
+These hold for any application and any library of clauses. They're proved of the code that changes an
+application and makes its draft, in src/assessment.stet, src/draft.stet and src/wording.stet.
 
-**Changes.** Every route that changes an application's features, conditions or status calls `apply`,
-in src/assessment.stet. These hold of it, for any application and any library of clauses. A
-condition's *causes* are the proposal's features that call for its clause.
-- An assessor's title and wording change only when they reword or adopt that very condition. No
-  condition is ever deleted.
-- An open application can always be amended. Then each clause that a feature calls for is in the
-  draft, unless the assessor had removed it, and a removed one that gains a cause is flagged. One
-  that has lost its last cause is retired, or flagged if it was reworded, unless the assessor chose
-  to keep it with none. An amendment adds nothing without a cause, or in an old standard wording.
-- An amendment raises no flag without a reason. It drops one only if the reason has gone, or by
-  retiring a standard wording that was flagged `lost_cause`, as it can be after a refresh or adopting.
-- An amendment brings every condition's `causes` up to date. Keeping or adopting does that for the
-  one that it names, and if that has a cause, it follows the features from then on.
-- A clause only becomes one that's kept with no cause, which amendments leave in, when the assessor
-  keeps or adopts it and no feature calls for it. If the draft showed it with a cause, only keeping
-  does that. A keep with no cause always does.
-- An amendment never takes out a condition that the assessor reworded or wrote, and never puts back
-  one that they removed. It moves nothing, and changes the wording of nothing that's in the draft.
-- Revising, removing, keeping or adopting a condition does what was asked, and changes nothing in
-  any other. It's refused only if the application is closed, the clause to adopt is withdrawn, the
-  condition isn't there, the one to revise is out of the draft, the one to keep is withdrawn and the
-  request doesn't say to keep it even so, or the wording refers to an unknown `own-` key. Adding one
-  takes a new key. It's refused only if the application is closed or has 200 of the assessor's own,
-  or for such a reference.
-- When an assessor writes a new wording, each `own-` key that it refers to was already in the
-  application. So a condition that's added later never takes over that reference.
-- An open application can always be refreshed. Each outdated condition in the draft then has the
-  latest version's causes, unless its clause is withdrawn. It's flagged exactly if that leaves it with
-  none, unless the assessor had kept it with none. A standard wording takes that version's title and
-  wording too, and the assessor's words keep their version. Every other condition is just as it was,
-  so a withdrawn one keeps the causes and flag it had.
-- A refresh adds no condition to the draft, takes none out, and changes no number.
-- An open application's approval is issued exactly when each reference names a condition in the
-  draft, no flag is waiting, no needed clause is missing, and each withdrawn clause in the draft was
-  kept at its latest version. So wherever `[[key]]` is written in an approved condition, that key's
-  condition is in the approval too.
-- An approval is issued with a withdrawn clause only if the assessor has kept that very condition at
-  the clause's latest version. A keep of a withdrawn clause is only recorded if it says
-  `even_if_withdrawn`. While the clause stays withdrawn, an amendment neither undoes that keep nor
-  takes the condition out.
-- Only an approval or a withdrawal closes an application, and neither changes its conditions. A
-  closed application never changes, and a refused change changes nothing.
+- **The assessor's work is safe.** Their title and wording change only when they reword or adopt that
+  condition, and no condition is ever deleted. An amendment never takes out a condition that they
+  reworded or wrote, and never puts back one that they removed.
+- **An amendment follows the features.** An open application can always be amended. Each clause that
+  a feature calls for is then in the draft, or is one that the assessor removed, which is flagged if
+  it gains a cause. One that loses its last cause is retired, or flagged if it was reworded, unless
+  the assessor chose to have it with none. Nothing is added or flagged without a reason.
+- **A clause only outlasts its features by choice.** For an amendment to leave it in with no cause
+  and no flag, the assessor has to have kept or adopted it while no feature called for it.
+- **An edit does what was asked,** and changes no other condition. An assessor's new wording can't
+  refer to an `own-` key that the application doesn't have yet.
+- **A refresh updates the outdated conditions** as described above, and says which it did and didn't
+  bring to the latest version. It adds, takes out and renumbers nothing.
+- **An approval is issued exactly when the open application is ready.** That means that each
+  `[[key]]` names a condition in the draft, no flag is waiting, no needed clause is missing, and the
+  assessor has kept each withdrawn clause in the draft at its latest version. Such a keep has to say
+  `even_if_withdrawn`.
+- **A closed application never changes,** and a refused change changes nothing.
+- **A draft is numbered correctly.** It lists each of its conditions once, in order, from 1 with no
+  gaps. Each reference shows its condition's number, or is marked as missing. The draft names every
+  condition that's left out, is flagged or has a broken reference.
+- **A modification starts with the approval's conditions,** except that a withdrawn clause has to be
+  kept again. Its `changes` has exactly the conditions that differ from the approval.
 
-**Drafts** (src/draft.stet and src/wording.stet):
-- A draft lists each of its conditions once, with its title and wording, in order of position and
-  then key, numbered from 1 with no gaps.
-- The text that the applicant reads is the wording, with each reference replaced by the number that
-  this draft gives that condition, or marked as missing. Those are the same references that the
-  approval is checked for.
-- A text with a missing reference is refused if it's sent back as a wording or a title.
-- A condition is in `left_out` exactly when it's out of the draft, in `decisions_needed` exactly
-  when it's flagged, and in `broken_references` exactly when it's in the draft and refers to one
-  that isn't.
-- In a refresh's draft, `refreshed` has exactly the conditions whose version changed, and
-  `still_outdated` exactly those whose version is older than the library's.
+The proofs are about an application in memory, and about calls that return. Two things that they rely
+on are checked on every call instead: that a wording's double brackets are well formed, and that a
+modification still has each key of its approval. Nothing is proved about a number that's typed in
+plain words, so an approval that says "clause 3" can point to the wrong condition.
 
-**Modifications** (`for_modification` in src/assessment.stet, and src/draft.stet):
-- A modification starts with exactly the approved application's conditions, each as it was, except
-  that a withdrawn clause has to be kept again. From there it's changed by `apply`, so its first
-  draft loses none of the assessor's words, removals, or conditions that they kept with no cause.
-- Each condition whose number, title, wording or text differs from the approval's, or that's in only
-  one of the two, has one entry in `changes`, with the right kind and numbers. No other has one.
+### Checked by the database
+At each commit, whatever wrote the rows, the rules in src/database.stet refuse:
+- An approval whose conditions have a broken reference, or a flag that's waiting.
+- Changing a closed application or its conditions, changing or deleting a saved draft, and deleting
+  a condition.
+- Changing an assessor's words, or removing or restoring a condition, unless the latest revision is
+  their request for that. They also refuse to retire a condition that the assessor reworded or wrote.
+- A new draft that doesn't have its application's revision number and status, or a modification's
+  that has no `changes`.
+- A new modification of anything but its development's approval in force, or a second open one.
+- A second spelling of an application's reference, and a stored token for account 1.
 
-### Where the proofs stop
-- They're about an application in memory, and calls that return. It's only tested that a route loads
-  the right rows, passes on the right change and the latest library, and saves and sends the result.
-  A route can also refuse a request first, as for a stale revision or an unknown feature.
-- A keep is known to come after a withdrawal by the clause's version. It's only tested that each
-  change to a clause makes a new one.
-- Finding every `[[key]]` is proved for a wording whose double brackets are well formed. That's
-  checked at run time, on each wording that's sent. Nothing is proved about a number that's typed
-  in plain words, so an approval that says "clause 3" can point to the wrong condition.
-- The claim about `changes` is for an approval that lists each key once, as every draft is proved to.
-  That the modification still has each of those keys is checked on every call. It's only tested that
-  the right approval is loaded, and only for a modification.
-- The report of outdated clauses is SQL, so it's only tested that `still_outdated` agrees with it. So
-  are the order of a refresh's two lists, and that no other revision is given them.
-- They leave out `moves`, the order of `changes`, the details and order of the entries in `left_out`,
-  `decisions_needed` and `broken_references`, and which reason a refusal gives and which clauses it
-  names. Those are only tested.
-
-### Checked at run time
-The database checks these at each commit, whatever wrote the rows (src/database.stet). It refuses:
-- An approval whose conditions' rows refer to a key that isn't in the draft, or have a flag waiting.
-- Any change to a closed application, and any to its conditions, even in the commit that closes it.
-- Deleting a condition, changing or deleting a saved draft, and a new draft that doesn't have its
-  application's latest revision number and status.
-- A change to an assessor's title or wording, unless the latest revision is their rewording or
-  adoption of that condition, and shows the new words.
-- Retiring a condition that the assessor reworded or wrote.
-- Removing a condition or putting a removed one back, unless the latest revision is the assessor's
-  request for that.
-- A stored token for account 1.
-- A new application whose reference differs from another's only in case, or in spaces at its ends.
-- A new modification of an application that isn't approved or is in another development, and a
-  second modification of one approval, not counting withdrawn ones. So a development's approvals form
-  one line, and only the last can have an open modification.
-- A modification's draft that has no `changes`.
-
-It doesn't check that the rest of a saved draft agrees with the conditions' rows, or stop direct SQL
-from changing what an open modification modifies. Nor does it check an approval for missing or
+They don't check that the rest of a saved draft agrees with the conditions' rows, or stop direct SQL
+from changing what an open modification modifies. Nor do they check an approval for missing or
 withdrawn clauses, since a rule that reads the library would have the changes to all applications
 commit one at a time.
 
 ### Only tested
-- Saving and loading, publishing, withdrawing and reinstating clauses, and the report of outdated
-  clauses. One test compares the whole server with a plain model, on generated histories of
+These are tested, and aren't proved:
+- That each route reads its request, loads the right rows, approval and library, and saves and sends
+  the result. One test compares the whole server with a plain model, on generated histories of
   amendments, edits, refreshes, modifications and changing clauses.
-- The list of a development's approvals and which is in force, and the refusals of a modification.
-- Who may see and do what, on every route. Another test checks that no reply to an assessor depends
-  on another's rewording, amendment or approval. Neither looks at how long a reply takes.
-- Revoking tokens, simultaneous requests and retries, and the refusal of a typed "condition 3".
-- The limit on a position, the refusal of a blank name, reading `even_if_withdrawn` from the query,
-  and upgrading older data.
-- Large inputs. test/largest.py takes the largest allowed application through the built program,
-  and test/largest_modification.py modifies its approval. slow/largest_refresh.py, which is run by
-  hand, republishes every clause and refreshes that modification.
+- Publishing, withdrawing and reinstating clauses, and that each change makes a new version.
+- The report of outdated clauses, and that `still_outdated` agrees with it.
+- A draft's `moves`, the order of its lists other than `conditions`, the details of what's left out,
+  flagged or broken, and which reason and keys a refusal gives.
+- A development's list of approvals, which one is in force, and a modification's refusals.
+- Who may see and do what, on every route. No test looks at how long a reply takes.
+- Tokens, simultaneous requests, retries, upgrading older data, and the refusal of bad input, such as
+  a typed "condition 3".
+- Large inputs. The scripts in test/ take the largest allowed application and its modification
+  through the built program, and slow/largest_refresh.py, which is run by hand, refreshes it.
+
+The service hasn't been tried with a connection pooler, a failover, or a database that doesn't sort
+text by bytes.
